@@ -13,6 +13,8 @@ pub type Layout = [Point; max_beads]
 pub data Thread { from: Bead, to: Bead } where from < to
 pub data Crossing { first: Thread, second: Thread }
 
+pub fn beads(count: Int) -> List<Bead> { List.filled_by(count, bead => Bead(bead)) }
+
 pub fn Thread.between(a: Bead, b: Bead) -> Thread {
   require a != b
 
