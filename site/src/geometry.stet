@@ -19,6 +19,10 @@ pub spec fn coincide(a: Point, b: Point, c: Point, d: Point, at: Along) -> Bool 
     and at.whole * a.y + at.first * (b.y - a.y) == at.whole * c.y + at.second * (d.y - c.y)
 }
 
+pub fn distance_squared(a: Point, b: Point) -> Int {
+  (a.x - b.x) * (a.x - b.x) + (a.y - b.y) * (a.y - b.y)
+}
+
 // The sign says which side of the line from a to b has p, and is zero if p is on that line.
 pub fn turn(a: Point, b: Point, p: Point) -> Int {
   (b.x - a.x) * (p.y - a.y) - (b.y - a.y) * (p.x - a.x)

@@ -1,0 +1,14 @@
+test "every spot is pulled onto the forehead, and one that's on it stays put" {
+  for x in 0..geometry.grid_size {
+    for y in 0..geometry.grid_size {
+      wanted = Point { x, y }
+      expect has(pull_inside(wanted))
+      if has(wanted) { expect pull_inside(wanted) == wanted }
+    }
+  }
+}
+
+test "a spot is pulled straight back" {
+  expect pull_inside(Point { x: 300, y: 700 }) == Point { x: 300, y: 470 }
+  expect pull_inside(Point { x: 400, y: 0 }) == Point { x: 400, y: 81 }
+}
