@@ -58,6 +58,21 @@ pub proof fn knot_never_lies_flat(knot: Knot, threads: [Thread], layout: Layout)
   }
 }
 
+pub fn Knot.has(self, thread: Thread) -> Bool {
+  @strands.any(row => row.any(strand => passes_along(strand, thread)))
+}
+
+fn passes_along(strand: [Bead], thread: Thread) -> Bool {
+  claim result
+    == any at in 1..strand.size { thread.holds(strand[at - 1]) and thread.holds(strand[at]) }
+
+  for at in 1..strand.size {
+    if thread.holds(strand[at - 1]) and thread.holds(strand[at]) { return true }
+  }
+
+  false
+}
+
 pub fn Knot.is_in(self, threads: [Thread]) -> Bool {
   claim result == is_tied(self, threads)
 

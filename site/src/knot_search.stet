@@ -6,7 +6,12 @@ import ./knot { Knot, Strand }
 type Trio = [Bead; 3]
 type Joins = [[Bool; max_beads]; max_beads]
 
-// Prefers a knot that needs few detours, since a small knot makes the best hint.
+// A detour is a strand of more than one thread.
+data Candidate { houses: Trio, wells: Trio, detours: Int }
+
+// A knot with more detours is slow to find and makes a poor hint, so the search overlooks it.
+const most_detours = 3
+
 pub fn find_knot(threads: [Thread], bead_count: Int) -> Knot? {
   var joins: Joins = [[false; max_beads]; max_beads]
   for thread in threads {
@@ -14,7 +19,8 @@ pub fn find_knot(threads: [Thread], bead_count: Int) -> Knot? {
     joins[thread.to][thread.from] = true
   }
 
-  for (houses, wells) in candidates(joins, bead_count) {
+  for candidate in candidates(joins, bead_count) {
+    (houses, wells) = (candidate.houses, candidate.wells)
     var found = Knot { houses, wells, strands: [[[], [], []], [[], [], []], [[], [], []]] }
     spare = crossings.beads(bead_count).filter(bead => not houses.has(bead) and not wells.has(bead))
     if lay_strands(edit found, 0, spare, joins) { return found }
@@ -23,18 +29,27 @@ pub fn find_knot(threads: [Thread], bead_count: Int) -> Knot? {
   none
 }
 
-// Each choice of houses and wells that leaves enough spare beads for its detours.
-fn candidates(joins: Joins, bead_count: Int) -> List<(Trio, Trio)> {
-  all = trios(bead_count)
-  var pairs = List<(Trio, Trio)>()
+// Each choice of houses and wells that needs few enough detours, with the fewest first.
+fn candidates(joins: Joins, bead_count: Int) -> List<Candidate> {
+  beads = crossings.beads(bead_count)
+  all = trios(bead_count).filter(trio => has_three_ways_out(trio, beads, joins))
+  limit = min(most_detours, bead_count - 6)
+  var found = List<Candidate>()
   for at, houses in all {
+    // A house can't be a well too, so it's given more detours than the limit.
+    detours_to = beads.map(bead => if houses.has(bead) {
+      limit + 1
+    } else {
+      houses.count(house => not joins[house][bead])
+    })
+
     for wells in all[..at] {
-      if houses.any(bead => wells.has(bead)) { continue }
-      if detours(houses, wells, joins) <= bead_count - 6 { pairs.push((houses, wells)) }
+      detours = detours_to[wells[0]] + detours_to[wells[1]] + detours_to[wells[2]]
+      if detours <= limit { found.push(Candidate { houses, wells, detours }) }
     }
   }
 
-  pairs.sorted_by(((houses, wells)) => detours(houses, wells, joins))
+  found.sorted_by(candidate => candidate.detours)
 }
 
 fn trios(bead_count: Int) -> List<Trio> {
@@ -48,8 +63,8 @@ fn trios(bead_count: Int) -> List<Trio> {
   all
 }
 
-fn detours(houses: Trio, wells: Trio, joins: Joins) -> Int {
-  houses.sum(house => wells.count(well => not joins[house][well]))
+fn has_three_ways_out(trio: Trio, beads: [Bead], joins: Joins) -> Bool {
+  trio.all(bead => beads.count(other => joins[bead][other] and not trio.has(other)) >= 3)
 }
 
 // Lays all the strands after the first `laid`, by way of spare beads that are each used once.
@@ -59,7 +74,7 @@ fn lay_strands(edit found: Knot, laid: Int, spare: [Bead], joins: Joins) -> Bool
   finish_strand(edit found, laid, start, spare, joins)
 }
 
-fn finish_strand(edit found: Knot, laid: Int, so_far: Strand, spare: [Bead], joins: Joins) -> Bool {
+fn finish_strand(edit found: Knot, laid: Int, so_far: [Bead], spare: [Bead], joins: Joins) -> Bool {
   (tip, well) = (so_far[so_far.size - 1], found.wells[laid % 3])
   if joins[tip][well] {
     found.strands[laid / 3][laid % 3] = so_far + [well]

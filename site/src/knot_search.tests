@@ -10,7 +10,7 @@ fn two_rings(stride: Int) -> List<Thread> {
   threads
 }
 
-test "the Petersen graph has a knot, which takes every spare bead" {
+test "the Petersen graph has a knot, which needs three detours" {
   found = find_knot(two_rings(2), 10) else panic("there's no knot")
   expect found.is_in(two_rings(2))
 }

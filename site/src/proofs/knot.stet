@@ -203,3 +203,21 @@ proof fn flat_houses_differ(knot: Knot, threads: [Thread], layout: Layout, house
 
   balanced_houses_differ(knot, layout, house)
 }
+
+pub proof fn knot_outlasts_other_snips(
+  knot: Knot,
+  threads: [Thread],
+  snipped: Thread,
+  rest: [Thread],
+) {
+  require is_tied(knot, threads) and not knot.has(snipped)
+  require every thread in threads { thread == snipped or rest.has(thread) }
+  claim is_tied(knot, rest)
+
+  prove every house in 0..3 {
+    every well in 0..3 { is_strand_tied(knot, rest, house, well) }
+  } by {
+    prove is_strand_tied(knot, threads, house, well)
+    prove not passes_along(knot.strands[house][well], snipped)
+  }
+}

@@ -1,0 +1,107 @@
+// Makes a web backward: weave one that lies flat, and then add the thread that knots it.
+import random { Rng }
+import ./crossings { Bead, Layout, Thread, beads, cross, max_beads }
+import ./forehead
+import ./geometry { Point, distance_squared }
+import ./knot { Knot }
+import ./knot_search { find_knot }
+import ./position { Position }
+import ./web { BeadCount, Web }
+
+// A solution leaves this much room, so that it never takes a steady hand.
+const bead_spacing = 115
+const thread_clearance = 30.0
+
+// With fewer threads than this, a bead would only be a bend in a longer thread.
+const fewest_threads_at_bead = 3
+
+// With more ways to win than this, guessing would do as well as thinking.
+const most_good_snips = 3
+
+pub fn weave(bead_count: BeadCount, edit rng: Rng) -> Web {
+  claim result.bead_count == bead_count
+
+  loop {
+    if try_weaving(bead_count, edit rng) is some(woven) { return woven }
+  }
+}
+
+fn try_weaving(bead_count: BeadCount, edit rng: Rng) -> Web? {
+  solution = try scatter(bead_count, edit rng)
+  var threads = join_neighbors(bead_count, solution)
+  if beads(bead_count).any(bead => threads_at(bead, threads) < fewest_threads_at_bead) {
+    return none
+  }
+
+  culprit = try rng.choice(long_ways_across(bead_count, threads, solution))
+  threads.push(culprit)
+
+  // The threads are drawn and tabbed through in this order, which mustn't give the culprit away.
+  threads.sort_by(thread => (thread.from, thread.to))
+  found = try find_knot(threads, bead_count)
+  if is_too_easy(threads, found, bead_count) { return none }
+  Web.checked(bead_count, threads, found, culprit, solution)
+}
+
+// A thread that crossed just one other would make a knot that half of the web could undo.
+fn long_ways_across(bead_count: BeadCount, threads: [Thread], layout: Layout) -> List<Thread> {
+  all_pairs(bead_count).filter(pair => threads.count(thread => cross(pair, thread, layout)) >= 2)
+}
+
+// A snip can only work if it's in every knot, so each knot that's found clears some suspects.
+fn is_too_easy(threads: [Thread], first: Knot, bead_count: BeadCount) -> Bool {
+  var suspects = threads.filter(thread => first.has(thread)), good_snips = 0
+  while suspects.pop() is some(suspect) {
+    match find_knot(web.without(threads, suspect), bead_count) {
+      some(other) => suspects.retain(thread => other.has(thread))
+      none => good_snips += 1
+    }
+
+    if good_snips > most_good_snips { return true }
+  }
+
+  false
+}
+
+// Returns none if the first beads happen to leave no room for the rest.
+fn scatter(bead_count: BeadCount, edit rng: Rng) -> Layout? {
+  var layout = [forehead.middle; max_beads], placed = 0
+  for _ in 0..1000 {
+    x = forehead.middle.x + rng.between(-forehead.radius, forehead.radius)
+    spot = Point { x, y: rng.between(0, forehead.lowest) }
+    is_crowded =
+      layout[..placed].any(other => distance_squared(spot, other) < bead_spacing * bead_spacing)
+    if is_crowded or not forehead.has(spot) { continue }
+
+    layout[placed] = spot
+    placed += 1
+    if placed == bead_count { return layout }
+  }
+
+  none
+}
+
+fn all_pairs(bead_count: BeadCount) -> List<Thread> {
+  beads(bead_count).flat_map(to => beads(to).map(from => Thread { from, to }))
+}
+
+// Adds every thread that fits, shortest first.
+fn join_neighbors(bead_count: BeadCount, layout: Layout) -> List<Thread> {
+  var threads = List<Thread>()
+  for thread in all_pairs(bead_count)
+      .sorted_by(pair => distance_squared(layout[pair.from], layout[pair.to])) {
+    if threads.any(other => cross(thread, other, layout)) { continue }
+    if beads(bead_count).any(bead => grazes(thread, bead, layout)) { continue }
+    threads.push(thread)
+  }
+
+  threads
+}
+
+fn grazes(thread: Thread, bead: Bead, layout: Layout) -> Bool {
+  (from, to) = (Position.of(layout[thread.from]), Position.of(layout[thread.to]))
+  not thread.holds(bead)
+    and Position.of(layout[bead]).distance_to_segment(from, to) < thread_clearance
+}
+
+fn threads_at(bead: Bead, threads: [Thread]) -> Int { threads.count(thread => thread.holds(bead)) }

@@ -1,0 +1,29 @@
+fn woven_from(seed: Int, bead_count: BeadCount) -> Web {
+  var rng = random.new(seed)
+  weave(bead_count, edit rng)
+}
+
+test "a web has a roomy solution, and at most three snips that could work" {
+  set_time_limit(120s)
+  woven = woven_from(each(0..15), each(8, 10, 12))
+  for thread in web.without(woven.threads, woven.culprit) {
+    expect not woven.beads().any(bead => grazes(thread, bead, woven.solution))
+  }
+
+  hopeless = woven.threads.count(snipped => {
+    rest = web.without(woven.threads, snipped)
+    find_knot(rest, woven.bead_count) is some(found) and found.is_in(rest)
+  })
+
+  expect 1 <= woven.threads.size - hopeless <= 3
+}
+
+test "a web is refused if its evidence is wrong" {
+  good = woven_from(1, 8)
+  (threads, culprit, solution) = (good.threads, good.culprit, good.solution)
+  rest = web.without(threads, culprit)
+  expect Web.checked(8, threads, good.knot, culprit, solution) == good
+  expect Web.checked(8, threads, good.knot, rest[0], solution) is none
+  expect Web.checked(8, rest, good.knot, rest[0], solution) is none
+  expect Web.checked(8, threads, good.knot, culprit, [forehead.middle; max_beads]) is none
+}

@@ -1,0 +1,61 @@
+import ./crossings { Bead, Layout, Thread, find_crossings, is_flat, max_beads }
+import ./forehead
+import ./knot { Knot, is_tied }
+
+pub type BeadCount = Int where 8 <= it <= max_beads
+
+// A web carries the evidence that it's a fair puzzle, and can't be made without it.
+pub type Web {
+  pub readonly bead_count: BeadCount,
+  pub readonly threads: List<Thread>,
+  // This is why it can't lie flat as it is.
+  pub readonly knot: Knot,
+  // Without this thread, it lies flat in the layout `solution`. Other snips may work too.
+  pub readonly culprit: Thread,
+  pub readonly solution: Layout,
+}
+  claim is_tied(@knot, @threads)
+  claim @threads.has(@culprit) and is_flat(without(@threads, @culprit), @solution)
+  claim every spot in @solution { forehead.has(spot) }
+  claim every thread in @threads {
+    thread.to < @bead_count and @threads.count(other => other == thread) == 1
+  }
+
+pub fn without(threads: [Thread], snipped: Thread?) -> List<Thread> {
+  threads.filter(thread => thread != snipped)
+}
+
+// Returns none unless the evidence holds up.
+pub fn Web.checked(
+  bead_count: BeadCount,
+  threads: [Thread],
+  knot: Knot,
+  culprit: Thread,
+  solution: Layout,
+) -> Web? {
+  is_fair = knot.is_in(threads)
+    and threads.has(culprit)
+    and find_crossings(without(threads, culprit), solution).is_empty()
+    and solution.all(forehead.has)
+    and threads.all(
+      thread => thread.to < bead_count and threads.count(other => other == thread) == 1
+    )
+  if is_fair { Web { bead_count, threads, knot, culprit, solution } } else { none }
+}
+
+pub fn Web.beads(self) -> List<Bead> { crossings.beads(@bead_count) }
+
+pub proof fn no_web_lies_flat_as_dealt(web: Web, layout: Layout) {
+  claim not is_flat(web.threads, layout)
+
+  knot.knot_never_lies_flat(web.knot, web.threads, layout)
+}
+
+// The first hint relies on this.
+pub proof fn only_a_snip_in_the_knot_works(web: Web, snipped: Thread, layout: Layout) {
+  require not web.knot.has(snipped)
+  claim not is_flat(without(web.threads, snipped), layout)
+
+  knot.knot_outlasts_other_snips(web.knot, web.threads, snipped, without(web.threads, snipped))
+  knot.knot_never_lies_flat(web.knot, without(web.threads, snipped), layout)
+}
