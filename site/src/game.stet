@@ -1,0 +1,78 @@
+// The moves: drag a bead, snip a thread, or tie it back.
+import ./crossings { Bead, Crossing, Layout, Thread, find_crossings, is_flat }
+import ./forehead
+import ./geometry { Point }
+import ./web { Web, without }
+
+// `snipped` has room for one thread, so there's no way to hold a game in which two are cut.
+pub type Game { pub readonly web: Web, pub readonly layout: Layout, pub readonly snipped: Thread? }
+  claim if @snipped is some(thread) { @web.threads.has(thread) }
+
+pub fn Game.new(take web: Web, layout: Layout) -> Game {
+  claim result.snipped is none
+
+  Game { web, layout, snipped: none }
+}
+
+// The threads that are still whole.
+pub fn Game.threads(self) -> List<Thread> {
+  claim every thread: Thread {
+    result.has(thread) == (@web.threads.has(thread) and thread != @snipped)
+  }
+
+  without(@web.threads, @snipped)
+}
+
+pub fn Game.crossings(self) -> List<Crossing> { find_crossings(@threads(), @layout) }
+
+// It doesn't matter which thread was snipped.
+pub fn Game.is_won(self) -> Bool {
+  claim result == is_flat(without(@web.threads, @snipped), @layout)
+
+  @crossings().is_empty()
+}
+
+pub fn Game.move(edit self, bead: Bead, to: Point) {
+  claim if forehead.has(to) { @layout[bead] == to }
+  claim every other: Bead { other == bead or @layout[other] == (old @layout)[other] }
+  claim identical(@web, old @web) and @snipped == old @snipped
+
+  @layout[bead] = forehead.pull_inside(to)
+}
+
+// Does nothing if a thread is already cut.
+pub fn Game.snip(edit self, thread: Thread) {
+  claim if old @snipped is none and @web.threads.has(thread) {
+    @snipped == thread
+  } else {
+    @snipped == old @snipped
+  }
+
+  claim identical(@web, old @web) and @layout == old @layout
+
+  if @snipped is none and @web.threads.has(thread) { @snipped = thread }
+}
+
+pub fn Game.tie_back(edit self) { @snipped = none }
+
+pub proof fn nobody_wins_without_snipping_the_knot(game: Game) {
+  require game.is_won()
+  claim game.snipped is some(thread) and game.web.knot.has(thread)
+
+  if game.snipped is some(thread) {
+    if not game.web.knot.has(thread) {
+      web.only_a_snip_in_the_knot_works(game.web, thread, game.layout)
+    }
+  } else {
+    web.no_web_lies_flat_as_dealt(game.web, game.layout)
+  }
+}
+
+// Wins by the player's own moves, which shows that no game is ever stuck.
+pub fn Game.solve(edit self) {
+  claim @is_won()
+
+  @tie_back()
+  @snip(@web.culprit)
+  for bead in 0..crossings.max_beads { @move(bead, @web.solution[bead]) }
+}

@@ -1,0 +1,20 @@
+import ./deal { deal }
+
+test "a second snip is refused until the first is tied back" {
+  var game = deal(8, 1)
+  (first, second) = (game.web.threads[0], game.web.threads[1])
+  game.snip(first)
+  game.snip(second)
+  expect game.threads() == game.web.threads[1..]
+  game.tie_back()
+  game.snip(second)
+  expect game.threads().has(first) and not game.threads().has(second)
+}
+
+test "a win is lost by tying the thread back, or by piling up two beads" {
+  var game = deal(10, 2)
+  game.solve()
+  expect game.is_won()
+  if each(true, false) { game.tie_back() } else { game.move(0, game.layout[1]) }
+  expect not game.is_won()
+}
