@@ -1,0 +1,19 @@
+.sky {
+  position: fixed;
+  inset: 0;
+  background: linear-gradient(#0d1233, #1b2456 60%, #32397a);
+}
+
+.sky svg, .storm {
+  position: absolute;
+  inset: 0;
+  width: 100%;
+  height: 100%;
+}
+
+.sky circle { fill: #fff6dd; opacity: 0.55 }
+
+.storm { background: linear-gradient(#170f2bd0, #2f1740e8 55%, #552648) }
+
+.pillow { fill: #d9d3f2 }
+.pillow .behind { fill: #a79fd6 }

@@ -1,0 +1,17 @@
+import ./crossings { Thread }
+import ./play
+
+pub view Threads() {
+  for thread in play.game.threads() key (thread.from, thread.to) { <OneThread thread={thread}/> }
+}
+
+view OneThread(thread: Thread) {
+  (from, to) = (play.game.layout[thread.from], play.game.layout[thread.to])
+
+  <path
+    id="thread-{thread.from}-{thread.to}"
+    class="thread"
+    class.crossed={play.crossings.any(pair => pair.first == thread or pair.second == thread)}
+    d="M{from.x} {from.y}L{to.x} {to.y}"
+  />
+}
