@@ -1,6 +1,6 @@
 import ./crossings { Bead }
 import ./play
-import ./position { Position }
+import ./pointer
 
 // Stepping by five twelfths of the color wheel keeps the first few hues far apart.
 pub fn hue(bead: Bead) -> Int { (200 + 150 * bead) % 360 }
@@ -10,10 +10,37 @@ pub view Beads() {
 }
 
 view OneBead(bead: Bead) {
-  spot = Position.of(play.game.layout[bead])
+  spot = play.spot_of(bead)
 
-  <g id="bead-{bead}" class="bead" style.--hue={hue(bead)} transform="translate({spot.x} {spot.y})">
+  <g
+    id="bead-{bead}"
+    class="bead"
+    class.touched={pointer.bead == bead}
+    style.--hue={hue(bead)}
+    transform="translate({spot.x} {spot.y})"
+    tabindex="0"
+    role="application"
+    aria-roledescription="bead, which the arrow keys move"
+    aria-label="Bead {bead + 1}"
+    on.keydown={nudge(bead, event)}
+  >
+    <circle class="halo" r="29"/>
     <circle class="glass" r="18"/>
     <ellipse class="shine" cx="-5" cy="-7" rx="6" ry="4"/>
   </g>
+}
+
+fn nudge(bead: Bead, event: KeyEvent) {
+  if event.ctrl or event.alt or event.meta { return }
+  step = if event.shift { 1.0 } else { 12.0 }
+  (across, down) = match event.key {
+    "ArrowLeft" => (-step, 0.0)
+    "ArrowRight" => (step, 0.0)
+    "ArrowUp" => (0.0, -step)
+    "ArrowDown" => (0.0, step)
+    else => return
+  }
+
+  event.prevent_default()
+  play.move(bead, play.spot_of(bead).shifted(across, down))
 }

@@ -1,12 +1,45 @@
 // The game that's being played, and all that the player can do to it.
 import router
+import ./crossings { Bead }
 import ./deal { deal }
+import ./position { Position }
+
+// `grip` is how far the bead's middle is from the pointer, so that it doesn't jump when it's taken.
+pub data Hold { bead: Bead, pointer: Int, grip: Position }
 
 pub var game = deal(8, first_seed())
+pub var hold: Hold? = none
+pub var crossings_as_dealt = @game.crossings().size
 
 pub live crossings = @game.crossings()
 
 // An address such as /?web=7 always opens with the same web.
 fn first_seed() -> Int {
   router.query("web")?.to_int() else Random.below(1_000_000_000)
+}
+
+pub fn spot_of(bead: Bead) -> Position { Position.of(@game.layout[bead]) }
+
+// One bead is held at a time, so a stray second finger does nothing.
+pub fn pick_up(bead: Bead, pointer: Int, at: Position) {
+  if @hold is not none { return }
+  @hold = Hold { bead, pointer, grip: spot_of(bead).shifted(-at.x, -at.y) }
+}
+
+pub fn drag(pointer: Int, to: Position) {
+  if @hold is some(hold) and hold.pointer == pointer {
+    move(hold.bead, to.shifted(hold.grip.x, hold.grip.y))
+  }
+}
+
+pub fn put_down() { @hold = none }
+
+pub fn move(bead: Bead, to: Position) { @game.move(bead, to.rounded()) }
+
+// A button that's let go in another window is never reported.
+task put_down_on_leaving {
+  loop {
+    await Window.wait_for(["blur"])
+    put_down()
+  }
 }

@@ -26,3 +26,7 @@ pub fn Position.distance_to_segment(self, a: Position, b: Position) -> F64 {
   share = ((@x - a.x) * across + (@y - a.y) * down) / (across * across + down * down)
   @distance_to(a.toward(b, share.clamp(0.0, 1.0)))
 }
+
+pub fn Position.shifted(self, across: F64, down: F64) -> Position {
+  Position { x: @x + across, y: @y + down }
+}

@@ -2,7 +2,15 @@
   display: block;
   width: 100%;
   overflow: visible;
+  touch-action: none;
   user-select: none;
   -webkit-user-select: none;
   -webkit-tap-highlight-color: transparent;
 }
+
+.over-bead { cursor: grab }
+.holding { cursor: grabbing }
+
+.marks { pointer-events: none }
+.mark circle { fill: #fff3c9; stroke: #c7283f; stroke-width: 2.5 }
+.mark text { fill: #8e1428; font-size: 13px; font-weight: 700; text-anchor: middle }

@@ -1,23 +1,56 @@
 // The picture, from back to front.
 import ./beads { Beads }
 import ./face { Face }
+import ./marks { mark_crossings }
+import ./mood
+import ./play
+import ./pointer
 import ./position { Position }
 import ./sky { Pillow }
 import ./threads { Threads }
 
 const width = 800.0
 const height = 860.0
+const middle_of_web = Position { x: 400.0, y: 300.0 }
+
+fn place_of(event: PointerEvent) -> Position {
+  Position { x: event.x * width / event.width, y: event.y * width / event.width }
+}
 
 pub view Stage() {
+  live looking_at = pointer.bead.map(bead => play.spot_of(bead)) else middle_of_web
+
   <svg
     id="stage"
+    class.over-bead={pointer.bead is not none}
+    class.holding={play.hold is not none}
     viewBox="0 0 {width} {height}"
     role="group"
     aria-label="A web of worries on the moon's forehead"
+    on.pointerdown={if event.button == 0 { pointer.press(event.id, place_of(event)) }}
+    on.pointermove={pointer.move(event.id, place_of(event))}
+    on.pointerup={pointer.lift(event.id)}
+    on.pointercancel={pointer.lift(event.id)}
+    on.pointerleave={pointer.leave()}
   >
-    <Face tension={1.0} sleep={0.0} looking_at={Position { x: 400.0, y: 300.0 }}/>
+    <Face tension={mood.tension} sleep={0.0} looking_at={@looking_at}/>
     <Pillow/>
     <Threads/>
     <Beads/>
+    <Marks/>
   </svg>
+}
+
+// These are drawn last, so that no bead ever covers one.
+view Marks() {
+  <g class="marks" aria-hidden="true">
+    for at, mark in mark_crossings(play.crossings, play.game.layout) key at {
+      <g class="mark" transform="translate({mark.spot.x} {mark.spot.y})">
+        <circle
+          r={if mark.count > 1 { 11.0 } else if play.crossings.size > 5 { 4.5 } else { 7.0 }}
+        />
+        if mark.count > 1 { <text y="4.5">"{mark.count}"</text> }
+      </g>
+    }
+  </g>
 }

@@ -7,3 +7,4 @@
 }
 
 .thread.crossed { stroke: #8e2f52 }
+.thread.tugged { stroke-width: 6 }

@@ -1,5 +1,6 @@
 import ./crossings { Thread }
 import ./play
+import ./pointer
 
 pub view Threads() {
   for thread in play.game.threads() key (thread.from, thread.to) { <OneThread thread={thread}/> }
@@ -12,6 +13,7 @@ view OneThread(thread: Thread) {
     id="thread-{thread.from}-{thread.to}"
     class="thread"
     class.crossed={play.crossings.any(pair => pair.first == thread or pair.second == thread)}
+    class.tugged={pointer.bead is some(bead) and thread.holds(bead)}
     d="M{from.x} {from.y}L{to.x} {to.y}"
   />
 }

@@ -1,0 +1,64 @@
+import test_tabs { css, wait }
+import ./geometry { Point }
+import ./helpers {
+  dealt, drag_bead, drawn_layout, drawn_spot, expect_true_count, open_game, point_to, shown_count,
+  stage,
+}
+
+with test_tabs
+
+test "a bead follows the pointer without jumping to it, and stays where it's let go" {
+  (tab, start) = (open_game(), dealt.layout[0])
+  expect_true_count(tab)
+  point_to(tab, Point { x: start.x + 10, y: start.y - 5 })
+  tab.pointer_down()
+  point_to(tab, Point { x: 410, y: 295 })
+  tab.pointer_up()
+  point_to(tab, Point { x: 450, y: 350 })
+  expect drawn_spot(tab, 0) == Point { x: 400, y: 300 }
+  expect drawn_layout(tab)[1..] == dealt.layout[1..]
+  expect_true_count(tab)
+}
+
+test "a bead can't be dragged over the eyes" {
+  tab = open_game()
+  drag_bead(tab, 2, Point { x: 380, y: 700 })
+  expect drawn_spot(tab, 2) == Point { x: 380, y: 470 }
+}
+
+test "piling every bead on one spot makes every pair of threads cross" {
+  tab = open_game()
+  for bead in dealt.web.beads() { drag_bead(tab, bead, Point { x: 400, y: 300 }) }
+  expect tab.count(css(".thread.crossed")) == 17 and shown_count(tab) == 17 * 16 / 2
+  expect tab.texts(css(".mark")) == ["136"]
+
+  // The pile comes apart from the top.
+  drag_bead(tab, 0, Point { x: 200, y: 300 })
+  expect drawn_spot(tab, 7) == Point { x: 200, y: 300 }
+}
+
+test "the arrow keys move a bead, and finely with Shift" {
+  (tab, start) = (open_game(), dealt.layout[0])
+  tab.press_in(css("#bead-0"), "down")
+  tab.press("shift+right")
+  expect drawn_spot(tab, 0) == Point { x: start.x + 1, y: start.y + 12 }
+}
+
+test "a second finger neither takes a bead nor drops the first one's" {
+  (tab, first, second) = (open_game(), dealt.layout[0], dealt.layout[1])
+  tab.finger_down(stage(), F64(first.x), F64(first.y))
+  tab.finger_down(stage(), F64(second.x), F64(second.y), finger: 2)
+  tab.finger_move(stage(), 300.0, 250.0, finger: 2)
+  tab.finger_up(finger: 2)
+  expect drawn_layout(tab) == dealt.layout
+  tab.finger_move(stage(), 400.0, 300.0)
+  expect drawn_spot(tab, 0) == Point { x: 400, y: 300 }
+}
+
+test "an interrupted touch puts its bead down" {
+  (tab, start) = (open_game(), dealt.layout[0])
+  tab.finger_down(stage(), F64(start.x), F64(start.y))
+  tab.cancel_touch()
+  drag_bead(tab, 1, Point { x: 400, y: 300 })
+  expect drawn_spot(tab, 0) == start and drawn_spot(tab, 1) == Point { x: 400, y: 300 }
+}

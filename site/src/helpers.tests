@@ -1,0 +1,59 @@
+// These read the web back from what the page has drawn, and play it by the pointer.
+import test_tabs { BrowserTab, css, open_tab }
+import ./crossings { Bead, Layout, Thread, find_crossings }
+import ./deal { deal }
+import ./geometry { Point }
+
+pub const dealt = deal(8, 7)
+
+pub fn stage() -> Text { css("#stage") }
+
+pub fn open_game() -> BrowserTab { open_tab("/?web=7") }
+
+pub fn thread_target(thread: Thread) -> Text { css("#thread-{thread.from}-{thread.to}") }
+
+pub fn drawn_spot(tab: BrowserTab, bead: Bead) -> Point {
+  transform = tab.attribute(css("#bead-{bead}"), "transform") else panic("the bead has no place")
+  numbers = transform
+    .replace("translate(", "")
+    .replace(")", "")
+    .words()
+    .list()
+    .filter_map(word => word.to_int())
+  Point { x: numbers[0], y: numbers[1] }
+}
+
+pub fn drawn_layout(tab: BrowserTab) -> Layout {
+  var layout = dealt.layout
+  for bead in dealt.web.beads() { layout[bead] = drawn_spot(tab, bead) }
+  layout
+}
+
+pub fn drawn_threads(tab: BrowserTab) -> List<Thread> {
+  dealt.web.threads.filter(thread => tab.count(thread_target(thread)) == 1)
+}
+
+pub fn shown_count(tab: BrowserTab) -> Int {
+  tab.texts(css("#count"))[0].cut(' ').0.to_int() else panic("the count isn't a number")
+}
+
+// The figure and the marks both have to agree with the web as it's drawn.
+pub fn expect_true_count(tab: BrowserTab) {
+  expected = find_crossings(drawn_threads(tab), drawn_layout(tab)).size
+  numbered = tab.texts(css(".mark text")).filter_map(text => text.to_int())
+  expect shown_count(tab) == expected
+  expect tab.count(css(".mark")) - numbered.size + numbered.sum() == expected
+}
+
+pub fn point_to(tab: BrowserTab, spot: Point) { tab.point_at(stage(), F64(spot.x), F64(spot.y)) }
+
+pub fn carry_bead(tab: BrowserTab, bead: Bead, to: Point) {
+  point_to(tab, drawn_spot(tab, bead))
+  tab.pointer_down()
+  point_to(tab, to)
+}
+
+pub fn drag_bead(tab: BrowserTab, bead: Bead, to: Point) {
+  carry_bead(tab, bead, to)
+  tab.pointer_up()
+}
