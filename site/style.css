@@ -18,6 +18,23 @@ html, body {
   color: #f4efff;
 }
 
+button {
+  min-height: 2.9rem;
+  padding-inline: 1.25rem;
+  border: 1px solid #ffffff47;
+  border-radius: 2rem;
+  background: #ffffff12;
+  box-shadow: none;
+  color: inherit;
+  font-size: 1rem;
+}
+
+button:hover { background: #ffffff26 }
+button.primary { border-color: transparent; background: var(--moonlight); color: #2e1c3a; font-weight: 600 }
+button.primary:hover { background: #fff4d6 }
+button.ghost { padding-inline: 0.7rem; border: 0; background: none; color: var(--mist); font-size: 0.9rem }
+button.ghost:hover { color: #fff }
+
 @media (prefers-reduced-motion: reduce) {
   * {
     animation: none !important;

@@ -1,7 +1,9 @@
 import ./mood
 import ./panel { Panel }
+import ./play
 import ./sky { Sky }
 import ./stage { Stage }
+import ./worry_form { WorryForm }
 
 view Page() {
   <div class="night dark">
@@ -9,7 +11,9 @@ view Page() {
     <main>
       <h1>"Let One " <em>"Worry"</em> " Go"</h1>
       <div class="picture"><Stage/></div>
-      <div class="panel"><Panel/></div>
+      <div class="panel">
+        if play.is_writing { <WorryForm/> } else { <Panel/> }
+      </div>
     </main>
   </div>
 }

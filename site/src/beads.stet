@@ -1,12 +1,30 @@
 import ./crossings { Bead }
+import ./labels { place_labels }
 import ./play
 import ./pointer
+import ./worries
 
 // Stepping by five twelfths of the color wheel keeps the first few hues far apart.
 pub fn hue(bead: Bead) -> Int { (200 + 150 * bead) % 360 }
 
 pub view Beads() {
-  for bead in play.game.web.beads() { <OneBead bead={bead}/> }
+  all = play.game.web.beads()
+
+  for bead, place in place_labels(
+    all.map(bead => play.spot_of(bead)),
+    all.map(bead => worries.name(bead)),
+  )
+      key bead {
+    spot = play.spot_of(bead)
+
+    // A label keeps up with its bead, and only glides when it changes sides.
+    <g transform="translate({spot.x} {spot.y})" aria-hidden="true">
+      <text class="label" style.translate="{place.x - spot.x}px {place.y - spot.y}px">
+        {worries.name(bead)}
+      </text>
+    </g>
+  }
+  for bead in all { <OneBead bead={bead}/> }
 }
 
 view OneBead(bead: Bead) {
@@ -21,7 +39,7 @@ view OneBead(bead: Bead) {
     tabindex="0"
     role="application"
     aria-roledescription="bead, which the arrow keys move"
-    aria-label="Bead {bead + 1}"
+    aria-label={worries.name(bead)}
     on.keydown={nudge(bead, event)}
   >
     <circle class="halo" r="29"/>

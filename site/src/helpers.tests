@@ -8,7 +8,11 @@ pub const dealt = deal(8, 7)
 
 pub fn stage() -> Text { css("#stage") }
 
-pub fn open_game() -> BrowserTab { open_tab("/?web=7") }
+pub fn open_game() -> BrowserTab {
+  tab = open_tab("/?web=7")
+  tab.click("Start untangling")
+  tab
+}
 
 pub fn thread_target(thread: Thread) -> Text { css("#thread-{thread.from}-{thread.to}") }
 

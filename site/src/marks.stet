@@ -5,7 +5,7 @@ import ./position { Position }
 
 pub data Mark { spot: Position, count: Int }
 
-const merging_distance = 9.0
+const merging_distance = 11.0
 
 pub fn mark_crossings(found: [Crossing], layout: Layout) -> List<Mark> {
   claim result.sum(mark => mark.count) == found.size

@@ -3,20 +3,32 @@ import router
 import ./crossings { Bead }
 import ./deal { deal }
 import ./position { Position }
+import ./web { BeadCount }
 
 // `grip` is how far the bead's middle is from the pointer, so that it doesn't jump when it's taken.
 pub data Hold { bead: Bead, pointer: Int, grip: Position }
 
 pub var game = deal(8, first_seed())
+pub var is_writing = true
 pub var hold: Hold? = none
 pub var crossings_as_dealt = @game.crossings().size
 
 pub live crossings = @game.crossings()
 
 // An address such as /?web=7 always opens with the same web.
-fn first_seed() -> Int {
-  router.query("web")?.to_int() else Random.below(1_000_000_000)
+fn first_seed() -> Int { router.query("web")?.to_int() else random_seed() }
+
+fn random_seed() -> Int { Random.below(1_000_000_000) }
+
+pub fn deal_again(bead_count: BeadCount) {
+  @game = deal(bead_count, random_seed())
+  @crossings_as_dealt = @crossings.size
+  @hold = none
 }
+
+pub fn begin() { @is_writing = false }
+
+pub fn edit_worries() { @is_writing = true }
 
 pub fn spot_of(bead: Bead) -> Position { Position.of(@game.layout[bead]) }
 
@@ -34,7 +46,10 @@ pub fn drag(pointer: Int, to: Position) {
 
 pub fn put_down() { @hold = none }
 
-pub fn move(bead: Bead, to: Position) { @game.move(bead, to.rounded()) }
+pub fn move(bead: Bead, to: Position) {
+  begin()
+  @game.move(bead, to.rounded())
+}
 
 // A button that's let go in another window is never reported.
 task put_down_on_leaving {

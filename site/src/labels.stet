@@ -1,0 +1,51 @@
+// Finds each bead's name a place where it covers as little as it can.
+import ./position { Position }
+
+// These suit the largest type that beads.css uses.
+const letter_width = 11.5
+const line_height = 28.0
+const bead_width = 44.0
+
+const stage_width = 800.0
+const middle_height = 290.0
+
+data Area { middle: Position, width: F64, height: F64 }
+
+// Returns the middle of each label.
+pub fn place_labels(spots: [Position], names: [Text]) -> List<Position> {
+  var taken = spots.map(spot => Area { middle: spot, width: bead_width, height: bead_width })
+  for bead, spot in spots {
+    best =
+      choices(spot, width_of(names[bead])).min_by(area => taken.sum(other => shared(area, other)))
+    taken.push(best else panic("a label has no choices"))
+  }
+
+  taken[spots.size..].map(area => area.middle)
+}
+
+// East Asian characters and emoji come late in Unicode, and are about twice as wide as the rest.
+fn width_of(name: Str) -> F64 {
+  var letters = 0.0
+  for letter in name.chars {
+    letters += if letter >= '⺀' { 2.2 } else { 1.0 }
+  }
+
+  min(letters * letter_width, stage_width)
+}
+
+// The first choices face away from the middle of the web, where there are fewer threads.
+fn choices(spot: Position, width: F64) -> List<Area> {
+  outward = (bead_width + line_height) / (if spot.y < middle_height { -2.0 } else { 2.0 })
+  aside = (bead_width + width) / (if spot.x < stage_width / 2.0 { -2.0 } else { 2.0 })
+  shifts = [(0.0, outward), (aside / 2.0, outward), (aside, 0.0), (0.0, -outward), (-aside, 0.0)]
+  shifts.map(((across, down)) => {
+    x = (spot.x + across).clamp(width / 2.0, stage_width - width / 2.0)
+    Area { middle: Position { x, y: spot.y + down }, width, height: line_height }
+  })
+}
+
+fn shared(one: Area, other: Area) -> F64 {
+  across = (one.width + other.width) / 2.0 - (one.middle.x - other.middle.x).abs()
+  down = (one.height + other.height) / 2.0 - (one.middle.y - other.middle.y).abs()
+  max(across, 0.0) * max(down, 0.0)
+}

@@ -1,0 +1,53 @@
+// The first panel, where the player types over as many made-up worries as they like.
+import ./beads { hue }
+import ./play
+import ./web { BeadCount }
+import ./worries
+
+table Load   | label: Str   | bead_count: BeadCount {
+  little     | "A little"   | 8
+  lot        | "A lot"      | 10
+  everything | "Everything" | 12
+}
+
+pub view WorryForm() {
+  <form on.submit={play.begin()}>
+    <p>"The moon can’t sleep. Untangle its worries, and find the one thread that has to go."</p>
+    <div role="group" aria-labelledby="question">
+      <h2 id="question">"What’s on your mind?"</h2>
+      <small>"Type over a few, or keep these. Nothing is saved or sent."</small>
+      <div class="worries">
+        for bead in play.game.web.beads() {
+          <span class="worry" style.--hue={hue(bead)}>
+            <input
+              aria-label="Worry {bead + 1}"
+              autocomplete="off"
+              maxlength={worries.longest}
+              placeholder={worries.made_up[bead]}
+              value={worries.typed[bead]}
+              on.input={worries.write(bead, value)}
+              on.keydown.enter.prevent={Window.focus(
+                if bead + 1 < play.game.web.bead_count { "worry-{bead + 1}" } else { "begin" }
+              )}
+              id="worry-{bead}"
+            />
+          </span>
+        }
+      </div>
+    </div>
+    <div class="loads" role="group" aria-label="How much is on your mind">
+      for load in Load.all {
+        <button
+          type="button"
+          aria-pressed={play.game.web.bead_count == load.bead_count}
+          on.click={
+            if play.game.web.bead_count != load.bead_count { play.deal_again(load.bead_count) }
+          }
+        >
+          {load.label}
+        </button>
+      }
+    </div>
+    <button id="begin" class="primary">"Start untangling"</button>
+  </form>
+}

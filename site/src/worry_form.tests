@@ -1,0 +1,54 @@
+import test_tabs { css, open_tab }
+import ./helpers { dealt, drag_bead, drawn_layout, drawn_spot }
+import ./geometry { Point }
+
+with test_tabs
+
+test "typed worries replace made-up ones on the beads, and blank ones don't" {
+  tab = open_tab("/")
+  made_up = tab.texts(css(".label"))
+  expect Set.of(made_up).size == 8
+  expect tab.attribute("Worry 4", "placeholder") == made_up[3]
+  tab.type("Worry 1", "  the <b>exam</b> ")
+  tab.type("Worry 2", "   ")
+  tab.type("Worry 3", "引っ越し")
+  tab.click("Start untangling")
+  expect tab.texts(css(".label"))[..3] == ["the <b>exam</b>", made_up[1], "引っ越し"]
+  expect tab.texts(css(".label"))[3..] == made_up[3..]
+}
+
+test "Enter goes on to the next worry" {
+  tab = open_tab("/")
+  tab.press_in("Worry 1", "enter")
+  expect tab.is_focused("Worry 2")
+  tab.press_in("Worry 8", "enter")
+  expect tab.is_focused("Start untangling")
+}
+
+test "worries are never saved" {
+  tab = open_tab("/")
+  tab.type("Worry 1", "a secret")
+  tab.click("Start untangling")
+  expect tab.stored_keys(:local).is_empty()
+    and tab.stored_keys(:session).is_empty()
+    and tab.address() == "/"
+  tab.reload()
+  expect tab.value("Worry 1") == ""
+}
+
+test "a heavier load has more beads, and keeps what was typed" {
+  tab = open_tab("/?web=7")
+  tab.type("Worry 2", "the move")
+  tab.click("A little")
+  expect drawn_layout(tab) == dealt.layout
+  tab.click("Everything")
+  expect tab.count(css(".bead")) == 12 and tab.count(css("input")) == 12
+  tab.click("A lot")
+  expect tab.count(css(".bead")) == 10 and tab.texts(css(".label"))[1] == "the move"
+}
+
+test "dragging a bead starts the game without the form" {
+  tab = open_tab("/?web=7")
+  drag_bead(tab, 0, Point { x: 400, y: 300 })
+  expect tab.is_visible(css("#count")) and drawn_spot(tab, 0) == Point { x: 400, y: 300 }
+}
