@@ -6,14 +6,14 @@ import ./stage { Stage }
 import ./worry_form { WorryForm }
 
 view Page() {
-  <div class="night dark">
+  <div class="night dark" on.keydown.escape={play.put_scissors_away()}>
     <Sky tension={mood.tension}/>
     <main>
       <h1>"Let One " <em>"Worry"</em> " Go"</h1>
-      <div class="picture"><Stage/></div>
       <div class="panel">
         if play.is_writing { <WorryForm/> } else { <Panel/> }
       </div>
+      <div class="picture"><Stage/></div>
     </main>
   </div>
 }

@@ -3,6 +3,7 @@ import test_tabs { BrowserTab, css, open_tab }
 import ./crossings { Bead, Layout, Thread, find_crossings }
 import ./deal { deal }
 import ./geometry { Point }
+import ./position { Position }
 
 pub const dealt = deal(8, 7)
 
@@ -60,4 +61,38 @@ pub fn carry_bead(tab: BrowserTab, bead: Bead, to: Point) {
 pub fn drag_bead(tab: BrowserTab, bead: Bead, to: Point) {
   carry_bead(tab, bead, to)
   tab.pointer_up()
+}
+
+// The point of a thread that's farthest from all the others.
+pub fn clear_point(tab: BrowserTab, thread: Thread) -> Point {
+  spots = drawn_layout(tab).map(Position.of)
+  others = dealt.web.threads.filter(other => other != thread)
+  along =
+    List.filled_by(13, step => spots[thread.from].toward(spots[thread.to], 0.2 + F64(step) / 20.0))
+  clearest = along.max_by(
+    spot => others
+        .map(
+          other => spot.distance_to_segment(spots[other.from], spots[other.to])
+            .to_int_clamped(0, 99)
+        )
+        .min()
+      else 0
+  )
+  clearest?.rounded() else panic("there are no points")
+}
+
+pub fn click_thread(tab: BrowserTab, thread: Thread) {
+  point_to(tab, clear_point(tab, thread))
+  tab.pointer_down()
+  tab.pointer_up()
+}
+
+pub fn snip(tab: BrowserTab, thread: Thread) {
+  tab.click("Snip a thread")
+  click_thread(tab, thread)
+}
+
+pub fn ends_of(tab: BrowserTab, thread: Thread) -> Text {
+  names = tab.texts(css(".label"))
+  "“{names[thread.from]}” and “{names[thread.to]}”"
 }

@@ -1,6 +1,45 @@
-// The words and buttons beside the picture.
+// The words and buttons beside the picture, during a game.
+import icons { Icon }
+import ./advice { advice }
 import ./play
 
 pub view Panel() {
-  <h2 id="count">{play.crossings.size.with_noun("crossing", "crossings")}</h2>
+  <section>
+    <h2 id="count" aria-live="polite" aria-atomic="true">
+      <b>"{play.crossings.size}"</b>
+      if play.crossings.size == 1 { " crossing" } else { " crossings" }
+    </h2>
+    <p role="status">{advice()}</p>
+    <div class="tools"><ScissorsButton/></div>
+    <footer>
+      <button class="ghost" on.click={play.deal_again(play.game.web.bead_count)}>"New web"</button>
+      <button class="ghost" on.click={play.edit_worries()}>"Change worries"</button>
+    </footer>
+  </section>
+}
+
+// This is one button throughout, so that it keeps the focus.
+view ScissorsButton() {
+  <button
+    class.primary={play.game.snipped is none and not play.has_scissors}
+    on.click={use_scissors()}
+  >
+    if play.game.snipped is not none {
+      <Icon name={icons.undo_2}/>"Tie it back"
+    } else if play.has_scissors {
+      <Icon name={icons.x}/>"Not yet"
+    } else {
+      <Icon name={icons.scissors}/>"Snip a thread"
+    }
+  </button>
+}
+
+fn use_scissors() {
+  if play.game.snipped is not none {
+    play.tie_back()
+  } else if play.has_scissors {
+    play.put_scissors_away()
+  } else {
+    play.take_scissors()
+  }
 }

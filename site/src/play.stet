@@ -1,6 +1,6 @@
 // The game that's being played, and all that the player can do to it.
 import router
-import ./crossings { Bead }
+import ./crossings { Bead, Thread }
 import ./deal { deal }
 import ./position { Position }
 import ./web { BeadCount }
@@ -10,6 +10,7 @@ pub data Hold { bead: Bead, pointer: Int, grip: Position }
 
 pub var game = deal(8, first_seed())
 pub var is_writing = true
+pub var has_scissors = false
 pub var hold: Hold? = none
 pub var crossings_as_dealt = @game.crossings().size
 
@@ -24,11 +25,15 @@ pub fn deal_again(bead_count: BeadCount) {
   @game = deal(bead_count, random_seed())
   @crossings_as_dealt = @crossings.size
   @hold = none
+  @has_scissors = false
 }
 
 pub fn begin() { @is_writing = false }
 
-pub fn edit_worries() { @is_writing = true }
+pub fn edit_worries() {
+  @is_writing = true
+  @has_scissors = false
+}
 
 pub fn spot_of(bead: Bead) -> Position { Position.of(@game.layout[bead]) }
 
@@ -50,6 +55,18 @@ pub fn move(bead: Bead, to: Position) {
   begin()
   @game.move(bead, to.rounded())
 }
+
+pub fn take_scissors() { @has_scissors = @game.snipped is none }
+
+pub fn put_scissors_away() { @has_scissors = false }
+
+pub fn snip(thread: Thread) {
+  if not @has_scissors { return }
+  @game.snip(thread)
+  put_scissors_away()
+}
+
+pub fn tie_back() { @game.tie_back() }
 
 // A button that's let go in another window is never reported.
 task put_down_on_leaving {

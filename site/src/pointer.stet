@@ -1,15 +1,37 @@
 // Turns the pointer's events into moves. It always acts on whatever is nearest, so targets can be
 // as large as a finger without one stealing a press that's meant for another.
-import ./crossings { Bead }
+import ./crossings { Bead, Thread }
 import ./play
 import ./position { Position }
 
-const bead_reach = 44.0
+const thread_reach = 26.0
+
+// With the scissors out, a bead leaves room to reach a short thread.
+live bead_reach = if play.has_scissors { 22.0 } else { 44.0 }
 
 // This is in the stage's coordinates.
 pub var spot: Position? = none
 
+// The pointer that's closing the scissors. They cut when it lifts, so a finger can slide to aim.
+var cutter: Int? = none
+
 pub live bead: Bead? = if play.hold is some(hold) { hold.bead } else { bead_near(@spot) }
+
+pub live thread: Thread? = if play.has_scissors and @bead is none {
+  thread_near(@spot)
+} else {
+  none
+}
+
+fn thread_near(place: Position?) -> Thread? {
+  at = try place
+  nearest = try play.game.threads().min_by(other => distance(at, other))
+  if distance(at, nearest) <= thread_reach { nearest } else { none }
+}
+
+fn distance(from: Position, to: Thread) -> F64 {
+  from.distance_to_segment(play.spot_of(to.from), play.spot_of(to.to))
+}
 
 fn bead_near(place: Position?) -> Bead? {
   at = try place
@@ -17,12 +39,12 @@ fn bead_near(place: Position?) -> Bead? {
   // Of beads in a pile, the last is on top.
   nearest =
     try play.game.web.beads().reversed().min_by(other => at.distance_to(play.spot_of(other)))
-  if at.distance_to(play.spot_of(nearest)) <= bead_reach { nearest } else { none }
+  if at.distance_to(play.spot_of(nearest)) <= @bead_reach { nearest } else { none }
 }
 
 pub fn press(id: Int, at: Position) {
   @spot = at
-  if @bead is some(bead) { play.pick_up(bead, id, at) }
+  if @bead is some(bead) { play.pick_up(bead, id, at) } else { @cutter = id }
 }
 
 pub fn move(id: Int, to: Position) {
@@ -31,6 +53,12 @@ pub fn move(id: Int, to: Position) {
 }
 
 pub fn lift(id: Int) {
+  if @cutter == id and @thread is some(thread) { play.snip(thread) }
+  cancel(id)
+}
+
+pub fn cancel(id: Int) {
+  if @cutter == id { @cutter = none }
   if play.hold?.pointer == id { play.put_down() }
 }
 

@@ -8,6 +8,7 @@
   -webkit-tap-highlight-color: transparent;
 }
 
+.snipping { cursor: url(/scissors.svg) 16 16, crosshair }
 .over-bead { cursor: grab }
 .holding { cursor: grabbing }
 

@@ -22,6 +22,7 @@ pub view Stage() {
 
   <svg
     id="stage"
+    class.snipping={play.has_scissors}
     class.over-bead={pointer.bead is not none}
     class.holding={play.hold is not none}
     viewBox="0 0 {width} {height}"
@@ -30,7 +31,7 @@ pub view Stage() {
     on.pointerdown={if event.button == 0 { pointer.press(event.id, place_of(event)) }}
     on.pointermove={pointer.move(event.id, place_of(event))}
     on.pointerup={pointer.lift(event.id)}
-    on.pointercancel={pointer.lift(event.id)}
+    on.pointercancel={pointer.cancel(event.id)}
     on.pointerleave={pointer.leave()}
   >
     <Face tension={mood.tension} sleep={0.0} looking_at={@looking_at}/>

@@ -1,19 +1,60 @@
-import ./crossings { Thread }
+import math { tau }
+import ./crossings { Bead, Thread }
 import ./play
 import ./pointer
+import ./worries
 
 pub view Threads() {
+  if play.game.snipped is some(cut) {
+    <LooseEnd bead={cut.from} lost={cut.to}/>
+    <LooseEnd bead={cut.to} lost={cut.from}/>
+  }
   for thread in play.game.threads() key (thread.from, thread.to) { <OneThread thread={thread}/> }
 }
 
 view OneThread(thread: Thread) {
   (from, to) = (play.game.layout[thread.from], play.game.layout[thread.to])
+  line = "M{from.x} {from.y}L{to.x} {to.y}"
 
+  // This button is for keyboards and screen readers. The pointer finds its own thread.
+  if play.has_scissors {
+    <path
+      class="aim"
+      class.aimed={pointer.thread == thread}
+      d={line}
+      role="button"
+      tabindex="0"
+      aria-label="Snip between {worries.ends_of(thread)}"
+      on.click={play.snip(thread)}
+      on.keydown={snip_by_key(thread, event)}
+    />
+  }
   <path
     id="thread-{thread.from}-{thread.to}"
     class="thread"
     class.crossed={play.crossings.any(pair => pair.first == thread or pair.second == thread)}
     class.tugged={pointer.bead is some(bead) and thread.holds(bead)}
-    d="M{from.x} {from.y}L{to.x} {to.y}"
+    d={line}
   />
+}
+
+fn snip_by_key(thread: Thread, event: KeyEvent) {
+  if event.repeat or event.key is not "Enter" | " " { return }
+  event.prevent_default()
+  play.snip(thread)
+  Window.focus("bead-{thread.from}")
+}
+
+// What's left of the snipped thread at one bead, curling toward the bead that it lost.
+view LooseEnd(bead: Bead, lost: Bead) {
+  (from, to) = (play.spot_of(bead), play.spot_of(lost))
+  degrees = (to.y - from.y).atan2(to.x - from.x) * 360.0 / tau
+
+  <g transform="translate({from.x} {from.y}) rotate({degrees})">
+    <path
+      class="loose-end"
+      style.--stretch={from.distance_to(to) / 110.0}
+      d="M0 0H24c12 0 28 4 30 -6s-14 -12 -13 -3"
+    />
+  </g>
 }

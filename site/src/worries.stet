@@ -1,7 +1,7 @@
 // What each bead is called. Nothing that's typed is saved or sent anywhere.
 import random
 import unicode
-import ./crossings { Bead, max_beads }
+import ./crossings { Bead, Thread, max_beads }
 
 pub const longest = 24
 
@@ -26,3 +26,5 @@ pub fn name(bead: Bead) -> Text {
   own = unicode.trim(@typed[bead])
   if own.is_empty() { @made_up[bead] } else { own }
 }
+
+pub fn ends_of(thread: Thread) -> Text { "“{name(thread.from)}” and “{name(thread.to)}”" }

@@ -1,0 +1,19 @@
+section { display: grid; gap: 0.6rem }
+
+h2 { margin: 0; color: var(--mist); font-size: 1.3rem; font-weight: 400; line-height: 1.1 }
+h2 b { color: #fff; font-size: 2em; font-weight: 400; font-variant-numeric: lining-nums tabular-nums }
+
+/* The room for three lines keeps the buttons still as the advice changes. */
+p { min-height: 4.5em; margin: 0; color: var(--mist); line-height: 1.5; overflow-wrap: anywhere }
+
+.tools { display: grid; grid-auto-flow: column; grid-auto-columns: 1fr; gap: 0.6rem }
+.tools button { padding-inline: 0.5rem }
+
+footer { display: flex; flex-wrap: wrap; margin-inline: -0.7rem }
+
+@media (min-width: 900px) and (min-height: 560px) {
+  section { gap: 1.1rem; padding-top: 5svh }
+  h2 { font-size: 1.7rem }
+  h2 b { font-size: 3.4em }
+  p { font-size: 1.1rem }
+}

@@ -1,0 +1,84 @@
+import test_tabs { css, role }
+import ./geometry { Point }
+import ./helpers {
+  clear_point, click_thread, dealt, drag_bead, drawn_layout, drawn_threads, ends_of,
+  expect_true_count, open_game, point_to, snip, stage,
+}
+import ./web { without }
+
+with test_tabs
+
+const threads = dealt.web.threads
+
+test "the scissors cut the thread that they name, and no second one" {
+  tab = open_game()
+  click_thread(tab, threads[3])
+  expect drawn_threads(tab) == threads
+
+  tab.click("Snip a thread")
+  point_to(tab, clear_point(tab, threads[3]))
+  expect tab.is_visible("Snip between {ends_of(tab, threads[3])}?")
+  click_thread(tab, threads[3])
+  click_thread(tab, threads[9])
+  expect drawn_threads(tab) == without(threads, threads[3]) and tab.count(css(".loose-end")) == 2
+  expect_true_count(tab)
+}
+
+test "a thread can be tied back, and another cut in its place" {
+  tab = open_game()
+  snip(tab, threads[3])
+  tab.click("Tie it back")
+  expect drawn_threads(tab) == threads and tab.count(css(".loose-end")) == 0
+  snip(tab, threads[9])
+  expect drawn_threads(tab) == without(threads, threads[9])
+}
+
+test "the scissors can be put away, even in the middle of a cut" {
+  tab = open_game()
+  tab.click("Snip a thread")
+  tab.click("Not yet")
+  click_thread(tab, threads[3])
+  tab.click("Snip a thread")
+  point_to(tab, clear_point(tab, threads[3]))
+  tab.pointer_down()
+  tab.press("escape")
+  tab.pointer_up()
+  expect drawn_threads(tab) == threads and tab.is_visible("Snip a thread")
+}
+
+test "a miss, a drag and an interrupted touch cut nothing, but a tap does" {
+  tab = open_game()
+  tab.click("Snip a thread")
+  point_to(tab, Point { x: 400, y: 700 })
+  tab.pointer_down()
+  tab.pointer_up()
+  drag_bead(tab, 0, clear_point(tab, threads[9]))
+  spot = clear_point(tab, threads[12])
+  tab.finger_down(stage(), F64(spot.x), F64(spot.y))
+  tab.cancel_touch()
+  expect drawn_threads(tab) == threads
+
+  tab.finger_down(stage(), F64(spot.x), F64(spot.y))
+  tab.finger_up()
+  expect drawn_threads(tab) == without(threads, threads[12])
+}
+
+test "a thread can be snipped from the keyboard" {
+  tab = open_game()
+  tab.press_in("Snip a thread", "enter")
+  tab.press_in("Snip between {ends_of(tab, threads[5])}", "enter")
+  expect drawn_threads(tab) == without(threads, threads[5])
+  expect tab.is_focused(css("#bead-{threads[5].from}"))
+}
+
+test "changing the worries keeps the game, and a new web gives the snip back" {
+  tab = open_game()
+  snip(tab, threads[3])
+  tab.click("Change worries")
+  tab.type("Worry 1", "the move")
+  tab.click("Start untangling")
+  expect drawn_threads(tab) == without(threads, threads[3])
+  tab.click("New web")
+  expect tab.is_visible("Snip a thread") and drawn_layout(tab) != dealt.layout
+  expect tab.texts(css(".label"))[0] == "the move"
+}
