@@ -18,6 +18,8 @@ html, body {
   color: #f4efff;
 }
 
+h2 { font-family: var(--font-heading) }
+
 button {
   min-height: 2.9rem;
   padding-inline: 1.25rem;

@@ -1,3 +1,4 @@
+import ./farewell { Farewell }
 import ./mood
 import ./panel { Panel }
 import ./play
@@ -11,7 +12,13 @@ view Page() {
     <main>
       <h1>"Let One " <em>"Worry"</em> " Go"</h1>
       <div class="panel">
-        if play.is_writing { <WorryForm/> } else { <Panel/> }
+        if play.is_asleep and play.game.snipped is some(cut) {
+          <Farewell snipped={cut}/>
+        } else if play.is_writing {
+          <WorryForm/>
+        } else {
+          <Panel/>
+        }
       </div>
       <div class="picture"><Stage/></div>
     </main>

@@ -80,10 +80,10 @@ view HalfFace(side: F64, tension: F64, sleep: F64, looking_at: Position) {
 }
 
 fn brow(tension: F64) -> Text {
-  (inner_x, inner_y) = (blend(66.0, 40.0, tension), blend(560.0, 590.0, tension))
-  (arch, outer_y) = (blend(528.0, 552.0, tension), blend(574.0, 536.0, tension))
-  thickness = blend(5.0, 20.0, tension)
-  "M{inner_x} {inner_y - thickness}Q130 {arch - thickness} 208 {outer_y}Q130 {arch + 12.0} {inner_x} {inner_y}z"
+  (inner_x, inner_y) = (blend(66.0, 40.0, tension), blend(550.0, 590.0, tension))
+  (arch, outer_y) = (blend(532.0, 552.0, tension), blend(574.0, 536.0, tension))
+  thickness = blend(1.0, 20.0, tension)
+  "M{inner_x} {inner_y - thickness}Q130 {arch - thickness} 208 {outer_y}Q130 {arch + blend(4.0, 12.0, tension)} {inner_x} {inner_y}z"
 }
 
 fn upper_lid(tension: F64, sleep: F64) -> Text {

@@ -4,6 +4,7 @@ import ./crossings { Bead, Layout, Thread, find_crossings }
 import ./deal { deal }
 import ./geometry { Point }
 import ./position { Position }
+import ./web { without }
 
 pub const dealt = deal(8, 7)
 
@@ -63,22 +64,22 @@ pub fn drag_bead(tab: BrowserTab, bead: Bead, to: Point) {
   tab.pointer_up()
 }
 
-// The point of a thread that's farthest from all the others.
+// The point of a thread that's farthest from all the others, and isn't under a bead.
 pub fn clear_point(tab: BrowserTab, thread: Thread) -> Point {
-  spots = drawn_layout(tab).map(Position.of)
-  others = dealt.web.threads.filter(other => other != thread)
-  along =
-    List.filled_by(13, step => spots[thread.from].toward(spots[thread.to], 0.2 + F64(step) / 20.0))
-  clearest = along.max_by(
-    spot => others
-        .map(
-          other => spot.distance_to_segment(spots[other.from], spots[other.to])
-            .to_int_clamped(0, 99)
-        )
-        .min()
-      else 0
-  )
-  clearest?.rounded() else panic("there are no points")
+  spots = drawn_layout(tab)[..dealt.web.bead_count].map(Position.of)
+  var best = spots[thread.from], most_room = 0.0
+  for step in 1..20 {
+    spot = spots[thread.from].toward(spots[thread.to], F64(step) / 20.0)
+    if spots.any(bead => bead.distance_to(spot) < 30.0) { continue }
+    var room = 99.0
+    for other in without(dealt.web.threads, thread) {
+      room = min(room, spot.distance_to_segment(spots[other.from], spots[other.to]))
+    }
+
+    if room > most_room { (best, most_room) = (spot, room) }
+  }
+
+  best.rounded()
 }
 
 pub fn click_thread(tab: BrowserTab, thread: Thread) {
@@ -95,4 +96,8 @@ pub fn snip(tab: BrowserTab, thread: Thread) {
 pub fn ends_of(tab: BrowserTab, thread: Thread) -> Text {
   names = tab.texts(css(".label"))
   "“{names[thread.from]}” and “{names[thread.to]}”"
+}
+
+pub fn arrange(tab: BrowserTab, layout: Layout) {
+  for bead in dealt.web.beads() { drag_bead(tab, bead, layout[bead]) }
 }

@@ -16,6 +16,9 @@ pub var crossings_as_dealt = @game.crossings().size
 
 pub live crossings = @game.crossings()
 
+// A bead that's only passing through a winning spot doesn't end the game.
+pub live is_asleep = @hold is none and @game.is_won()
+
 // An address such as /?web=7 always opens with the same web.
 fn first_seed() -> Int { router.query("web")?.to_int() else random_seed() }
 
@@ -26,6 +29,11 @@ pub fn deal_again(bead_count: BeadCount) {
   @crossings_as_dealt = @crossings.size
   @hold = none
   @has_scissors = false
+}
+
+pub fn start_over() {
+  deal_again(@game.web.bead_count)
+  edit_worries()
 }
 
 pub fn begin() { @is_writing = false }
@@ -39,7 +47,7 @@ pub fn spot_of(bead: Bead) -> Position { Position.of(@game.layout[bead]) }
 
 // One bead is held at a time, so a stray second finger does nothing.
 pub fn pick_up(bead: Bead, pointer: Int, at: Position) {
-  if @hold is not none { return }
+  if @hold is not none or @is_asleep { return }
   @hold = Hold { bead, pointer, grip: spot_of(bead).shifted(-at.x, -at.y) }
 }
 
@@ -52,6 +60,7 @@ pub fn drag(pointer: Int, to: Position) {
 pub fn put_down() { @hold = none }
 
 pub fn move(bead: Bead, to: Position) {
+  if @is_asleep { return }
   begin()
   @game.move(bead, to.rounded())
 }

@@ -34,6 +34,7 @@ fn distance(from: Position, to: Thread) -> F64 {
 }
 
 fn bead_near(place: Position?) -> Bead? {
+  if play.is_asleep { return none }
   at = try place
 
   // Of beads in a pile, the last is on top.

@@ -17,3 +17,10 @@
 
 .pillow { fill: #d9d3f2 }
 .pillow .behind { fill: #a79fd6 }
+
+/* A star behind the words would read as punctuation. */
+.sky svg { mask: linear-gradient(#000 45%, #0002 58%) }
+
+@media (orientation: landscape) and (min-width: 600px) {
+  .sky svg { mask: radial-gradient(30% 48% at 22% 48%, #0001 70%, #000) }
+}

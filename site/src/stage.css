@@ -15,3 +15,12 @@
 .marks { pointer-events: none }
 .mark circle { fill: #fff3c9; stroke: #c7283f; stroke-width: 2.5 }
 .mark text { fill: #8e1428; font-size: 13px; font-weight: 700; text-anchor: middle }
+
+#stage.asleep { touch-action: auto }
+
+/* Four seconds in and six out is a pace that's restful to follow. */
+.asleep .moon { transform-origin: 400px 800px; animation: breathe 10s 5s ease-in-out infinite }
+
+@keyframes breathe {
+  40% { scale: 1.025 1.015 }
+}

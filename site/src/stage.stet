@@ -1,5 +1,6 @@
 // The picture, from back to front.
 import ./beads { Beads }
+import ./dream { Dream }
 import ./face { Face }
 import ./marks { mark_crossings }
 import ./mood
@@ -19,25 +20,35 @@ fn place_of(event: PointerEvent) -> Position {
 
 pub view Stage() {
   live looking_at = pointer.bead.map(bead => play.spot_of(bead)) else middle_of_web
+  live faded = mood.dream_between(0.5, 1.2)
 
   <svg
     id="stage"
+    class.asleep={play.is_asleep}
     class.snipping={play.has_scissors}
     class.over-bead={pointer.bead is not none}
     class.holding={play.hold is not none}
     viewBox="0 0 {width} {height}"
     role="group"
-    aria-label="A web of worries on the moon's forehead"
+    aria-label={
+      if play.is_asleep {
+        "The moon, fast asleep"
+      } else {
+        "A web of worries on the moon’s forehead"
+      }
+    }
     on.pointerdown={if event.button == 0 { pointer.press(event.id, place_of(event)) }}
     on.pointermove={pointer.move(event.id, place_of(event))}
     on.pointerup={pointer.lift(event.id)}
     on.pointercancel={pointer.cancel(event.id)}
     on.pointerleave={pointer.leave()}
   >
-    <Face tension={mood.tension} sleep={0.0} looking_at={@looking_at}/>
+    <g class="moon">
+      <Face tension={mood.tension} sleep={mood.dream_between(2.0, 4.5)} looking_at={@looking_at}/>
+      if play.is_asleep { <Dream/> } else { <Threads/> }
+    </g>
     <Pillow/>
-    <Threads/>
-    <Beads/>
+    if @faded < 1.0 { <g opacity={1.0 - @faded}><Beads/></g> }
     <Marks/>
   </svg>
 }
