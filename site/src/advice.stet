@@ -1,4 +1,5 @@
 // What the panel says about the game as it stands.
+import ./hints { first_misplaced }
 import ./play
 import ./pointer
 import ./worries
@@ -8,6 +9,7 @@ const nearly_flat = 3
 pub fn advice() -> Text {
   if play.crossings.is_empty() { return "Nothing crosses. You can let go now." }
   if pointer.thread is some(thread) { return "Snip between {worries.ends_of(thread)}?" }
+  if hint_advice() is some(text) { return text }
   if play.has_scissors {
     return "Choose the thread to let go. If it’s the wrong one, you can tie it back."
   }
@@ -21,4 +23,29 @@ pub fn advice() -> Text {
   } else {
     "Drag the beads so that fewer threads cross. One knot won’t come out, and for that you have one snip."
   }
+}
+
+fn hint_advice() -> Text? {
+  match play.hint {
+    :hidden => none
+    :knot => knot_advice()
+    :thread => thread_advice()
+    :places => "Carry “{worries.name(try first_misplaced(play.game))}” to the golden spot."
+  }
+}
+
+fn knot_advice() -> Text {
+  match play.game.snipped {
+    none => "This is a knot: three circles, each tied to three squares. It can never lie flat, so your snip has to be one of its threads."
+    some(cut) if play.game.web.knot.has(cut) =>
+      "Your snip undid this knot, though there may be another."
+    else => "Your snip missed this knot, which can never lie flat. Tie it back, and try one of these threads."
+  }
+}
+
+fn thread_advice() -> Text {
+  culprit = play.game.web.culprit
+  if play.game.snipped == culprit { return "That was a good snip. The rest can lie flat." }
+  promise = "The golden thread, between {worries.ends_of(culprit)}, is sure to work."
+  if play.game.snipped is none { promise } else { "{promise} Tie yours back to try it." }
 }

@@ -1,6 +1,7 @@
 // The words and buttons beside the picture, during a game.
 import icons { Icon }
 import ./advice { advice }
+import ./hints { next_hint }
 import ./play
 
 pub view Panel() {
@@ -10,10 +11,13 @@ pub view Panel() {
       if play.crossings.size == 1 { " crossing" } else { " crossings" }
     </h2>
     <p role="status">{advice()}</p>
-    <div class="tools"><ScissorsButton/></div>
+    <div class="tools"><ScissorsButton/><HintButton/></div>
     <footer>
       <button class="ghost" on.click={play.deal_again(play.game.web.bead_count)}>"New web"</button>
       <button class="ghost" on.click={play.edit_worries()}>"Change worries"</button>
+      if play.hint != :hidden {
+        <button class="ghost" on.click={play.hide_hint()}>"Hide the hint"</button>
+      }
     </footer>
   </section>
 }
@@ -31,6 +35,13 @@ view ScissorsButton() {
     } else {
       <Icon name={icons.scissors}/>"Snip a thread"
     }
+  </button>
+}
+
+view HintButton() {
+  <button disabled={next_hint(play.hint, play.game) is none} on.click={play.show_next_hint()}>
+    <Icon name={icons.sparkles}/>
+    if play.hint == :hidden { "Hint" } else { "Another hint" }
   </button>
 }
 

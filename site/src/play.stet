@@ -2,15 +2,19 @@
 import router
 import ./crossings { Bead, Thread }
 import ./deal { deal }
+import ./hints { Hint, next_hint }
 import ./position { Position }
 import ./web { BeadCount }
 
 // `grip` is how far the bead's middle is from the pointer, so that it doesn't jump when it's taken.
 pub data Hold { bead: Bead, pointer: Int, grip: Position }
 
+const snapping_distance = 30.0
+
 pub var game = deal(8, first_seed())
 pub var is_writing = true
 pub var has_scissors = false
+pub var hint = Hint.hidden
 pub var hold: Hold? = none
 pub var crossings_as_dealt = @game.crossings().size
 
@@ -29,6 +33,7 @@ pub fn deal_again(bead_count: BeadCount) {
   @crossings_as_dealt = @crossings.size
   @hold = none
   @has_scissors = false
+  @hint = :hidden
 }
 
 pub fn start_over() {
@@ -62,7 +67,14 @@ pub fn put_down() { @hold = none }
 pub fn move(bead: Bead, to: Position) {
   if @is_asleep { return }
   begin()
-  @game.move(bead, to.rounded())
+  @game.move(bead, if snaps_into_place(bead, to) { @game.web.solution[bead] } else { to.rounded() })
+}
+
+// A bead that comes near its hinted place settles there, though the keys can walk it away again.
+fn snaps_into_place(bead: Bead, to: Position) -> Bool {
+  place = Position.of(@game.web.solution[bead])
+  is_walking_away = @hold is none and to.distance_to(place) > spot_of(bead).distance_to(place)
+  @hint == :places and to.distance_to(place) < snapping_distance and not is_walking_away
 }
 
 pub fn take_scissors() { @has_scissors = @game.snipped is none }
@@ -75,7 +87,14 @@ pub fn snip(thread: Thread) {
   put_scissors_away()
 }
 
-pub fn tie_back() { @game.tie_back() }
+pub fn tie_back() {
+  @game.tie_back()
+  if @hint == :places { @hint = :thread }
+}
+
+pub fn show_next_hint() { @hint = next_hint(@hint, @game) else @hint }
+
+pub fn hide_hint() { @hint = :hidden }
 
 // A button that's let go in another window is never reported.
 task put_down_on_leaving {

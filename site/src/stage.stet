@@ -2,6 +2,7 @@
 import ./beads { Beads }
 import ./dream { Dream }
 import ./face { Face }
+import ./hint_marks { HintMarks }
 import ./marks { mark_crossings }
 import ./mood
 import ./play
@@ -45,7 +46,12 @@ pub view Stage() {
   >
     <g class="moon">
       <Face tension={mood.tension} sleep={mood.dream_between(2.0, 4.5)} looking_at={@looking_at}/>
-      if play.is_asleep { <Dream/> } else { <Threads/> }
+      if play.is_asleep {
+        <Dream/>
+      } else {
+        <HintMarks/>
+        <Threads/>
+      }
     </g>
     <Pillow/>
     if @faded < 1.0 { <g opacity={1.0 - @faded}><Beads/></g> }

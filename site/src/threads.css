@@ -32,3 +32,5 @@
 @keyframes recoil {
   from { scale: var(--stretch) 0.3 }
 }
+
+.thread.outside-knot { opacity: 0.2 }

@@ -1,0 +1,76 @@
+import test_tabs { BrowserTab, css, role }
+import ./crossings { Thread }
+import ./geometry { Point }
+import ./helpers { dealt, drag_bead, drawn_spot, ends_of, open_game, snip, thread_target }
+
+with test_tabs
+
+const culprit = dealt.web.culprit
+
+fn number(tab: BrowserTab, selector: Str, name: Str) -> Int {
+  tab.attribute(css(selector), name)?.to_int() else panic("that isn't a number")
+}
+
+test "the first hint shows the knot, and says whether the snip missed it" {
+  tab = open_game()
+  tab.click("Hint")
+
+  // Beads 0, 3 and 6 are each tied to 2, 4 and 5, and 0 reaches 4 by way of 1 and 7.
+  faded = dealt.web.threads.filter(
+    thread => tab.attribute(thread_target(thread), "class")?.contains("outside-knot") == true
+  )
+  expect faded.map(thread => (thread.from, thread.to))
+    == [(0, 6), (0, 7), (1, 5), (2, 4), (3, 6), (6, 7)]
+  for (shape, bead) in [
+    ("house", 0), ("house", 3), ("house", 6), ("well", 2), ("well", 4), ("well", 5),
+  ] {
+    expect tab.bounding_boxes(css(".{shape}"))
+      .any(box => box.overlaps(tab.bounding_box(css("#bead-{bead}"))))
+  }
+
+  snip(tab, Thread.between(2, 4))
+  expect tab.has_text(css("section p"), "Your snip missed this knot")
+  tab.click("Tie it back")
+  snip(tab, Thread.between(1, 7))
+  expect tab.has_text(css("section p"), "Your snip undid this knot")
+}
+
+test "doing as the hints say wins, even with an unsteady hand" {
+  set_time_limit(120s)
+  tab = open_game()
+  tab.click("Hint")
+  tab.click("Another hint")
+  expect tab.is_visible("The golden thread, between {ends_of(tab, culprit)}, is sure to work.")
+  expect tab.attribute(css(".culprit"), "d") == tab.attribute(thread_target(culprit), "d")
+  snip(tab, culprit)
+  tab.click("Another hint")
+  for bead, name in tab.texts(css(".label")) {
+    expect tab.is_visible("Carry “{name}” to the golden spot.")
+    drag_bead(tab, bead, Point {
+      x: number(tab, ".place", "cx") + 12,
+      y: number(tab, ".place", "cy") - 9,
+    })
+  }
+
+  expect tab.count(css("#released")) == 1
+}
+
+test "places are only shown for the snip that they belong to" {
+  tab = open_game()
+  snip(tab, culprit)
+  for label in ["Hint", "Another hint", "Another hint"] { tab.click(label) }
+  expect tab.count(css(".place")) == 1
+  tab.click("Tie it back")
+  snip(tab, Thread.between(2, 4))
+  expect tab.count(css(".place")) == 0 and tab.has_text(css("section p"), "Tie yours back")
+  expect tab.is_disabled("Another hint")
+  tab.click("Hide the hint")
+  expect tab.count(css(".culprit")) == 0
+}
+
+test "a new web starts with no hint" {
+  tab = open_game()
+  tab.click("Hint")
+  tab.click("New web")
+  expect tab.is_visible("Hint") and tab.count(css(".house")) == 0
+}
