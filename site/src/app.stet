@@ -3,6 +3,7 @@ import ./mood
 import ./panel { Panel }
 import ./play
 import ./sky { Sky }
+import ./sound { SoundButton }
 import ./stage { Stage }
 import ./worry_form { WorryForm }
 
@@ -21,6 +22,7 @@ view Page() {
         }
       </div>
       <div class="picture"><Stage/></div>
+      <SoundButton/>
     </main>
   </div>
 }
