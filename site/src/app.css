@@ -1,5 +1,5 @@
 /* The moon's glow spills past the window's edges. */
-.night { overflow: clip }
+.night { position: relative; overflow: clip }
 
 main {
   position: relative;

@@ -1,4 +1,4 @@
-import test_tabs { css, open_tab }
+import test_tabs { css, open_tab, wait }
 import ./deal { deal }
 
 with test_tabs
@@ -11,4 +11,25 @@ test "the page draws the web that was dealt" {
     expect tab.attribute(css("#thread-{thread.from}-{thread.to}"), "d")
       == "M{from.x} {from.y}L{to.x} {to.y}"
   }
+}
+
+test "the longest worries fit a phone either way up, and a whole game fits its screen" {
+  (width, height) = each((360, 720), (844, 390))
+  tab = open_tab("/?web=7")
+  tab.resize(width, height)
+  for label in ["Worry 1", "Worry 3"] { tab.type(label, "m".repeat(24)) }
+  expect not tab.overflows_horizontally(css(".panel"))
+  for label in ["Start untangling", "Hint", "Another hint"] { tab.click(label) }
+  for target in [css("#stage"), css("section p"), "Snip a thread"] {
+    box = tab.bounding_box(target)
+    expect box.x >= 0.0 and box.x + box.width <= F64(width)
+    expect box.y >= 0.0 and box.y + box.height <= F64(height)
+  }
+}
+
+test "random use never breaks the page" {
+  set_time_limit(120s)
+  tab = open_tab("/")
+  tab.set_frame_rate(4)
+  tab.run_random_steps(60)
 }

@@ -1,5 +1,5 @@
 .sky {
-  position: fixed;
+  position: absolute;
   inset: 0;
   background: linear-gradient(#0d1233, #1b2456 60%, #32397a);
 }
