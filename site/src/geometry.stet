@@ -68,11 +68,5 @@ pub proof fn overlap_is_exact(hub: Point, a: Point, b: Point) {
   claim overlap(hub, a, b)
     == any at: Along { coincide(hub, a, hub, b, at) and at.first + at.second > 0 }
 
-  prove every at: Along {
-    if coincide(hub, a, hub, b, at) and at.first + at.second > 0 { overlap(hub, a, b) }
-  } by {
-    overlap_is_found(hub, a, b, at)
-  }
-
   if overlap(hub, a, b) { overlap_has_a_point(hub, a, b) }
 }

@@ -52,6 +52,7 @@ pub proof fn knot_never_lies_flat(knot: Knot, threads: [Thread], layout: Layout)
   claim not is_flat(threads, layout)
 
   if is_flat(threads, layout) {
+    // Each house would differ in parity from the next, which three houses in a ring can't do.
     flat_houses_differ(knot, threads, layout, 0)
     flat_houses_differ(knot, threads, layout, 1)
     flat_houses_differ(knot, threads, layout, 2)

@@ -81,10 +81,6 @@ proof fn none_listed_means_flat(threads: [Thread], layout: Layout) {
   spec total = threads.sum(first => threads.count(second => is_listed(first, second, layout)))
   claim (total == 0) == is_flat(threads, layout)
 
-  prove (total == 0) == every one in threads {
-    every other in threads { not is_listed(one, other, layout) }
-  }
-
   prove every one in threads {
     every other in threads {
       (is_listed(one, other, layout) or is_listed(other, one, layout))

@@ -32,7 +32,6 @@ proof fn meeting_has_a_point(a: Point, b: Point, c: Point, d: Point) {
   } else {
     // This is Cramer's rule.
     (first, second, whole) = (turn(c, d, a), -turn(a, b, c), turn(a, b, d) - turn(a, b, c))
-    prove whole == turn(c, d, a) - turn(c, d, b)
     if whole > 0 {
       prove coincide(a, b, c, d, Along { first, second, whole })
     } else {
@@ -58,7 +57,6 @@ proof fn common_point_is_found(a: Point, b: Point, c: Point, d: Point, at: Along
 
   // Neither segment is wholly on one side of the other.
   prove (at.whole - at.second) * turn(a, b, c) + at.second * turn(a, b, d) == 0
-  prove (at.whole - at.first) * turn(c, d, a) + at.first * turn(c, d, b) == 0
 
   zero_is_between(turn(a, b, c), turn(a, b, d), at.second, at.whole)
   zero_is_between(turn(c, d, a), turn(c, d, b), at.first, at.whole)
@@ -68,9 +66,6 @@ proof fn common_point_is_found(a: Point, b: Point, c: Point, d: Point, at: Along
     == at.whole * rank(c) + at.second * (rank(d) - rank(c))
 
   average_is_between(rank(a), rank(b), at.first, at.whole)
-  average_is_between(rank(c), rank(d), at.second, at.whole)
-  prove min(rank(a), rank(b)) <= max(rank(c), rank(d))
-  prove min(rank(c), rank(d)) <= max(rank(a), rank(b))
   close_segments_meet(a, b, c, d)
 }
 
@@ -79,19 +74,9 @@ spec fn reaches_line(a: Point, b: Point, c: Point, d: Point) -> Bool {
   turn(a, b, c) <= 0 <= turn(a, b, d) or turn(a, b, d) <= 0 <= turn(a, b, c)
 }
 
-// How the turns and ranks of any four points are bound together.
-pub proof fn four_points(a: Point, b: Point, c: Point, d: Point) {
-  claim turn(a, b, d) - turn(a, b, c) == turn(c, d, a) - turn(c, d, b)
-  claim turn(a, b, d) * rank(c) - turn(a, b, c) * rank(d)
-    == turn(c, d, a) * rank(b) - turn(c, d, b) * rank(a)
-}
-
 proof fn end_on_line(a: Point, b: Point, c: Point, d: Point) {
   require turn(a, b, c) == 0 and turn(a, b, d) != 0 and reaches_line(c, d, a, b)
   claim lies_on(c, a, b)
-
-  four_points(a, b, c, d)
-  prove turn(c, d, a) * (rank(b) - rank(c)) == turn(c, d, b) * (rank(a) - rank(c))
 }
 
 proof fn close_segments_meet(a: Point, b: Point, c: Point, d: Point) {
@@ -100,17 +85,12 @@ proof fn close_segments_meet(a: Point, b: Point, c: Point, d: Point) {
   require min(rank(c), rank(d)) <= max(rank(a), rank(b))
   claim meet(a, b, c, d)
 
-  four_points(a, b, c, d)
-  if turn(a, b, c) == turn(a, b, d) {
-    prove turn(a, b, c) == 0 and turn(c, d, a) == 0 and turn(c, d, b) == 0
-  } else if turn(a, b, c) == 0 {
-    end_on_line(a, b, c, d)
-  } else if turn(a, b, d) == 0 {
-    end_on_line(a, b, d, c)
-  } else if turn(c, d, a) == 0 {
-    end_on_line(c, d, a, b)
-  } else if turn(c, d, b) == 0 {
-    end_on_line(c, d, b, a)
+  // Unless the segments are on one line, an end that's on the other's line is on the other itself.
+  if turn(a, b, c) != turn(a, b, d) {
+    if turn(a, b, c) == 0 { end_on_line(a, b, c, d) }
+    if turn(a, b, d) == 0 { end_on_line(a, b, d, c) }
+    if turn(c, d, a) == 0 { end_on_line(c, d, a, b) }
+    if turn(c, d, b) == 0 { end_on_line(c, d, b, a) }
   }
 }
 
@@ -127,13 +107,4 @@ proof fn overlap_has_a_point(hub: Point, a: Point, b: Point) {
     whole = span(hub, a)
     prove coincide(hub, a, hub, b, Along { first: progress(b, hub), second: whole, whole })
   }
-}
-
-proof fn overlap_is_found(hub: Point, a: Point, b: Point, at: Along) {
-  require coincide(hub, a, hub, b, at) and at.first + at.second > 0
-  claim overlap(hub, a, b)
-
-  prove at.first * turn(hub, a, b) == 0 and at.second * turn(hub, a, b) == 0
-  prove turn(hub, a, b) == 0 and turn(hub, b, a) == 0
-  prove at.first * (rank(a) - rank(hub)) == at.second * (rank(b) - rank(hub))
 }

@@ -30,6 +30,7 @@ proof fn segments_balance(a: Point, b: Point, c: Point, d: Point) {
     == ((passes_over(a, b, c) != passes_over(a, b, d))
       != (passes_over(c, d, a) != passes_over(c, d, b)))
 
+  // Any of the four ends may be the leftmost, and the other segment may run either way.
   sides_agree(a, b, c, d)
   sides_agree(b, a, c, d)
   sides_agree(a, b, d, c)
@@ -46,8 +47,6 @@ proof fn sides_agree(a: Point, b: Point, c: Point, d: Point) {
   claim rank(a) != rank(c)
   claim if rank(a) < rank(c) <= rank(d) < rank(b) { (turn(a, b, c) > 0) == (turn(a, b, d) > 0) }
   claim if rank(a) < rank(c) < rank(b) < rank(d) { (turn(a, b, c) > 0) != (turn(c, d, b) > 0) }
-
-  geometry.four_points(a, b, c, d)
 }
 
 proof fn thread_balances_strand(
@@ -140,6 +139,7 @@ proof fn flat_knot_is_balanced(
   require is_tied(knot, threads) and is_flat(threads, layout)
   claim is_balanced_at(knot, layout, house, well)
 
+  // This strand is apart from the two that join the next house to the other wells.
   prove is_strand_tied(knot, threads, house, well)
   prove is_strand_tied(knot, threads, (house + 1) % 3, (well + 1) % 3)
   prove is_strand_tied(knot, threads, (house + 1) % 3, (well + 2) % 3)
