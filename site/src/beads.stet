@@ -2,6 +2,7 @@ import ./crossings { Bead }
 import ./labels { place_labels }
 import ./play
 import ./pointer
+import ./position { Position }
 import ./worries
 
 // Stepping by five twelfths of the color wheel keeps the first few hues far apart.
@@ -9,22 +10,21 @@ pub fn hue(bead: Bead) -> Int { (200 + 150 * bead) % 360 }
 
 pub view Beads() {
   all = play.game.web.beads()
+  places = place_labels(all.map(bead => play.spot_of(bead)), all.map(bead => worries.name(bead)))
 
-  for bead, place in place_labels(
-    all.map(bead => play.spot_of(bead)),
-    all.map(bead => worries.name(bead)),
-  )
-      key bead {
-    spot = play.spot_of(bead)
-
-    // A label keeps up with its bead, and only glides when it changes sides.
-    <g transform="translate({spot.x} {spot.y})" aria-hidden="true">
-      <text class="label" style.translate="{place.x - spot.x}px {place.y - spot.y}px">
-        {worries.name(bead)}
-      </text>
-    </g>
-  }
+  for bead in all { <Label bead={bead} place={places[bead]}/> }
   for bead in all { <OneBead bead={bead}/> }
+}
+
+// A label keeps up with its bead, and only glides when it changes sides.
+view Label(bead: Bead, place: Position) {
+  spot = play.spot_of(bead)
+
+  <g transform="translate({spot.x} {spot.y})" aria-hidden="true">
+    <text class="label" style.translate="{place.x - spot.x}px {place.y - spot.y}px">
+      {worries.name(bead)}
+    </text>
+  </g>
 }
 
 view OneBead(bead: Bead) {

@@ -61,12 +61,13 @@ pub view Stage() {
 
 // These are drawn last, so that no bead ever covers one.
 view Marks() {
+  // The last few are larger, so that they're easy to find.
+  lone_radius = if play.crossings.size > 5 { 4.5 } else { 7.0 }
+
   <g class="marks" aria-hidden="true">
     for at, mark in mark_crossings(play.crossings, play.game.layout) key at {
       <g class="mark" transform="translate({mark.spot.x} {mark.spot.y})">
-        <circle
-          r={if mark.count > 1 { 11.0 } else if play.crossings.size > 5 { 4.5 } else { 7.0 }}
-        />
+        <circle r={if mark.count > 1 { 11.0 } else { lone_radius }}/>
         if mark.count > 1 { <text y="4.5">"{mark.count}"</text> }
       </g>
     }

@@ -1,5 +1,6 @@
 // The first panel, where the player types over as many made-up worries as they like.
 import ./beads { hue }
+import ./crossings { Bead }
 import ./play
 import ./web { BeadCount }
 import ./worries
@@ -17,37 +18,41 @@ pub view WorryForm() {
       <h2 id="question">"What’s on your mind?"</h2>
       <small>"Type over a few, or keep these. Nothing is saved or sent."</small>
       <div class="worries">
-        for bead in play.game.web.beads() {
-          <span class="worry" style.--hue={hue(bead)}>
-            <input
-              aria-label="Worry {bead + 1}"
-              autocomplete="off"
-              maxlength={worries.longest}
-              placeholder={worries.made_up[bead]}
-              value={worries.typed[bead]}
-              on.input={worries.write(bead, value)}
-              on.keydown.enter.prevent={Window.focus(
-                if bead + 1 < play.game.web.bead_count { "worry-{bead + 1}" } else { "begin" }
-              )}
-              id="worry-{bead}"
-            />
-          </span>
-        }
+        for bead in play.game.web.beads() { <WorryField bead={bead}/> }
       </div>
     </div>
     <div class="loads" role="group" aria-label="How much is on your mind">
-      for load in Load.all {
-        <button
-          type="button"
-          aria-pressed={play.game.web.bead_count == load.bead_count}
-          on.click={
-            if play.game.web.bead_count != load.bead_count { play.deal_again(load.bead_count) }
-          }
-        >
-          {load.label}
-        </button>
-      }
+      for load in Load.all { <LoadButton load={load}/> }
     </div>
     <button id="begin" class="primary">"Start untangling"</button>
   </form>
+}
+
+view WorryField(bead: Bead) {
+  next_id = if bead + 1 < play.game.web.bead_count { "worry-{bead + 1}" } else { "begin" }
+
+  <span class="worry" style.--hue={hue(bead)}>
+    <input
+      id="worry-{bead}"
+      aria-label="Worry {bead + 1}"
+      autocomplete="off"
+      maxlength={worries.longest}
+      placeholder={worries.made_up[bead]}
+      value={worries.typed[bead]}
+      on.input={worries.write(bead, value)}
+      on.keydown.enter.prevent={Window.focus(next_id)}
+    />
+  </span>
+}
+
+view LoadButton(load: Load) {
+  is_chosen = play.game.web.bead_count == load.bead_count
+
+  <button
+    type="button"
+    aria-pressed={is_chosen}
+    on.click={if not is_chosen { play.deal_again(load.bead_count) }}
+  >
+    {load.label}
+  </button>
 }
