@@ -26,8 +26,8 @@ h1 {
 
 @media (orientation: landscape) and (min-width: 600px) {
   main {
-    --side: clamp(16rem, 31vw, 26rem);
-    grid-template: "title picture" minmax(auto, 20svh) "panel picture" 1fr / var(--side) minmax(0, 89svh);
+    --side: clamp(20rem, 31vw, 26rem);
+    grid-template: "title picture" 20svh "panel picture" 1fr / var(--side) minmax(0, 89svh);
     justify-content: center;
     justify-items: stretch;
     gap: 1.25rem 4vw;

@@ -33,3 +33,7 @@ test "random use never breaks the page" {
   tab.set_frame_rate(4)
   tab.run_random_steps(60)
 }
+
+test "on a laptop, the first screen needs no scrolling" {
+  expect open_tab("/").bounding_box(css("main")).height <= 800.0
+}

@@ -10,9 +10,9 @@ import ./position { Position, blend }
 data BrowLine { height: F64, half_width: F64 }
 
 const brow_lines = [
-  BrowLine { height: 300.0, half_width: 205.0 },
-  BrowLine { height: 362.0, half_width: 155.0 },
-  BrowLine { height: 424.0, half_width: 95.0 },
+  BrowLine { height: 320.0, half_width: 120.0 },
+  BrowLine { height: 372.0, half_width: 200.0 },
+  BrowLine { height: 424.0, half_width: 165.0 },
 ]
 
 pub view Dream() {
@@ -67,7 +67,7 @@ fn smoothed(thread: Thread, line: BrowLine, piece: Int, pieces: Int) -> Text {
 // Each line is a shallow arch.
 fn on_line(line: BrowLine, share: F64) -> Position {
   across = blend(-line.half_width, line.half_width, share)
-  Position { x: F64(forehead.middle.x) + across, y: line.height + across * across / 1400.0 }
+  Position { x: F64(forehead.middle.x) + across, y: line.height + across * across / 1900.0 }
 }
 
 view RisingStar(bead: Bead, place: Int) {
@@ -85,6 +85,6 @@ view RisingStar(bead: Bead, place: Int) {
 // The stars make an arc over the moon, which spreads out where the corners leave room.
 fn in_the_sky(place: Int) -> Position {
   angle = tau * blend(0.6, 0.9, F64(place) / F64(play.game.web.bead_count - 1))
-  reach = 408.0 + angle.cos().abs() * (if place % 2 == 0 { 35.0 } else { 85.0 })
+  reach = 408.0 + angle.cos().abs() * (if place % 2 == 0 { 20.0 } else { 60.0 })
   Position.of(forehead.middle).shifted(reach * angle.cos(), reach * angle.sin())
 }

@@ -7,8 +7,7 @@ pub view Farewell(snipped: Thread) {
   <section>
     <h2 tabindex="-1" autofocus>"All quiet."</h2>
     <p id="released">"You let go of the thread between {worries.ends_of(snipped)}."</p>
-    <p>"The worries are still there, but nothing is tangled now. They’ll keep until morning."</p>
-    <p>"Stay a while, and breathe with the moon."</p>
+    <p>"The rest will keep until morning. Stay a while, and breathe with the moon."</p>
     <button on.click={play.start_over()}>"Untangle another"</button>
   </section>
 }
