@@ -62,3 +62,16 @@ test "an interrupted touch puts its bead down" {
   drag_bead(tab, 1, Point { x: 400, y: 300 })
   expect drawn_spot(tab, 0) == start and drawn_spot(tab, 1) == Point { x: 400, y: 300 }
 }
+
+test "the crossed threads and their marks are where a pencil and paper put them" {
+  set_time_limit(120s)
+  tab = open_game()
+  helpers.arrange(tab, dealt.web.solution)
+  expect tab.count(css(".crossed")) == 3
+  expect tab.count(css("#thread-0-2.crossed, #thread-4-6.crossed, #thread-6-7.crossed")) == 3
+
+  // The thread from (284, 290) to (567, 357) crosses the others at (451.8, 329.7) and (439.5,
+  // 326.8).
+  expect tab.count(css(".mark[transform^='translate(451.'][transform*=' 329.']")) == 1
+  expect tab.count(css(".mark[transform^='translate(439.'][transform*=' 326.']")) == 1
+}

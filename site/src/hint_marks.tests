@@ -74,3 +74,14 @@ test "a new web starts with no hint" {
   tab.click("New web")
   expect tab.is_visible("Hint") and tab.count(css(".house")) == 0
 }
+
+test "the keys settle a bead on its hinted place, and can walk it off again" {
+  (tab, place) = (open_game(), dealt.web.solution[0])
+  snip(tab, culprit)
+  drag_bead(tab, 0, Point { x: place.x + 35, y: place.y })
+  for label in ["Hint", "Another hint", "Another hint"] { tab.click(label) }
+  tab.press_in(css("#bead-0"), "left")
+  expect drawn_spot(tab, 0) == place
+  tab.press("left")
+  expect drawn_spot(tab, 0) == Point { x: place.x - 12, y: place.y }
+}
