@@ -1,3 +1,4 @@
+import widgets/tooltips { Tooltips }
 import ./farewell { Farewell }
 import ./mood
 import ./panel { Panel }
@@ -24,5 +25,6 @@ view Page() {
       <div class="picture"><Stage/></div>
       <SoundButton/>
     </main>
+    <Tooltips/>
   </div>
 }

@@ -17,7 +17,7 @@ pub view SoundButton() {
   <button
     class="ghost"
     aria-label="Chimes"
-    title="Chimes"
+    data-tip="Chimes"
     aria-pressed={@is_on}
     on.click={toggle()}
   >
