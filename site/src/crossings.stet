@@ -40,6 +40,12 @@ pub spec fn is_flat(threads: [Thread], layout: Layout) -> Bool {
   }
 }
 
+// How often a list has this pair of threads, either way round.
+pub spec fn times_listed(one: Thread, other: Thread, found: [Crossing]) -> Int {
+  found.count_of(Crossing { first: one, second: other })
+    + found.count_of(Crossing { first: other, second: one })
+}
+
 // Lists each pair of threads that cross, once. Three threads through one point are three pairs.
 pub fn find_crossings(threads: [Thread], layout: Layout) -> List<Crossing> {
   claim result.size
@@ -48,11 +54,25 @@ pub fn find_crossings(threads: [Thread], layout: Layout) -> List<Crossing> {
     threads.has(pair.first) and threads.has(pair.second) and cross(pair.first, pair.second, layout)
   }
 
+  claim every pair: Crossing {
+    result.count_of(pair) == listings(pair, threads, threads, layout)
+  }
+
   claim result.is_empty() == is_flat(threads, layout)
 
   var found = List<Crossing>()
-  for first in threads {
-    for second in threads {
+  for row, first in threads {
+    invariant every pair: Crossing {
+      found.count_of(pair) == listings(pair, threads[..row], threads, layout)
+    }
+
+    spec earlier = found
+    for column, second in threads {
+      invariant every pair: Crossing {
+        found.count_of(pair)
+          == earlier.count_of(pair) + listings(pair, [first], threads[..column], layout)
+      }
+
       if is_listed(first, second, layout) { found.push(Crossing { first, second }) }
     }
   }

@@ -1,7 +1,9 @@
 // The moves: drag a bead, snip a thread, or tie it back.
-import ./crossings { Bead, Crossing, Layout, Thread, find_crossings, is_flat }
+import ./crossings {
+  Bead, Crossing, Layout, Thread, find_crossings, is_flat, times_listed, touch_at,
+}
 import ./forehead
-import ./geometry { Point }
+import ./geometry { Along, Point }
 import ./web { Web, without }
 
 // `snipped` has room for one thread, so there's no way to hold a game in which two are cut.
@@ -16,14 +18,44 @@ pub fn Game.new(take web: Web, layout: Layout) -> Game {
 
 // The threads that are still whole.
 pub fn Game.threads(self) -> List<Thread> {
-  claim every thread: Thread {
-    result.has(thread) == (@web.threads.has(thread) and thread != @snipped)
-  }
+  claim every thread: Thread { result.has(thread) == @is_whole(thread) }
+  claim every thread: Thread { result.count_of(thread) == Int(@is_whole(thread)) }
 
   without(@web.threads, @snipped)
 }
 
-pub fn Game.crossings(self) -> List<Crossing> { find_crossings(@threads(), @layout) }
+spec fn Game.is_whole(self, thread: Thread) -> Bool {
+  @web.threads.has(thread) and thread != @snipped
+}
+
+// Whether these are two whole threads with a point in common, other than a bead that they share.
+spec fn Game.are_touching(self, one: Thread, other: Thread) -> Bool {
+  one != other
+    and @is_whole(one)
+    and @is_whole(other)
+    and any at: Along { touch_at(one, other, @layout, at) }
+}
+
+// This is the list that the page counts. It has each pair that touches once, and no other pair.
+pub fn Game.crossings(self) -> List<Crossing> {
+  claim every one: Thread {
+    every other: Thread {
+      times_listed(one, other, result) == Int(@are_touching(one, other))
+    }
+  }
+
+  found = find_crossings(@threads(), @layout)
+  prove every one: Thread {
+    every other: Thread {
+      times_listed(one, other, found) == Int(@are_touching(one, other))
+    }
+  } by {
+    crossings.each_pair_is_listed_once(one, other, @layout)
+    if one != other { crossings.crossing_is_exact(one, other, @layout) }
+  }
+
+  found
+}
 
 // It doesn't matter which thread was snipped.
 pub fn Game.is_won(self) -> Bool {

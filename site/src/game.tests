@@ -18,3 +18,11 @@ test "a win is lost by tying the thread back, or by piling up two beads" {
   if each(true, false) { game.tie_back() } else { game.move(0, game.layout[1]) }
   expect not game.is_won()
 }
+
+test "in a heap of any size of web, every pair of whole threads is counted" {
+  var game = deal(each(8, 10, 12), 3)
+  if each(false, true) { game.snip(game.web.culprit) }
+  for bead in game.web.beads() { game.move(bead, forehead.middle) }
+  whole = game.threads().size
+  expect game.crossings().size == whole * (whole - 1) / 2
+}

@@ -90,3 +90,9 @@ proof fn none_listed_means_flat(threads: [Thread], layout: Layout) {
     each_pair_is_listed_once(one, other, layout)
   }
 }
+
+// How often a pair is listed when each of `firsts` is tried against each of `seconds`.
+spec fn listings(pair: Crossing, firsts: [Thread], seconds: [Thread], layout: Layout) -> Int {
+  if not is_listed(pair.first, pair.second, layout) { return 0 }
+  firsts.count_of(pair.first) * seconds.count_of(pair.second)
+}
