@@ -11,6 +11,8 @@ import ./web { BeadCount, Web }
 const shuffles = 4
 
 pub fn deal(bead_count: BeadCount, seed: Int) -> Game {
+  claim result.web.bead_count == bead_count and result.snipped is none
+
   var rng = random.new(seed)
   woven = weave(bead_count, edit rng)
   layouts = List.filled_by(shuffles, _ => shuffled_ring(woven, edit rng))

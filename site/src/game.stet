@@ -11,7 +11,7 @@ pub type Game { pub readonly web: Web, pub readonly layout: Layout, pub readonly
   claim if @snipped is some(thread) { @web.threads.has(thread) }
 
 pub fn Game.new(take web: Web, layout: Layout) -> Game {
-  claim result.snipped is none
+  claim identical(result.web, old web) and result.layout == layout and result.snipped is none
 
   Game { web, layout, snipped: none }
 }
@@ -85,7 +85,22 @@ pub fn Game.snip(edit self, thread: Thread) {
   if @snipped is none and @web.threads.has(thread) { @snipped = thread }
 }
 
-pub fn Game.tie_back(edit self) { @snipped = none }
+pub fn Game.tie_back(edit self) {
+  claim @snipped is none
+  claim identical(@web, old @web) and @layout == old @layout
+
+  @snipped = none
+}
+
+// The rule for winning, in terms that share no geometry with the code.
+pub proof fn won_just_when_nothing_touches(game: Game) {
+  claim game.is_won() == every one: Thread {
+    every other: Thread { not game.are_touching(one, other) }
+  }
+
+  spec found = game.crossings()
+  if found.first() is some(pair) { prove game.are_touching(pair.first, pair.second) }
+}
 
 pub proof fn nobody_wins_without_snipping_the_knot(game: Game) {
   require game.is_won()
@@ -100,11 +115,20 @@ pub proof fn nobody_wins_without_snipping_the_knot(game: Game) {
   }
 }
 
+// The places that a smaller web leaves unused don't matter, which is as well, since the player
+// can't move those.
+pub proof fn planned_solution_wins(game: Game) {
+  require game.snipped == game.web.culprit
+  require every bead in 0..game.web.bead_count { game.layout[bead] == game.web.solution[bead] }
+  claim game.is_won()
+}
+
 // Wins by the player's own moves, which shows that no game is ever stuck.
 pub fn Game.solve(edit self) {
-  claim @is_won()
+  claim @is_won() and identical(@web, old @web)
 
   @tie_back()
   @snip(@web.culprit)
-  for bead in 0..crossings.max_beads { @move(bead, @web.solution[bead]) }
+  for bead in 0..@web.bead_count { @move(bead, @web.solution[bead]) }
+  proof planned_solution_wins(self)
 }
