@@ -24,7 +24,7 @@ pub fn Game.threads(self) -> List<Thread> {
   without(@web.threads, @snipped)
 }
 
-spec fn Game.is_whole(self, thread: Thread) -> Bool {
+pub spec fn Game.is_whole(self, thread: Thread) -> Bool {
   @web.threads.has(thread) and thread != @snipped
 }
 

@@ -6,14 +6,11 @@ import ./geometry { Point, distance_squared }
 import ./knot { Knot }
 import ./knot_search { find_knot }
 import ./position { Position }
-import ./web { BeadCount, Web }
+import ./web { BeadCount, Web, has_loose_bead }
 
 // A solution leaves this much room, so that it never takes a steady hand.
 const bead_spacing = 115
 const thread_clearance = 30.0
-
-// With fewer threads than this, a bead would only be a bend in a longer thread.
-const fewest_threads_at_bead = 3
 
 // With more ways to win than this, guessing would do as well as thinking.
 const most_good_snips = 3
@@ -29,9 +26,7 @@ pub fn weave(bead_count: BeadCount, edit rng: Rng) -> Web {
 fn try_weaving(bead_count: BeadCount, edit rng: Rng) -> Web? {
   solution = try scatter(bead_count, edit rng)
   var threads = join_neighbors(bead_count, solution)
-  if beads(bead_count).any(bead => threads_at(bead, threads) < fewest_threads_at_bead) {
-    return none
-  }
+  if has_loose_bead(bead_count, threads) { return none }
 
   culprit = try rng.choice(long_ways_across(bead_count, threads, solution))
   threads.push(culprit)
@@ -103,5 +98,3 @@ fn grazes(thread: Thread, bead: Bead, layout: Layout) -> Bool {
   not thread.holds(bead)
     and Position.of(layout[bead]).distance_to_segment(from, to) < thread_clearance
 }
-
-fn threads_at(bead: Bead, threads: [Thread]) -> Int { threads.count(thread => thread.holds(bead)) }

@@ -27,3 +27,8 @@ test "a web is refused if its evidence is wrong" {
   expect Web.checked(8, rest, good.knot, rest[0], solution) is none
   expect Web.checked(8, threads, good.knot, culprit, [forehead.middle; max_beads]) is none
 }
+
+test "a web is refused if a bead has no threads" {
+  good = woven_from(1, 8)
+  expect Web.checked(9, good.threads, good.knot, good.culprit, good.solution) is none
+}

@@ -4,6 +4,9 @@ import ./knot { Knot, is_tied }
 
 pub type BeadCount = Int where 8 <= it <= max_beads
 
+// With fewer threads than this, a bead would only be a bend in a longer thread.
+const fewest_threads_at_bead = 3
+
 // A web carries the evidence that it's a fair puzzle, and can't be made without it.
 pub type Web {
   pub readonly bead_count: BeadCount,
@@ -20,9 +23,22 @@ pub type Web {
   claim every thread in @threads {
     thread.to < @bead_count and @threads.count(other => other == thread) == 1
   }
+  claim every bead in 0..@bead_count { threads_at(bead, @threads) >= 3 }
+
+pub spec fn threads_at(bead: Int, threads: [Thread]) -> Int {
+  threads.count(thread => thread.from == bead or thread.to == bead)
+}
 
 pub fn without(threads: [Thread], snipped: Thread?) -> List<Thread> {
   threads.filter(thread => thread != snipped)
+}
+
+pub fn has_loose_bead(bead_count: BeadCount, threads: [Thread]) -> Bool {
+  for bead in 0..bead_count {
+    if threads.count(thread => thread.holds(bead)) < fewest_threads_at_bead { return true }
+  }
+
+  false
 }
 
 // Returns none unless the evidence holds up.
@@ -37,13 +53,19 @@ pub fn Web.checked(
     and threads.has(culprit)
     and find_crossings(without(threads, culprit), solution).is_empty()
     and solution.all(forehead.has)
+    and not has_loose_bead(bead_count, threads)
     and threads.all(
       thread => thread.to < bead_count and threads.count(other => other == thread) == 1
     )
   if is_fair { Web { bead_count, threads, knot, culprit, solution } } else { none }
 }
 
-pub fn Web.beads(self) -> List<Bead> { crossings.beads(@bead_count) }
+// The page draws these beads, and the pointer chooses among them.
+pub fn Web.beads(self) -> List<Bead> {
+  claim result.size == @bead_count and every place, bead in result { bead == place }
+
+  crossings.beads(@bead_count)
+}
 
 pub proof fn no_web_lies_flat_as_dealt(web: Web, layout: Layout) {
   claim not is_flat(web.threads, layout)
