@@ -38,6 +38,8 @@ spec fn Game.are_touching(self, one: Thread, other: Thread) -> Bool {
 
 // This is the list that the page counts. It has each pair that touches once, and no other pair.
 pub fn Game.crossings(self) -> List<Crossing> {
+  claim never panics
+  claim terminates
   claim every one: Thread {
     every other: Thread {
       times_listed(one, other, result) == Int(@are_touching(one, other))

@@ -60,6 +60,12 @@ pub proof fn knot_never_lies_flat(knot: Knot, threads: [Thread], layout: Layout)
 }
 
 pub fn Knot.has(self, thread: Thread) -> Bool {
+  claim result == any row in @strands {
+    any strand in row {
+      any at in 1..strand.size { thread.holds(strand[at - 1]) and thread.holds(strand[at]) }
+    }
+  }
+
   @strands.any(row => row.any(strand => passes_along(strand, thread)))
 }
 

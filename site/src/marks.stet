@@ -9,6 +9,7 @@ const merging_distance = 11.0
 
 pub fn mark_crossings(found: [Crossing], layout: Layout) -> List<Mark> {
   claim result.sum(mark => mark.count) == found.size
+  claim every mark in result { mark.count >= 1 }
 
   var marks = List<Mark>()
   for crossing in found {

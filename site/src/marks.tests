@@ -1,4 +1,10 @@
 import ./crossings { Thread, find_crossings, max_beads }
+import ./deal { deal }
+
+// With so few places, most layouts have piles, and threads that run along each other.
+type Cramped = Int where 0 <= it <= 4
+
+const largest_web = deal(12, 1).web
 
 // Each two places are the ends of a thread.
 fn marks_for(places: [(Int, Int)]) -> List<(F64, F64, Int)> {
@@ -17,4 +23,24 @@ test "a mark goes where threads cross, or where a bead lies on a thread" {
 test "three threads through one point get a mark that says three" {
   expect marks_for([(0, 50), (100, 50), (50, 0), (50, 100), (0, 0), (100, 100)])
     == [(50.0, 50.0, 3)]
+}
+
+fn is_beside(mark: Mark, thread: Thread, layout: Layout) -> Bool {
+  (from, to) = (Position.of(layout[thread.from]), Position.of(layout[thread.to]))
+  mark.spot.distance_to_segment(from, to) <= 11.0
+}
+
+test "every crossing has a mark beside both its threads" (places: [(Cramped, Cramped); max_beads]) {
+  var layout = copy largest_web.solution
+  for bead, place in places {
+    layout[bead] = geometry.Point { x: 90 * place.0, y: 90 * place.1 }
+  }
+
+  found = find_crossings(largest_web.threads, layout)
+  marks = mark_crossings(found, layout)
+  for pair in found {
+    expect marks.any(
+      mark => is_beside(mark, pair.first, layout) and is_beside(mark, pair.second, layout)
+    )
+  }
 }
