@@ -22,11 +22,13 @@ pub fn deal(bead_count: BeadCount, seed: Int) -> Game {
 }
 
 fn shuffled_ring(woven: Web, edit rng: Rng) -> Layout {
+  claim every spot in result { forehead.has(spot) }
+
   var layout = [forehead.middle; max_beads]
   for place, bead in rng.sample(woven.beads(), woven.bead_count) {
     // On an even ring, many threads would cross at the very same point.
     angle = tau * (F64(place) + 0.35 + 0.3 * rng.float()) / F64(woven.bead_count)
-    layout[bead] = on_ring(angle).rounded()
+    layout[bead] = forehead.pull_inside(on_ring(angle).rounded())
   }
 
   layout

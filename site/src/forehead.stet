@@ -1,6 +1,5 @@
 // The part of the picture where beads may be: a disc with its bottom cut off above the eyebrows.
 import ./geometry { Point, distance_squared }
-import ./position { Position }
 
 pub const middle = Point { x: 400, y: 420 }
 pub const radius = 340
@@ -12,10 +11,24 @@ pub fn has(spot: Point) -> Bool {
 
 // Pulls a spot that's off the forehead back to its edge.
 pub fn pull_inside(wanted: Point) -> Point {
+  claim has(result)
+  claim if has(wanted) { result == wanted }
+
   raised = Point { x: wanted.x, y: min(wanted.y, lowest) }
   if has(raised) { return raised }
 
-  // Stopping one short leaves room for the rounding.
-  share = F64(radius - 1) / F64(distance_squared(raised, middle)).sqrt()
-  Position.of(middle).toward(Position.of(raised), share).rounded()
+  // The distance is rounded up and the steps down, so the spot never overshoots the edge.
+  distance = distance_squared(raised, middle).isqrt() + 1
+  Point {
+    x: middle.x + shortened(raised.x - middle.x, distance),
+    y: middle.y + shortened(raised.y - middle.y, distance),
+  }
+}
+
+fn shortened(step: Int, distance: Int) -> Int {
+  require distance > radius
+  claim result.abs() <= step.abs() and result * step >= 0
+  claim result * result * distance * distance <= step * step * radius * radius
+
+  step * radius / distance
 }

@@ -11,4 +11,5 @@ test "every spot is pulled onto the forehead, and one that's on it stays put" {
 test "a spot is pulled straight back" {
   expect pull_inside(Point { x: 300, y: 700 }) == Point { x: 300, y: 470 }
   expect pull_inside(Point { x: 400, y: 0 }) == Point { x: 400, y: 81 }
+  expect pull_inside(Point { x: 100, y: 20 }) == Point { x: 197, y: 149 }
 }

@@ -9,8 +9,10 @@ import ./web { Web, without }
 // `snipped` has room for one thread, so there's no way to hold a game in which two are cut.
 pub type Game { pub readonly web: Web, pub readonly layout: Layout, pub readonly snipped: Thread? }
   claim if @snipped is some(thread) { @web.threads.has(thread) }
+  claim every spot in @layout { forehead.has(spot) }
 
 pub fn Game.new(take web: Web, layout: Layout) -> Game {
+  proved require every spot in layout { forehead.has(spot) }
   claim identical(result.web, old web) and result.layout == layout and result.snipped is none
 
   Game { web, layout, snipped: none }
