@@ -1,6 +1,6 @@
 // These read the web back from what the page has drawn, and play it by the pointer.
 import test_tabs { BrowserTab, css, open_tab }
-import ./crossings { Bead, Layout, Thread, find_crossings }
+import ./crossings { Bead, Layout, Thread, beads, find_crossings }
 import ./deal { deal }
 import ./geometry { Point }
 import ./position { Position }
@@ -29,26 +29,43 @@ pub fn drawn_spot(tab: BrowserTab, bead: Bead) -> Point {
   Point { x: numbers[0], y: numbers[1] }
 }
 
+pub fn drawn_beads(tab: BrowserTab) -> List<Bead> { beads(tab.count(css(".bead"))) }
+
 pub fn drawn_layout(tab: BrowserTab) -> Layout {
   var layout = dealt.layout
-  for bead in dealt.web.beads() { layout[bead] = drawn_spot(tab, bead) }
+  for bead in drawn_beads(tab) { layout[bead] = drawn_spot(tab, bead) }
   layout
 }
 
 pub fn drawn_threads(tab: BrowserTab) -> List<Thread> {
-  dealt.web.threads.filter(thread => tab.count(thread_target(thread)) == 1)
+  all = drawn_beads(tab)
+  pairs = all.flat_map(from => all[from + 1..].map(to => Thread { from, to }))
+  pairs.filter(thread => tab.count(thread_target(thread)) == 1)
+}
+
+pub fn number(tab: BrowserTab, selector: Str, name: Str) -> Int {
+  tab.attribute(css(selector), name)?.to_int() else panic("that isn't a number")
 }
 
 pub fn shown_count(tab: BrowserTab) -> Int {
   tab.texts(css("#count"))[0].cut(' ').0.to_int() else panic("the count isn't a number")
 }
 
-// The figure and the marks both have to agree with the web as it's drawn.
+// The threads, their colors, the figure and the marks all have to agree with where the beads are.
 pub fn expect_true_count(tab: BrowserTab) {
-  expected = find_crossings(drawn_threads(tab), drawn_layout(tab)).size
+  (threads, layout) = (drawn_threads(tab), drawn_layout(tab))
+  found = find_crossings(threads, layout)
+  expect tab.count(css(".thread")) == threads.size
+  for thread in threads {
+    (from, to) = (layout[thread.from], layout[thread.to])
+    expect tab.attribute(thread_target(thread), "d") == "M{from.x} {from.y}L{to.x} {to.y}"
+    expect tab.attribute(thread_target(thread), "class")?.contains("crossed")
+      == found.any(pair => pair.first == thread or pair.second == thread)
+  }
+
   numbered = tab.texts(css(".mark text")).filter_map(text => text.to_int())
-  expect shown_count(tab) == expected
-  expect tab.count(css(".mark")) - numbered.size + numbered.sum() == expected
+  expect shown_count(tab) == found.size
+  expect tab.count(css(".mark")) - numbered.size + numbered.sum() == found.size
 }
 
 pub fn point_to(tab: BrowserTab, spot: Point) { tab.point_at(stage(), F64(spot.x), F64(spot.y)) }
@@ -66,13 +83,14 @@ pub fn drag_bead(tab: BrowserTab, bead: Bead, to: Point) {
 
 // The point of a thread that's farthest from all the others, and isn't under a bead.
 pub fn clear_point(tab: BrowserTab, thread: Thread) -> Point {
-  spots = drawn_layout(tab)[..dealt.web.bead_count].map(Position.of)
+  spots = drawn_beads(tab).map(bead => Position.of(drawn_spot(tab, bead)))
+  others = without(drawn_threads(tab), thread)
   var best = spots[thread.from], most_room = 0.0
   for step in 1..20 {
     spot = spots[thread.from].toward(spots[thread.to], F64(step) / 20.0)
     if spots.any(bead => bead.distance_to(spot) < 30.0) { continue }
     var room = 99.0
-    for other in without(dealt.web.threads, thread) {
+    for other in others {
       room = min(room, spot.distance_to_segment(spots[other.from], spots[other.to]))
     }
 
@@ -99,5 +117,5 @@ pub fn ends_of(tab: BrowserTab, thread: Thread) -> Text {
 }
 
 pub fn arrange(tab: BrowserTab, layout: Layout) {
-  for bead in dealt.web.beads() { drag_bead(tab, bead, layout[bead]) }
+  for bead in drawn_beads(tab) { drag_bead(tab, bead, layout[bead]) }
 }

@@ -1,15 +1,11 @@
 import test_tabs { BrowserTab, css, role }
 import ./crossings { Thread }
 import ./geometry { Point }
-import ./helpers { dealt, drag_bead, drawn_spot, ends_of, open_game, snip, thread_target }
+import ./helpers { dealt, drag_bead, drawn_spot, ends_of, number, open_game, snip, thread_target }
 
 with test_tabs
 
 const culprit = dealt.web.culprit
-
-fn number(tab: BrowserTab, selector: Str, name: Str) -> Int {
-  tab.attribute(css(selector), name)?.to_int() else panic("that isn't a number")
-}
 
 test "the first hint shows the knot, and says whether the snip missed it" {
   tab = open_game()

@@ -1,0 +1,110 @@
+// These play the two larger webs, knowing no more about them than the page shows.
+import test_tabs { BrowserTab, css, open_tab, wait }
+import ./crossings { find_crossings }
+import ./geometry { Point }
+import ./helpers {
+  drag_bead, drawn_beads, drawn_layout, drawn_spot, drawn_threads, ends_of, expect_true_count,
+  number, shown_count, snip, stage, thread_target,
+}
+import ./knot_search { find_knot }
+import ./web { without }
+
+with test_tabs
+
+table Larger | label: Str   | bead_count: Int {
+  ten        | "A lot"      | 10
+  twelve     | "Everything" | 12
+}
+
+fn open_larger(size: Larger) -> BrowserTab {
+  tab = open_tab("/")
+  tab.set_frame_rate(4)
+  tab.click(size.label)
+  tab.type("Worry {size.bead_count}", "the last straw")
+  tab.click("Start untangling")
+  expect drawn_beads(tab).size == size.bead_count
+  expect tab.texts(css(".label")).last() == "the last straw"
+  tab
+}
+
+test "every bead can be dragged into a heap, and the count is true all the way" {
+  set_time_limit(120s)
+  tab = open_larger(each(Larger.all))
+  expect_true_count(tab)
+  for bead in drawn_beads(tab) {
+    drag_bead(tab, bead, Point { x: 400, y: 300 })
+    expect drawn_spot(tab, bead) == Point { x: 400, y: 300 }
+    expect_true_count(tab)
+  }
+
+  threads = drawn_threads(tab).size
+  expect shown_count(tab) == threads * (threads - 1) / 2
+}
+
+test "every bead follows the keys and a finger" {
+  set_time_limit(120s)
+  tab = open_larger(each(Larger.all))
+  for bead in drawn_beads(tab) {
+    start = drawn_spot(tab, bead)
+    tab.press_in(css("#bead-{bead}"), "up")
+    expect drawn_spot(tab, bead) == Point { x: start.x, y: start.y - 12 }
+    tab.finger_down(stage(), F64(start.x), F64(start.y - 12))
+    tab.finger_move(stage(), 400.0, 300.0)
+    tab.finger_up()
+    expect drawn_spot(tab, bead) == Point { x: 400, y: 300 }
+  }
+}
+
+test "every thread can be snipped and tied back, and no bead moves" {
+  set_time_limit(120s)
+  tab = open_larger(each(Larger.all))
+  (threads, layout) = (drawn_threads(tab), drawn_layout(tab))
+  for thread in threads {
+    tab.click("Snip a thread")
+    tab.press_in("Snip between {ends_of(tab, thread)}", "space")
+    expect drawn_threads(tab) == without(threads, thread)
+    expect_true_count(tab)
+    tab.click("Tie it back")
+  }
+
+  expect drawn_threads(tab) == threads and drawn_layout(tab) == layout
+}
+
+test "following the hints wins, and the next web is as large" {
+  set_time_limit(120s)
+  size = each(Larger.all)
+  tab = open_larger(size)
+  tab.click("Hint")
+  threads = drawn_threads(tab)
+  lit = threads.filter(
+    thread => tab.attribute(thread_target(thread), "class")?.contains("outside-knot") == false
+  )
+  expect lit.size < threads.size and find_knot(lit, size.bead_count)?.is_in(lit) == true
+
+  tab.click("Another hint")
+  golden = tab.attribute(css(".culprit"), "d")
+  culprit = threads.first_where(thread => tab.attribute(thread_target(thread), "d") == golden)
+    else panic("no thread is golden")
+  ends = ends_of(tab, culprit)
+  snip(tab, culprit)
+  expect drawn_threads(tab) == without(threads, culprit)
+
+  tab.click("Another hint")
+  for bead, name in tab.texts(css(".label")) {
+    // The web may lie flat before its last beads have moved.
+    if tab.count(css("#released")) == 1 { break }
+    expect tab.is_visible("Carry “{name}” to the golden spot.")
+    drag_bead(tab, bead, Point { x: number(tab, ".place", "cx"), y: number(tab, ".place", "cy") })
+  }
+
+  expect find_crossings(without(threads, culprit), drawn_layout(tab)).is_empty()
+  wait(7s)
+  expect tab.is_visible("You let go of the thread between {ends}.")
+  expect tab.count(css(".star")) == size.bead_count
+  expect tab.count(css(".brow-line")) == threads.size - 1
+
+  for label in ["Untangle another", "Start untangling", "New web"] {
+    tab.click(label)
+    expect drawn_beads(tab).size == size.bead_count
+  }
+}
