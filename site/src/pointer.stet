@@ -43,13 +43,19 @@ fn bead_near(place: Position?) -> Bead? {
   if at.distance_to(play.spot_of(nearest)) <= @bead_reach { nearest } else { none }
 }
 
+// While one pointer is closing the scissors, no other moves their aim.
+fn is_stray(id: Int) -> Bool { @cutter is not none and @cutter != id }
+
 pub fn press(id: Int, at: Position) {
+  // A finger that isn't aiming at a thread may only be resting, so a new one takes over from it.
+  if is_stray(id) and @thread is not none { return }
   @spot = at
+  @cutter = none
   if @bead is some(bead) { play.pick_up(bead, id, at) } else { @cutter = id }
 }
 
 pub fn move(id: Int, to: Position) {
-  @spot = to
+  if not is_stray(id) { @spot = to }
   play.drag(id, to)
 }
 
@@ -63,4 +69,6 @@ pub fn cancel(id: Int) {
   if play.hold?.pointer == id { play.put_down() }
 }
 
-pub fn leave() { @spot = none }
+pub fn leave(id: Int) {
+  if not is_stray(id) { @spot = none }
+}

@@ -63,6 +63,40 @@ test "a miss, a drag and an interrupted touch cut nothing, but a tap does" {
   expect drawn_threads(tab) == without(threads, threads[12])
 }
 
+test "a second finger neither cuts nor spoils the first one's aim" {
+  set_time_limit(120s)
+  tab = open_game()
+  tab.click("Snip a thread")
+  aim = clear_point(tab, threads[3])
+  stray = each(clear_point(tab, threads[12]), Point { x: 400, y: 700 }, dealt.layout[7])
+  tab.finger_down(stage(), F64(aim.x), F64(aim.y))
+  tab.finger_down(stage(), F64(stray.x), F64(stray.y), finger: 2)
+  tab.finger_move(stage(), F64(stray.x + 2), F64(stray.y), finger: 2)
+  for finger in each([1, 2], [2, 1]) { tab.finger_up(finger: finger) }
+  expect drawn_threads(tab) == without(threads, threads[3]) and drawn_layout(tab) == dealt.layout
+}
+
+test "a thumb that rests on the face doesn't stop a finger from snipping" {
+  tab = open_game()
+  tab.click("Snip a thread")
+  aim = clear_point(tab, threads[3])
+  tab.finger_down(stage(), 400.0, 700.0)
+  tab.finger_down(stage(), F64(aim.x), F64(aim.y), finger: 2)
+  tab.finger_move(stage(), 440.0, 700.0)
+  tab.finger_up(finger: 2)
+  expect drawn_threads(tab) == without(threads, threads[3])
+}
+
+test "a finger can slide from one thread to another before it cuts" {
+  tab = open_game()
+  tab.click("Snip a thread")
+  (first, second) = (clear_point(tab, threads[3]), clear_point(tab, threads[12]))
+  tab.finger_down(stage(), F64(first.x), F64(first.y))
+  tab.finger_move(stage(), F64(second.x), F64(second.y))
+  tab.finger_up()
+  expect drawn_threads(tab) == without(threads, threads[12])
+}
+
 test "a thread can be snipped from the keyboard" {
   tab = open_game()
   tab.press_in("Snip a thread", "enter")

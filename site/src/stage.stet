@@ -42,7 +42,7 @@ pub view Stage() {
     on.pointermove={pointer.move(event.id, place_of(event))}
     on.pointerup={pointer.lift(event.id)}
     on.pointercancel={pointer.cancel(event.id)}
-    on.pointerleave={pointer.leave()}
+    on.pointerleave={pointer.leave(event.id)}
   >
     <g class="moon">
       <Face tension={mood.tension} sleep={mood.dream_between(2.0, 4.5)} looking_at={@looking_at}/>
