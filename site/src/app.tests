@@ -1,5 +1,6 @@
 import test_tabs { css, open_tab, wait }
 import ./deal { deal }
+import ./helpers { drawn_layout }
 
 with test_tabs
 
@@ -11,6 +12,13 @@ test "the page draws the web that was dealt" {
     expect tab.attribute(css("#thread-{thread.from}-{thread.to}"), "d")
       == "M{from.x} {from.y}L{to.x} {to.y}"
   }
+}
+
+test "any address opens with a web, and a number always opens the same one" {
+  query = each("0", "-1", "9223372036854775807", "-9223372036854775808", "9".repeat(30), "", "moon")
+  tab = open_tab("/?web={query}")
+  expect tab.count(css(".bead")) == 8 and tab.count(css(".mark")) > 0
+  if query.to_int() is some(seed) { expect drawn_layout(tab) == deal(8, seed).layout }
 }
 
 test "the longest worries fit a phone either way up, and a whole game fits its screen" {

@@ -1,8 +1,8 @@
 import test_tabs { css, wait }
 import ./geometry { Point }
 import ./helpers {
-  dealt, drag_bead, drawn_layout, drawn_spot, expect_true_count, open_game, point_to, shown_count,
-  stage,
+  carry_bead, dealt, drag_bead, drawn_layout, drawn_spot, expect_true_count, open_game, point_to,
+  shown_count, stage,
 }
 
 with test_tabs
@@ -61,6 +61,24 @@ test "an interrupted touch puts its bead down" {
   tab.cancel_touch()
   drag_bead(tab, 1, Point { x: 400, y: 300 })
   expect drawn_spot(tab, 0) == start and drawn_spot(tab, 1) == Point { x: 400, y: 300 }
+}
+
+test "leaving the window puts a bead down" {
+  tab = open_game()
+  carry_bead(tab, 0, Point { x: 400, y: 300 })
+  tab.hide()
+  tab.show()
+  point_to(tab, Point { x: 450, y: 350 })
+  expect drawn_spot(tab, 0) == Point { x: 400, y: 300 }
+}
+
+test "on a phone, a bead ends up under the finger" {
+  (tab, start) = (open_game(), dealt.layout[0])
+  tab.resize(360, 720)
+  tab.finger_down(stage(), F64(start.x), F64(start.y))
+  tab.finger_move(stage(), 400.0, 300.0)
+  tab.finger_up()
+  expect drawn_spot(tab, 0) == Point { x: 400, y: 300 }
 }
 
 test "the crossed threads and their marks are where a pencil and paper put them" {

@@ -3,11 +3,15 @@ fn woven_from(seed: Int, bead_count: BeadCount) -> Web {
   weave(bead_count, edit rng)
 }
 
-test "a web has a roomy solution, and at most three snips that could work" {
-  set_time_limit(120s)
-  woven = woven_from(each(0..15), each(8, 10, 12))
-  for thread in web.without(woven.threads, woven.culprit) {
-    expect not woven.beads().any(bead => grazes(thread, bead, woven.solution))
+// The distances are written out, so that they don't shrink along with the weaver's own.
+fn expect_good_puzzle(woven: Web) {
+  spots = woven.solution.map(Position.of)
+  for bead in woven.beads() {
+    expect spots[..bead].all(other => other.distance_to(spots[bead]) >= 115.0)
+    for thread in web.without(woven.threads, woven.culprit) {
+      if thread.holds(bead) { continue }
+      expect spots[bead].distance_to_segment(spots[thread.from], spots[thread.to]) >= 30.0
+    }
   }
 
   hopeless = woven.threads.count(snipped => {
@@ -16,6 +20,16 @@ test "a web has a roomy solution, and at most three snips that could work" {
   })
 
   expect 1 <= woven.threads.size - hopeless <= 3
+}
+
+test "a web has a roomy solution, and at most three snips that could work" {
+  set_time_limit(120s)
+  expect_good_puzzle(woven_from(each(0..15), each(8, 10, 12)))
+}
+
+test "any seed weaves such a web" (seed: Int, bead_count: BeadCount) {
+  set_time_limit(120s)
+  expect_good_puzzle(woven_from(seed, bead_count))
 }
 
 test "a web is refused if its evidence is wrong" {
