@@ -8,7 +8,9 @@ import ./sound { SoundButton }
 import ./stage { Stage }
 import ./worry_form { WorryForm }
 
-view Page() {
+// The page promises that worries aren't saved or sent, so this list has nothing that could do
+// either.
+view Page() uses Media, Random, Window {
   <div class="night dark" on.keydown.escape={play.put_scissors_away()}>
     <Sky tension={mood.tension}/>
     <main>

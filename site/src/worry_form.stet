@@ -28,6 +28,7 @@ pub view WorryForm() {
   </form>
 }
 
+// A browser's autocomplete would keep what's typed, and its spelling checker may send it away.
 view WorryField(bead: Bead) {
   next_id = if bead + 1 < play.game.web.bead_count { "worry-{bead + 1}" } else { "begin" }
 
@@ -36,6 +37,7 @@ view WorryField(bead: Bead) {
       id="worry-{bead}"
       aria-label="Worry {bead + 1}"
       autocomplete="off"
+      spellcheck="false"
       maxlength={worries.longest}
       placeholder={worries.made_up[bead]}
       value={worries.typed[bead]}

@@ -1,0 +1,66 @@
+import test_server { TestRequest, TestResponse, text_response }
+import test_tabs { BrowserTab, TabStorageArea, css, open_tab, wait }
+import ./helpers { arrange, dealt, snip }
+
+// This hears every request that the page makes, whichever site it's for.
+type Eavesdropper { heard: List<Text> = [] }
+
+Eavesdropper is Server {
+  fn handle(edit self, request: TestRequest) -> TestResponse? {
+    @heard.push("{request.method} {request.path} {request.body}")
+    text_response(200, "")
+  }
+}
+
+// The wait gives a save that's put off time to happen.
+fn expect_nothing_saved(tab: BrowserTab) {
+  wait(1m)
+  for area in TabStorageArea.all { expect tab.stored_keys(area).is_empty() }
+  expect tab.address() == "/?web=7" and tab.title() == "Let One Worry Go"
+  expect tab.copied() is none and tab.downloads().is_empty()
+}
+
+test "nothing is saved or sent, from the first worry to closing the tab"
+    with test_tabs, Server = Eavesdropper {} {
+  set_time_limit(120s)
+  tab = open_tab("/?web=7")
+  tab.set_frame_rate(4)
+  for bead in dealt.web.beads() { tab.type("Worry {bead + 1}", "secret {bead}") }
+  expect_nothing_saved(tab)
+  for label in [
+    "Start untangling", "Chimes", "Hint", "Another hint", "Change worries", "Start untangling",
+  ] {
+    tab.click(label)
+    expect_nothing_saved(tab)
+  }
+
+  snip(tab, dealt.web.threads[3])
+  expect_nothing_saved(tab)
+  tab.click("Tie it back")
+  arrange(tab, dealt.web.solution)
+  expect_nothing_saved(tab)
+  snip(tab, dealt.web.culprit)
+  expect_nothing_saved(tab)
+  expect tab.has_text(css("#released"), "secret")
+  for label in ["Untangle another", "Everything", "Start untangling", "New web"] {
+    tab.click(label)
+    expect_nothing_saved(tab)
+  }
+
+  tab.hide()
+  expect_nothing_saved(tab)
+  tab.show()
+  expect tab.screen().contains("secret")
+  tab.reload()
+  expect not tab.screen().contains("secret")
+  expect_nothing_saved(tab)
+  tab.close()
+  expect Server.heard == []
+}
+
+test "the browser is asked not to remember any worry, or to check its spelling" with test_tabs {
+  tab = open_tab("/")
+  tab.click("Everything")
+  expect tab.count(css("input")) == 12
+  expect tab.count(css("input[autocomplete='off'][spellcheck='false']")) == 12
+}
