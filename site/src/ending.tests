@@ -2,7 +2,8 @@ import test_tabs { BrowserTab, css, wait }
 import ./crossings { Thread }
 import ./geometry { Point }
 import ./helpers {
-  arrange, carry_bead, dealt, drag_bead, ends_of, open_game, point_to, shown_count, snip,
+  arrange, carry_bead, dealt, drag_bead, drawn_spot, ends_of, open_game, point_to, shown_count,
+  snip,
 }
 
 with test_tabs
@@ -72,6 +73,26 @@ test "the game ends when the last bead is let go, and not as it passes by" {
   // Nor can the beads be pulled back into a tangle as they fade.
   drag_bead(tab, 7, solution[3])
   expect tab.count(css("#released")) == 1
+}
+
+test "one crossing is enough to keep the moon awake" {
+  set_time_limit(120s)
+  tab = open_game()
+  tab.set_frame_rate(4)
+  arrange(tab, solution)
+  snip(tab, Thread.between(4, 6))
+  wait(7s)
+  expect tab.texts(css("#count")) == ["1 crossing"] and tab.count(css(".mark")) == 1
+  expect mouth(tab) != smile and shut_eyes(tab) == 0
+}
+
+test "the keys can't move a bead once the moon is asleep" {
+  set_time_limit(120s)
+  tab = open_game()
+  arrange(tab, solution)
+  snip(tab, dealt.web.culprit)
+  tab.press_in(css("#bead-0"), "left")
+  expect drawn_spot(tab, 0) == solution[0]
 }
 
 test "with reduced motion, the moon is asleep at once" {

@@ -105,6 +105,13 @@ test "a thread can be snipped from the keyboard" {
   expect tab.is_focused(css("#bead-{threads[5].from}"))
 }
 
+test "keys that only pass by a thread don't cut it" {
+  tab = open_game()
+  tab.click("Snip a thread")
+  tab.press_in("Snip between {ends_of(tab, threads[5])}", each("tab", "escape", "down"))
+  expect drawn_threads(tab) == threads
+}
+
 test "changing the worries keeps the game, and a new web gives the snip back" {
   tab = open_game()
   snip(tab, threads[3])
