@@ -54,7 +54,6 @@ pub fn Game.crossings(self) -> List<Crossing> {
       times_listed(one, other, found) == Int(@are_touching(one, other))
     }
   } by {
-    crossings.each_pair_is_listed_once(one, other, @layout)
     if one != other { crossings.crossing_is_exact(one, other, @layout) }
   }
 

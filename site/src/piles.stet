@@ -26,10 +26,8 @@ pub proof fn every_bead_keeps_two_threads(game: Game, bead: Bead) {
   claim threads_at(bead, game.threads()) >= if game.snipped is none { 3 } else { 2 }
 
   if game.snipped is some(cut) {
-    prove threads_at(bead, game.web.threads) >= 3
     prove game.web.threads.count_of(cut) == 1
     snip_takes_only_its_thread(game.web.threads, cut, bead)
-    prove game.threads() == without(game.web.threads, cut)
   }
 }
 
@@ -51,17 +49,15 @@ pub proof fn bead_on_thread_is_counted(game: Game, bead: Bead, own: Thread, unde
     game.layout[under.from],
     game.layout[under.to],
   )
+
+  // So the bead lies on the thread by the code's own test, which makes a crossing.
   crossings.bead_on_thread_hides_nothing(bead, own, under, game.layout)
-  crossings.crossing_is_exact(own, under, game.layout)
 }
 
 pub proof fn pile_is_counted(game: Game, top: Bead, bottom: Bead, one: Thread, other: Thread) {
   require are_piled(game, top, bottom) and one != other
   require game.is_whole(one) and one.holds(top) and game.is_whole(other) and other.holds(bottom)
   claim times_listed(one, other, game.crossings()) == 1
-
-  crossings.pile_hides_nothing(top, bottom, one, other, game.layout)
-  crossings.crossing_is_exact(one, other, game.layout)
 }
 
 pub proof fn bead_on_thread_never_wins(game: Game, bead: Bead, under: Thread) {
