@@ -4,6 +4,7 @@ A quiet five-minute puzzle. The moon can't sleep, because its forehead is a web 
 
     stet run --watch    # serves it, with Node 22.15 or later
     stet test           # runs the tests, many of which need Chromium
+    stet test --scripts # also checks the built site
     stet prove          # proves the claims
     stet release        # writes the site to site/dist
 
@@ -24,6 +25,7 @@ Chimes are off until you turn them on. An address such as `/?web=7` always opens
 - "Only one thread" is taken to mean one at a time. A wrong snip can be tied back, so it never ruins a game.
 - A crossing is a pair of threads that touch anywhere but at a bead that both are tied to. Three threads through one point are three crossings.
 - A game that's won by a drag ends when the bead is let go.
+- While one finger holds a bead or aims the scissors at a thread, a second does nothing on the picture.
 
 ## The rules, and what's proved
 
@@ -32,22 +34,39 @@ The files are in site/src, and the longer proofs are in its proofs/.
 | Proved for every web and every arrangement | Where |
 |-|-|
 | **No web lies flat as it's dealt.** Each has three beads joined to three others by strands of thread, and however those are arranged, two threads cross. That theorem is proved here, and not assumed. | knot.stet, web.stet |
-| **Every web lies flat after some snip.** From any point in a game, tying back, snipping and moving beads about the forehead can win it. | web.stet, game.stet |
+| **Every web lies flat after some snip.** From any point in a game, tying back, snipping and moving its beads about the forehead can win that same web. | web.stet, game.stet |
 | **Any snip that leads to no crossings wins,** and nothing else does. | game.stet |
-| **At most one thread is cut,** and a second snip does nothing. | game.stet |
-| **The count is exact.** Two threads are counted just when they have a point in common other than a shared bead, and each such pair is counted once. Nothing is rounded. | geometry.stet, crossings.stet |
-| **Piling hides nothing.** If a bead is on another bead, or on a thread that it isn't tied to, each of its threads counts as crossing what's beneath. The marks always add up to the count. | crossings.stet, marks.stet |
-| **The first hint is true.** A snip outside the knot can never win. | web.stet, game.stet |
+| **At most one thread is cut,** none is at the deal, and a second snip does nothing. | game.stet, deal.stet |
+| **A move changes only what it should.** A drag moves one bead, a snip or tying back moves none, and no move changes the web. | game.stet |
+| **Beads stay on the forehead.** | forehead.stet, game.stet |
+| **The count is exact.** `Game.crossings`, the list that the page counts, has two whole threads just when they have a point in common other than a shared bead, and has each such pair once. Nothing is rounded. | geometry.stet, crossings.stet, game.stet |
+| **Every bead has threads:** at least three as it's dealt, and two after any snip. | web.stet, piles.stet |
+| **Piling hides nothing.** If a bead is on another bead, or on a thread that it isn't tied to, each of its threads counts as crossing every other that's beneath, and the game isn't won. The marks always add up to the count. | piles.stet, marks.stet |
+| **The hints are true.** A snip outside the knot can never win. Once the golden thread is cut, carrying each bead that the last hint names to its place does. | web.stet, game.stet, hints.stet |
 
-The code that weaves webs isn't proved. It proposes a web along with its knot and its solution, a proved check accepts or refuses that on every deal, and no web can be made in any other way. The proofs are about calls that return.
+### Where the proofs stop
+
+- **They're about a `Game`, and not the page.** Turning a gesture into a move, and drawing the result, are only tested.
+- **The code that weaves webs isn't proved.** It proposes a web along with its knot and its solution, a proved check accepts or refuses that at run time on every deal, and no web can be made in any other way.
+- **They're about calls that return.** Counting is proved to end without a panic, but that dealing ends is only tested.
+
+## Worries aren't saved or sent
+
+The compiler checks this, by limiting what any of the page's code can reach. `Page` in app.stet may use only random numbers, the window and sound. package.stet keeps sound to sound.stet, and forbids requests, storage, changing the address, links, and markup that loads anything.
+
+That doesn't cover index.html, the style sheets, or what a browser does by itself, so these are tested:
+
+- A whole game, from typing to closing the tab, makes no request and stores nothing (privacy.tests).
+- The fields ask the browser not to remember them or check their spelling.
+- The built site's content policy allows no other site, and it loads no script file but its own (test/built_site.sh).
 
 ## What's only tested
 
 - Weaving finds a web, its solution leaves room between beads and threads, and at most three snips can work.
-- Beads stay on the forehead.
-- The page draws the web, the count, the marks and the hints that the rules give it, and the face scowls, eases and sleeps.
-- The pointer, touch and the keys make the moves that they should, even when a gesture is interrupted or a second finger lands.
-- Worries aren't saved, and a game fits a phone's screen.
+- The page draws the web, the count, the marks and the hints that the rules give it, and the face scowls, eases and sleeps. Webs of all three sizes are played to the end.
+- Each crossing has a mark beside it.
+- The pointer, touch and the keys make the moves that they should, even when a gesture is interrupted, or a second finger lands during a drag or a snip.
+- A game fits a phone's screen.
 
 The tests play a game with the chimes on, but nothing checks how they sound. The page hasn't been tried with a screen reader.
 
@@ -55,7 +74,7 @@ The tests play a game with the chimes on, but nothing checks how they sound. The
 
 | Part | Files |
 |-|-|
-| The rules | geometry, crossings, knot, forehead, web, game |
+| The rules | geometry, crossings, knot, forehead, web, game, piles |
 | Dealing | weave, knot_search, deal |
 | Other plain functions | hints, marks, labels, position |
 | State | play, pointer, worries, mood |
