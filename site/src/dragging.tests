@@ -37,6 +37,15 @@ test "piling every bead on one spot makes every pair of threads cross" {
   expect drawn_spot(tab, 7) == Point { x: 200, y: 300 }
 }
 
+test "two piles side by side don't hide each other's number" {
+  tab = open_game()
+  for bead in dealt.web.beads() {
+    drag_bead(tab, bead, Point { x: 400 + 12 * (bead % 2), y: 300 })
+  }
+
+  expect tab.texts(css(".mark")) == ["{shown_count(tab)}"]
+}
+
 test "the arrow keys move a bead, and finely with Shift" {
   (tab, start) = (open_game(), dealt.layout[0])
   tab.press_in(css("#bead-0"), "down")
