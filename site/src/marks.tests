@@ -44,3 +44,28 @@ test "every crossing has a mark beside both its threads" (places: [(Cramped, Cra
     )
   }
 }
+
+// The radii are written out, so that they don't shrink along with the code's own.
+test "no mark covers a number, however close the beads are" (
+  places: [(Cramped, Cramped); max_beads],
+  spacing: u8,
+) {
+  var layout = copy largest_web.solution
+  for bead, place in places {
+    step = 1 + Int(spacing) / 2
+    layout[bead] = geometry.Point { x: step * place.0, y: step * place.1 }
+  }
+
+  marks = mark_crossings(find_crossings(largest_web.threads, layout), layout)
+  for at, mark in marks {
+    for other in marks[..at] {
+      room = match (mark.count > 1, other.count > 1) {
+        (true, true) => 22.0
+        (false, false) => 11.0
+        else => 18.0
+      }
+
+      expect mark.spot.distance_to(other.spot) >= room
+    }
+  }
+}
