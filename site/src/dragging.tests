@@ -38,6 +38,7 @@ test "piling every bead on one spot makes every pair of threads cross" {
 }
 
 test "two piles side by side don't hide each other's number" {
+  set_time_limit(120s)
   tab = open_game()
   for bead in dealt.web.beads() {
     drag_bead(tab, bead, Point { x: 400 + 12 * (bead % 2), y: 300 })

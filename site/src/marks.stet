@@ -5,6 +5,9 @@ import ./position { Position }
 
 pub data Mark { spot: Position, count: Int }
 
+pub const numbered_radius = 11.0
+pub const largest_lone_radius = 7.0
+
 const merging_distance = 11.0
 
 pub fn mark_crossings(found: [Crossing], layout: Layout) -> List<Mark> {
@@ -20,7 +23,25 @@ pub fn mark_crossings(found: [Crossing], layout: Layout) -> List<Mark> {
     }
   }
 
-  marks
+  uncover_numbers(marks)
+}
+
+// A numbered mark is larger than the rest, so it takes in any that it would overlap.
+fn uncover_numbers(marks: [Mark]) -> List<Mark> {
+  proved require every mark in marks { mark.count >= 1 }
+  claim result.sum(mark => mark.count) == marks.sum(mark => mark.count)
+  claim every mark in result { mark.count >= 1 }
+
+  var kept = List<Mark>()
+  for mark in marks.sorted_by(other => other.count == 1) {
+    room = numbered_radius + if mark.count > 1 { numbered_radius } else { largest_lone_radius }
+    match kept.find_where(other => other.count > 1 and other.spot.distance_to(mark.spot) < room) {
+      some(at) => kept[at].count += mark.count
+      none => kept.push(mark)
+    }
+  }
+
+  kept
 }
 
 fn locate(crossing: Crossing, layout: Layout) -> Position {

@@ -25,9 +25,10 @@ test "three threads through one point get a mark that says three" {
     == [(50.0, 50.0, 3)]
 }
 
+// A numbered mark may have taken in another that touched it, whose middle was up to 22 away.
 fn is_beside(mark: Mark, thread: Thread, layout: Layout) -> Bool {
   (from, to) = (Position.of(layout[thread.from]), Position.of(layout[thread.to]))
-  mark.spot.distance_to_segment(from, to) <= 11.0
+  mark.spot.distance_to_segment(from, to) <= if mark.count > 1 { 11.0 + 22.0 } else { 11.0 }
 }
 
 test "every crossing has a mark beside both its threads" (places: [(Cramped, Cramped); max_beads]) {

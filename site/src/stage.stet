@@ -3,7 +3,7 @@ import ./beads { Beads }
 import ./dream { Dream }
 import ./face { Face }
 import ./hint_marks { HintMarks }
-import ./marks { mark_crossings }
+import ./marks { largest_lone_radius, mark_crossings, numbered_radius }
 import ./mood
 import ./play
 import ./pointer
@@ -62,12 +62,12 @@ pub view Stage() {
 // These are drawn last, so that no bead ever covers one.
 view Marks() {
   // The last few are larger, so that they're easy to find.
-  lone_radius = if play.crossings.size > 5 { 4.5 } else { 7.0 }
+  lone_radius = if play.crossings.size > 5 { 4.5 } else { largest_lone_radius }
 
   <g class="marks" aria-hidden="true">
     for at, mark in mark_crossings(play.crossings, play.game.layout) key at {
       <g class="mark" transform="translate({mark.spot.x} {mark.spot.y})">
-        <circle r={if mark.count > 1 { 11.0 } else { lone_radius }}/>
+        <circle r={if mark.count > 1 { numbered_radius } else { lone_radius }}/>
         if mark.count > 1 { <text y="4.5">"{mark.count}"</text> }
       </g>
     }
