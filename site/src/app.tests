@@ -35,6 +35,15 @@ test "the longest worries fit a phone either way up, and a whole game fits its s
   }
 }
 
+test "a worry in capitals isn't cut off at a phone's edge" {
+  tab = open_tab("/?web=7")
+  tab.resize(360, 720)
+  tab.type("Worry 4", "MOM AND DAD MOVING AWAY")
+  wait(1s)
+  box = tab.bounding_box(css(".label", text: "MOM AND DAD MOVING AWAY"))
+  expect box.x + box.width <= 360.0
+}
+
 test "random use never breaks the page" {
   set_time_limit(120s)
   tab = open_tab("/")
