@@ -1,6 +1,7 @@
 import test_tabs { css, open_tab, wait }
 import ./deal { deal }
-import ./helpers { drawn_layout }
+import ./geometry { Point }
+import ./helpers { drag_bead, drawn_layout }
 
 with test_tabs
 
@@ -42,6 +43,22 @@ test "a worry in capitals isn't cut off at a phone's edge" {
   wait(1s)
   box = tab.bounding_box(css(".label", text: "MOM AND DAD MOVING AWAY"))
   expect box.x + box.width <= 360.0
+}
+
+test "every label is wholly on the screen, whatever its letters and wherever its bead" {
+  set_time_limit(120s)
+  (width, height) = each((360, 720), (844, 390))
+  tab = open_tab("/?web=7")
+  tab.resize(width, height)
+  tab.set_frame_rate(4)
+  letter = each("W", "m", "Ж", "越")
+  for bead in 0..8 { tab.type("Worry {bead + 1}", letter.repeat(24 - bead)) }
+  for bead, x in [50, 750, 50, 750] { drag_bead(tab, bead, Point { x, y: 200 + 80 * bead }) }
+  wait(1s)
+  for box in tab.bounding_boxes(css(".label")) {
+    expect box.x >= 0.0 and box.x + box.width <= F64(width)
+    expect box.y >= 0.0 and box.y + box.height <= F64(height)
+  }
 }
 
 test "random use never breaks the page" {
