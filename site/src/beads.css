@@ -22,6 +22,12 @@
   dominant-baseline: central;
   pointer-events: none;
   transition: translate 0.25s;
+
+  /* labels.stet only guesses a label's width. Here 50% is half of the real one, in any font, and
+     the 10px is for its slant and its outline. */
+  --reach: calc(50% + 10px);
+  transform-box: fill-box;
+  translate: clamp(var(--reach) - var(--bead-x), var(--across), 800px - var(--reach) - var(--bead-x)) var(--down);
 }
 
 @media (min-width: 900px) {

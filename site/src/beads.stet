@@ -21,7 +21,12 @@ view Label(bead: Bead, place: Position) {
   spot = play.spot_of(bead)
 
   <g transform="translate({spot.x} {spot.y})" aria-hidden="true">
-    <text class="label" style.translate="{place.x - spot.x}px {place.y - spot.y}px">
+    <text
+      class="label"
+      style.--bead-x="{spot.x}px"
+      style.--across="{place.x - spot.x}px"
+      style.--down="{place.y - spot.y}px"
+    >
       {worries.name(bead)}
     </text>
   </g>
