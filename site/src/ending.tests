@@ -95,6 +95,15 @@ test "the keys can't move a bead once the moon is asleep" {
   expect drawn_spot(tab, 0) == solution[0]
 }
 
+test "a snip by the keys that wins leaves the focus on the farewell" {
+  set_time_limit(120s)
+  tab = open_game()
+  arrange(tab, solution)
+  tab.click("Snip a thread")
+  tab.press_in("Snip between {ends_of(tab, dealt.web.culprit)}", "enter")
+  expect tab.is_focused(css("h2"))
+}
+
 test "with reduced motion, the moon is asleep at once" {
   set_time_limit(120s)
   tab = open_game()
