@@ -2,8 +2,8 @@ import test_tabs { BrowserTab, css, wait }
 import ./crossings { Thread }
 import ./geometry { Point }
 import ./helpers {
-  arrange, carry_bead, dealt, drag_bead, drawn_spot, ends_of, open_game, point_to, shown_count,
-  snip,
+  arrange, carry_bead, click_thread, dealt, drag_bead, drawn_spot, ends_of, open_game, point_to,
+  shown_count, snip,
 }
 
 with test_tabs
@@ -102,6 +102,39 @@ test "a snip by the keys that wins leaves the focus on the farewell" {
   tab.click("Snip a thread")
   tab.press_in("Snip between {ends_of(tab, dealt.web.culprit)}", "enter")
   expect tab.is_focused(css("h2"))
+}
+
+type LastMove = drag | arrows | snip_by_pointer | snip_by_key | snip_by_screen_reader
+
+test "however a game is won, the focus stays on the farewell, and Tab goes to its button" {
+  set_time_limit(120s)
+  (tab, culprit) = (open_game(), dealt.web.culprit)
+  tab.set_frame_rate(4)
+  for bead in 0..7 { drag_bead(tab, bead, solution[bead]) }
+  last_move = each(LastMove.all)
+  if last_move is :drag | :arrows {
+    drag_bead(tab, 7, solution[1])
+    snip(tab, culprit)
+  } else {
+    drag_bead(tab, 7, solution[7])
+    tab.click("Snip a thread")
+  }
+
+  button = "Snip between {ends_of(tab, culprit)}"
+  match last_move {
+    :drag => drag_bead(tab, 7, solution[7])
+    :arrows => {
+      while tab.count(css("#released")) == 0 { tab.press_in(css("#bead-7"), "right") }
+    }
+    :snip_by_pointer => click_thread(tab, culprit)
+    :snip_by_key => tab.press_in(button, "space")
+    :snip_by_screen_reader => tab.fire_event(button, "click")
+  }
+
+  wait(2s)
+  expect tab.is_focused(css("h2", text: "All quiet."))
+  tab.press("tab")
+  expect tab.is_focused("Untangle another")
 }
 
 test "with reduced motion, the moon is asleep at once" {
