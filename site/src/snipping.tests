@@ -97,10 +97,11 @@ test "a finger can slide from one thread to another before it cuts" {
   expect drawn_threads(tab) == without(threads, threads[12])
 }
 
-test "a thread can be snipped from the keyboard" {
+test "a thread can be snipped from the keyboard, or by a screen reader's click" {
   tab = open_game()
   tab.press_in("Snip a thread", "enter")
-  tab.press_in("Snip between {ends_of(tab, threads[5])}", "enter")
+  button = "Snip between {ends_of(tab, threads[5])}"
+  if each(true, false) { tab.press_in(button, "enter") } else { tab.fire_event(button, "click") }
   expect drawn_threads(tab) == without(threads, threads[5])
   expect tab.is_focused(css("#bead-{threads[5].from}"))
 }

@@ -25,7 +25,7 @@ view OneThread(thread: Thread) {
       role="button"
       tabindex="0"
       aria-label="Snip between {worries.ends_of(thread)}"
-      on.click={play.snip(thread)}
+      on.click={snip_focused(thread)}
       on.keydown={snip_by_key(thread, event)}
     />
   }
@@ -42,8 +42,13 @@ view OneThread(thread: Thread) {
 fn snip_by_key(thread: Thread, event: KeyEvent) {
   if event.repeat or event.key is not "Enter" | " " { return }
   event.prevent_default()
+  snip_focused(thread)
+}
+
+// The thread's button goes with it, so a bead takes the focus, unless the farewell is about to.
+fn snip_focused(thread: Thread) {
   play.snip(thread)
-  Window.focus("bead-{thread.from}")
+  if not play.is_asleep { Window.focus("bead-{thread.from}") }
 }
 
 // What's left of the snipped thread at one bead, curling toward the bead that it lost.
