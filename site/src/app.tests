@@ -52,9 +52,10 @@ test "every label is wholly on the screen, whatever its letters and wherever its
   tab.resize(width, height)
   tab.set_frame_rate(4)
   letter = each("W", "m", "Ж", "越")
-  for bead in 0..8 { tab.type("Worry {bead + 1}", letter.repeat(24 - bead)) }
+  for bead in 0..8 { tab.paste("Worry {bead + 1}", letter.repeat(24 - bead)) }
   for bead, x in [50, 750, 50, 750] { drag_bead(tab, bead, Point { x, y: 200 + 80 * bead }) }
   wait(1s)
+  expect tab.texts(css(".label"))[0] == letter.repeat(24)
   for box in tab.bounding_boxes(css(".label")) {
     expect box.x >= 0.0 and box.x + box.width <= F64(width)
     expect box.y >= 0.0 and box.y + box.height <= F64(height)
