@@ -87,6 +87,26 @@ test "a thumb that rests on the face doesn't stop a finger from snipping" {
   expect drawn_threads(tab) == without(threads, threads[3])
 }
 
+test "a finger that was down before the scissors came out cuts nothing as it lifts" {
+  tab = open_game()
+  rest = clear_point(tab, threads[3])
+  tab.finger_down(stage(), F64(rest.x), F64(rest.y))
+  tab.press_in("Snip a thread", "enter")
+  tab.finger_up()
+  expect drawn_threads(tab) == threads
+}
+
+test "leaving the window in the middle of a cut calls it off" {
+  tab = open_game()
+  tab.click("Snip a thread")
+  point_to(tab, clear_point(tab, threads[3]))
+  tab.pointer_down()
+  tab.hide()
+  tab.show()
+  tab.pointer_up()
+  expect drawn_threads(tab) == threads
+}
+
 test "a finger can slide from one thread to another before it cuts" {
   tab = open_game()
   tab.click("Snip a thread")
