@@ -107,6 +107,29 @@ test "leaving the window in the middle of a cut calls it off" {
   expect drawn_threads(tab) == threads
 }
 
+// Each of these ends with the scissors out. They're done by the keys, while a pointer is down.
+table Interruption | buttons: List<Text> {
+  put_away         | ["Not yet", "Snip a thread"]
+  new_worries      | ["Change worries", "Start untangling", "Snip a thread"]
+  new_web          | ["New web", "Snip a thread"]
+}
+
+test "a press only cuts if the same scissors have been out all through it" {
+  set_time_limit(120s)
+  tab = open_game()
+  tab.click("Snip a thread")
+  point_to(tab, clear_point(tab, threads[3]))
+  tab.pointer_down()
+  for button in each(Interruption.all).buttons { tab.press_in(button, "enter") }
+  whole = drawn_threads(tab)
+  point_to(tab, clear_point(tab, whole[3]))
+  tab.pointer_up()
+  expect drawn_threads(tab) == whole
+
+  click_thread(tab, whole[3])
+  expect drawn_threads(tab) == without(whole, whole[3])
+}
+
 test "a finger can slide from one thread to another before it cuts" {
   tab = open_game()
   tab.click("Snip a thread")
