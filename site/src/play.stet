@@ -9,16 +9,20 @@ import ./web { BeadCount }
 // `grip` is how far the bead's middle is from the pointer, so that it doesn't jump when it's taken.
 pub data Hold { bead: Bead, pointer: Int, grip: Position }
 
+// They cut when the pointer that's closing them lifts, so a finger can slide to aim.
+pub type Scissors = away | open | closing(pointer: Int)
+
 const snapping_distance = 30.0
 
 pub var game = deal(8, first_seed())
 pub var is_writing = true
-pub var has_scissors = false
+pub var scissors = Scissors.away
 pub var hint = Hint.hidden
 pub var hold: Hold? = none
 pub var crossings_as_dealt = @game.crossings().size
 
 pub live crossings = @game.crossings()
+pub live has_scissors = @scissors != :away
 
 // A bead that's only passing through a winning spot doesn't end the game.
 pub live is_asleep = @hold is none and @game.is_won()
@@ -32,7 +36,7 @@ pub fn deal_again(bead_count: BeadCount) {
   @game = deal(bead_count, random_seed())
   @crossings_as_dealt = @crossings.size
   @hold = none
-  @has_scissors = false
+  @scissors = :away
   @hint = :hidden
 }
 
@@ -45,7 +49,7 @@ pub fn begin() { @is_writing = false }
 
 pub fn edit_worries() {
   @is_writing = true
-  @has_scissors = false
+  @scissors = :away
 }
 
 pub fn spot_of(bead: Bead) -> Position { Position.of(@game.layout[bead]) }
@@ -77,9 +81,19 @@ fn snaps_into_place(bead: Bead, to: Position) -> Bool {
   @hint == :places and to.distance_to(place) < snapping_distance and not is_walking_away
 }
 
-pub fn take_scissors() { @has_scissors = @game.snipped is none }
+pub fn take_scissors() {
+  if @game.snipped is none { @scissors = :open }
+}
 
-pub fn put_scissors_away() { @has_scissors = false }
+pub fn put_scissors_away() { @scissors = :away }
+
+pub fn close_scissors(pointer: Int) {
+  if @has_scissors { @scissors = :closing(pointer) }
+}
+
+pub fn open_scissors() {
+  if @has_scissors { @scissors = :open }
+}
 
 pub fn snip(thread: Thread) {
   if not @has_scissors { return }
@@ -97,9 +111,10 @@ pub fn show_next_hint() { @hint = next_hint(@hint, @game) else @hint }
 pub fn hide_hint() { @hint = :hidden }
 
 // A button that's let go in another window is never reported.
-task put_down_on_leaving {
+task let_go_on_leaving {
   loop {
     await Window.wait_for(["blur"])
     put_down()
+    open_scissors()
   }
 }

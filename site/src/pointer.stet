@@ -12,8 +12,7 @@ live bead_reach = if play.has_scissors { 22.0 } else { 44.0 }
 // This is in the stage's coordinates.
 pub var spot: Position? = none
 
-// The pointer that's closing the scissors. They cut when it lifts, so a finger can slide to aim.
-var cutter: Int? = none
+live cutter: Int? = if play.scissors is :closing(id) { id } else { none }
 
 pub live bead: Bead? = if play.hold is some(hold) { hold.bead } else { bead_near(@spot) }
 
@@ -50,8 +49,8 @@ pub fn press(id: Int, at: Position) {
   // A finger that isn't aiming at a thread may only be resting, so a new one takes over from it.
   if is_stray(id) and @thread is not none { return }
   @spot = at
-  @cutter = none
-  if @bead is some(bead) { play.pick_up(bead, id, at) } else { @cutter = id }
+  play.open_scissors()
+  if @bead is some(bead) { play.pick_up(bead, id, at) } else { play.close_scissors(id) }
 }
 
 pub fn move(id: Int, to: Position) {
@@ -65,7 +64,7 @@ pub fn lift(id: Int) {
 }
 
 pub fn cancel(id: Int) {
-  if @cutter == id { @cutter = none }
+  if @cutter == id { play.open_scissors() }
   if play.hold?.pointer == id { play.put_down() }
 }
 
