@@ -149,6 +149,14 @@ test "a thread can be snipped from the keyboard, or by a screen reader's click" 
   expect tab.is_focused(css("#bead-{threads[5].from}"))
 }
 
+test "a parked mouse doesn't name one thread while the keys are on another" {
+  tab = open_game()
+  tab.click("Snip a thread")
+  point_to(tab, clear_point(tab, threads[3]))
+  tab.focus("Snip between {ends_of(tab, threads[5])}")
+  expect not tab.is_visible(css("section p", text: "Snip between {ends_of(tab, threads[3])}?"))
+}
+
 test "keys that only pass by a thread don't cut it" {
   tab = open_game()
   tab.click("Snip a thread")
