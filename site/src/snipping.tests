@@ -157,6 +157,21 @@ test "a parked mouse doesn't name one thread while the keys are on another" {
   expect not tab.is_visible(css("section p", text: "Snip between {ends_of(tab, threads[3])}?"))
 }
 
+test "only the thread that the keys would cut is lit, until the mouse moves again" {
+  tab = open_game()
+  tab.click("Snip a thread")
+  point_to(tab, clear_point(tab, threads[3]))
+  tab.focus("Change worries")
+  for thread in threads {
+    tab.press("tab")
+    expect tab.count(css(".aimed, .aim:focus")) == 1
+    expect tab.is_focused("Snip between {ends_of(tab, thread)}")
+  }
+
+  click_thread(tab, threads[9])
+  expect drawn_threads(tab) == without(threads, threads[9])
+}
+
 test "keys that only pass by a thread don't cut it" {
   tab = open_game()
   tab.click("Snip a thread")
