@@ -71,3 +71,6 @@ pub fn cancel(id: Int) {
 pub fn leave(id: Int) {
   if not is_stray(id) { @spot = none }
 }
+
+// When the keys take aim, a mouse that was left over the web points at nothing until it moves.
+pub fn give_way() { @spot = none }
