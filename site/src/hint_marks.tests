@@ -81,3 +81,11 @@ test "the keys settle a bead on its hinted place, and can walk it off again" {
   tab.press("left")
   expect drawn_spot(tab, 0) == Point { x: place.x - 12, y: place.y }
 }
+
+test "the keys' focus can be told from the circle that a hint puts round a bead" {
+  tab = open_game()
+  tab.click("Hint")
+  tab.press_in("Hide the hint", "tab")
+  expect tab.is_focused(css("#bead-0"))
+  expect tab.bounding_box(css("#bead-0")).width >= tab.bounding_boxes(css(".house"))[0].width + 16.0
+}
