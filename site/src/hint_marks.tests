@@ -89,3 +89,16 @@ test "the keys' focus can be told from the circle that a hint puts round a bead"
   expect tab.is_focused(css("#bead-0"))
   expect tab.bounding_box(css("#bead-0")).width >= tab.bounding_boxes(css(".house"))[0].width + 16.0
 }
+
+test "whichever bead has the focus, it alone reaches beyond all of the hint's shapes" {
+  tab = open_game()
+  tab.click("Hint")
+  tab.focus("Hide the hint")
+  shapes = tab.bounding_boxes(css(".house, .well"))
+  for bead in dealt.web.beads() {
+    tab.press("tab")
+    for other, box in tab.bounding_boxes(css(".bead")) {
+      expect shapes.all(shape => box.width >= shape.width + 16.0) == (other == bead)
+    }
+  }
+}
