@@ -9,7 +9,10 @@
 .bead { outline: none }
 .halo { fill: #fff9; opacity: 0; transition: opacity 0.15s }
 .touched .halo { opacity: 1 }
-.bead:focus-visible .halo { opacity: 1; stroke: var(--ink); stroke-width: 3 }
+
+/* A ring would be mistaken for one of the first hint's circles. */
+.arrows { display: none; fill: var(--ink); stroke: #fff; stroke-width: 3; paint-order: stroke }
+.bead:focus-visible .arrows { display: inline }
 
 .label {
   fill: var(--ink);

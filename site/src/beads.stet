@@ -48,6 +48,7 @@ view OneBead(bead: Bead) {
     on.keydown={nudge(bead, event)}
   >
     <circle class="halo" r="29"/>
+    <path class="arrows" d="M-46 -11v22l16 -11zM46 -11v22l-16 -11z"/>
     <circle class="glass" r="18"/>
     <ellipse class="shine" cx="-5" cy="-7" rx="6" ry="4"/>
   </g>
