@@ -52,3 +52,11 @@ test "dragging a bead starts the game without the form" {
   drag_bead(tab, 0, Point { x: 400, y: 300 })
   expect tab.is_visible(css("#count")) and drawn_spot(tab, 0) == Point { x: 400, y: 300 }
 }
+
+test "trying another size in the middle of a game doesn't lose that game" {
+  tab = open_tab("/?web=7")
+  drag_bead(tab, 0, Point { x: 400, y: 300 })
+  played = drawn_layout(tab)
+  for label in ["Change worries", "A lot", "Undo"] { tab.click(label) }
+  expect drawn_layout(tab) == played
+}
