@@ -37,6 +37,11 @@ button.primary:hover { background: #fff4d6 }
 button.ghost { padding-inline: 0.7rem; border: 0; background: none; color: var(--mist); font-size: 0.9rem }
 button.ghost:hover { color: #fff }
 
+/* At the bottom of an upright phone, a toast would cover the buttons. */
+@media (orientation: portrait) {
+  .toasts { --toasts-inset: 0.5rem 1rem auto auto }
+}
+
 @media (prefers-reduced-motion: reduce) {
   * {
     animation: none !important;

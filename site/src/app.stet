@@ -1,3 +1,4 @@
+import widgets/toasts { ToastList }
 import widgets/tooltips { Tooltips }
 import ./farewell { Farewell }
 import ./mood
@@ -10,7 +11,7 @@ import ./worry_form { WorryForm }
 
 // The page promises that worries aren't saved or sent, so this list has nothing that could do
 // either.
-view Page() uses Media, Random, Window {
+view Page() uses Intl, Media, Random, Window {
   <div class="night dark" on.keydown.escape={play.put_scissors_away()}>
     <Sky tension={mood.tension}/>
     <main>
@@ -27,6 +28,7 @@ view Page() uses Media, Random, Window {
       <div class="picture"><Stage/></div>
       <SoundButton/>
     </main>
+    <ToastList/>
     <Tooltips/>
   </div>
 }

@@ -1,7 +1,9 @@
 // The game that's being played, and all that the player can do to it.
 import router
+import widgets/toasts
 import ./crossings { Bead, Thread }
 import ./deal { deal }
+import ./game { Game }
 import ./hints { Hint, next_hint }
 import ./position { Position }
 import ./web { BeadCount }
@@ -19,9 +21,10 @@ pub var is_writing = true
 pub var scissors = Scissors.away
 pub var hint = Hint.hidden
 pub var hold: Hold? = none
-pub var crossings_as_dealt = @game.crossings().size
+var as_dealt = @game
 
 pub live crossings = @game.crossings()
+pub live crossings_as_dealt = @as_dealt.crossings().size
 pub live has_scissors = @scissors != :away
 
 // A bead that's only passing through a winning spot doesn't end the game.
@@ -33,11 +36,23 @@ fn first_seed() -> Int { router.query("web")?.to_int() else random_seed() }
 fn random_seed() -> Int { Random.below(1_000_000_000) }
 
 pub fn deal_again(bead_count: BeadCount) {
-  @game = deal(bead_count, random_seed())
-  @crossings_as_dealt = @crossings.size
+  if @game != @as_dealt and not @game.is_won() { offer_back(@as_dealt, @game, @hint) }
+  dealt = deal(bead_count, random_seed())
+  set_out(dealt, dealt, :hidden)
+}
+
+action offer_back(dealt: Game, played: Game, shown: Hint) {
+  restart if running
+
+  if await toasts.show_with_button("Here’s a new web.", "Undo") { set_out(dealt, played, shown) }
+}
+
+fn set_out(dealt: Game, played: Game, shown: Hint) {
+  @as_dealt = dealt
+  @game = played
+  @hint = shown
   @hold = none
   @scissors = :away
-  @hint = :hidden
 }
 
 pub fn start_over() {
