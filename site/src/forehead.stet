@@ -6,6 +6,14 @@ pub const radius = 340
 pub const lowest = 470
 
 pub fn has(spot: Point) -> Bool {
+  // These numbers are the picture's, in face.stet, so that they don't grow along with those above.
+  // A bead, whose radius is 18, is wholly on the head and above the eyebrows.
+  claim if result {
+    distance_squared(spot, Point { x: 400, y: 420 }) <= (385 - 18) * (385 - 18)
+  }
+
+  claim if result { spot.y + 18 <= 520 }
+
   spot.y <= lowest and distance_squared(spot, middle) <= radius * radius
 }
 
