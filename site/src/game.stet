@@ -62,6 +62,8 @@ pub fn Game.crossings(self) -> List<Crossing> {
 
 // It doesn't matter which thread was snipped.
 pub fn Game.is_won(self) -> Bool {
+  claim never panics
+  claim terminates
   claim result == is_flat(without(@web.threads, @snipped), @layout)
 
   @crossings().is_empty()

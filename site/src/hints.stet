@@ -7,6 +7,10 @@ pub type Hint = hidden | knot | thread | places
 // The places are only known for the web without its culprit.
 pub fn next_hint(hint: Hint, game: Game) -> Hint? {
   claim if result == :places { game.snipped == game.web.culprit }
+  claim match result {
+    some(next) => Int(next) == Int(hint) + 1
+    none => hint == :places or (hint == :thread and game.snipped != game.web.culprit)
+  }
 
   match hint {
     :hidden => :knot

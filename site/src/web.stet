@@ -60,6 +60,11 @@ pub fn Web.checked(
   if is_fair { Web { bead_count, threads, knot, culprit, solution } } else { none }
 }
 
+// A check that refused everything would keep a Web's claims too, and no deal would ever end.
+pub proof fn fair_web_is_accepted(web: Web) {
+  claim Web.checked(web.bead_count, web.threads, web.knot, web.culprit, web.solution) == web
+}
+
 // The page draws these beads, and the pointer chooses among them.
 pub fn Web.beads(self) -> List<Bead> {
   claim result.size == @bead_count and every place, bead in result { bead == place }
