@@ -30,6 +30,10 @@ pub live has_scissors = @scissors != :away
 // A bead that's only passing through a winning spot doesn't end the game.
 pub live is_asleep = @hold is none and @game.is_won()
 
+// The last hint's places would mislead after any other snip.
+tested claim if @hint == :places { @game.snipped == @game.web.culprit }
+tested claim if @has_scissors { @game.snipped is none }
+
 // An address such as /?web=7 always opens with the same web.
 fn first_seed() -> Int { router.query("web")?.to_int() else random_seed() }
 
