@@ -2,6 +2,7 @@
 # The compiler's limits don't reach index.html or the style sheets, where a font or a counter of
 # visits could carry worries away. So this looks at the site as it's built.
 set -eu
+source_page=$(cd "$(dirname "$0")/../site" && pwd)/index.html
 cd "$SITE"
 
 fail() {
@@ -23,4 +24,13 @@ fi
 
 if grep -o '<script[^>]* src=[^>]*>' index.html | grep -v data-stet-main; then
   fail "The page loads a script that the compiler hasn't checked."
+fi
+
+# The build adds any script that's written in the page to the policy, so those are ruled out here.
+if grep -i '<script' "$source_page"; then
+  fail "The page has a script of its own, which the compiler hasn't checked."
+fi
+
+if echo "$policy" | tr ';' '\n' | grep "script-src.*'unsafe-"; then
+  fail "The page's content policy lets it run code that's written in its markup."
 fi
