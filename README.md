@@ -10,22 +10,30 @@ A quiet five-minute puzzle. The moon can't sleep, because its forehead is a web 
 
 It's written in Stet, whose pages are experimental. It has only been tried in Chromium.
 
+## Questions for the owner
+
+1. **May a wrong snip be tied back?** The brief says "only one thread", which is taken to mean one at a time. So a player can try every thread in turn. The alternative is that a wrong snip ends the game.
+2. **Should a reload lose the worries and the game?** It does, without asking, since nothing is saved. The alternatives are to ask before leaving, or to keep them in the tab and promise less.
+3. **Should translation be turned off?** A browser that translates the page may send its words, worries included, to its own service. Forbidding that would leave the advice and the hints, which quote worries, in English.
+4. **Are 24 characters enough for a worry, and may two be the same?** A longer one is cut short, even when it's pasted. Two beads with one name can be told apart by their colors, but not by a screen reader.
+
 ## How to play
 
 - **Type over** a few of the made-up worries, or keep them, and choose a web of 8, 10 or 12 beads. Nothing is saved or sent, so a reload starts afresh.
 - **Drag the beads.** Threads that cross are dark red, and each crossing has a mark. Crossings that are too close to tell apart share a numbered mark.
 - **Snip a thread** by taking the scissors and then choosing one. If it was the wrong one, tie it back.
 - **Hints** show the knot, then a thread that's sure to work, and once that's cut, where each bead can go.
+- **A new web,** or another size, can be undone for ten seconds if it replaces a game that you'd begun.
 - **On a keyboard,** Tab reaches the beads, and the arrows move one, finely with Shift. With the scissors out, Tab reaches the threads too, Enter snips, and Escape puts them away.
 
 Chimes are off until you turn them on. An address such as `/?web=7` always opens with the same web.
 
 ## Where the brief was silent
 
-- "Only one thread" is taken to mean one at a time. A wrong snip can be tied back, so it never ruins a game.
 - A crossing is a pair of threads that touch anywhere but at a bead that both are tied to. Three threads through one point are three crossings.
 - A game that's won by a drag ends when the bead is let go.
 - While one finger holds a bead or aims the scissors at a thread, a second does nothing on the picture.
+- A press cuts only if it began with the scissors out. Putting them away, or leaving the window, calls it off.
 
 ## The rules, and what's proved
 
@@ -38,35 +46,38 @@ The files are in site/src, and the longer proofs are in its proofs/.
 | **Any snip that leads to no crossings wins,** and nothing else does. | game.stet |
 | **At most one thread is cut,** none is at the deal, and a second snip does nothing. | game.stet, deal.stet |
 | **A move changes only what it should.** A drag moves one bead, a snip or tying back moves none, and no move changes the web. | game.stet |
-| **Beads stay on the forehead.** | forehead.stet, game.stet |
+| **Beads stay on the forehead,** wholly on the head and above the eyebrows. | forehead.stet, game.stet |
 | **The count is exact.** `Game.crossings`, the list that the page counts, has two whole threads just when they have a point in common other than a shared bead, and has each such pair once. Nothing is rounded. | geometry.stet, crossings.stet, game.stet |
 | **Every bead has threads:** at least three as it's dealt, and two after any snip. | web.stet, piles.stet |
 | **Piling hides nothing.** If a bead is on another bead, or on a thread that it isn't tied to, each of its threads counts as crossing every other that's beneath, and the game isn't won. The marks always add up to the count. | piles.stet, marks.stet |
-| **The hints are true.** A snip outside the knot can never win. Once the golden thread is cut, carrying each bead that the last hint names to its place does. | web.stet, game.stet, hints.stet |
+| **The hints lead to a win.** Each is offered in turn. A snip outside the knot can never win. Once the golden thread is cut, carrying each bead that the last hint names to its place does. The hints' words and shapes are only tested. | web.stet, game.stet, hints.stet |
 
 ### Where the proofs stop
 
 - **They're about a `Game`, and not the page.** Turning a gesture into a move, and drawing the result, are only tested.
-- **The code that weaves webs isn't proved.** It proposes a web along with its knot and its solution, a proved check accepts or refuses that at run time on every deal, and no web can be made in any other way.
-- **They're about calls that return.** Counting is proved to end without a panic, but that dealing ends is only tested.
+- **The code that weaves webs isn't proved.** It proposes a web along with its knot and its solution, a check on every deal is proved to accept it just when it's fair, and no web can be made in any other way.
+- **They're about calls that return.** Counting and deciding a win are proved to end without a panic, but that dealing ends is only tested.
 
 ## Worries aren't saved or sent
 
-The compiler checks this, by limiting what any of the page's code can reach. `Page` in app.stet may use only random numbers, the window and sound. package.stet keeps sound to sound.stet, and forbids requests, storage, changing the address, links, and markup that loads anything.
+The compiler checks this, by limiting what any of the page's code can reach. `Page` in app.stet may use only random numbers, the window, the reader's language and sound. package.stet keeps sound to sound.stet, and forbids requests, storage, changing the address, links, and markup that loads anything.
 
-That doesn't cover index.html, the style sheets, or what a browser does by itself, so these are tested:
+That doesn't cover index.html, the style sheets, or what a browser does by itself, such as translating the page. These are tested:
 
 - A whole game, from typing to closing the tab, makes no request and stores nothing (privacy.tests).
 - The fields ask the browser not to remember them or check their spelling.
-- The built site's content policy allows no other site, and it loads no script file but its own (test/built_site.sh).
+- The built site's content policy allows no other site, and it has no script but those that Stet built (test/built_site.sh).
 
 ## What's only tested
 
 - Weaving finds a web, its solution leaves room between beads and threads, and at most three snips can work.
 - The page draws the web, the count, the marks and the hints that the rules give it, and the face scowls, eases and sleeps. Webs of all three sizes are played to the end.
-- Each crossing has a mark beside it.
+- Each crossing has a mark beside it, or is counted in a numbered one close by, and no mark covers a number.
+- A bead that's dragged off the forehead stops at its edge.
+- The last hint is only shown while the golden thread is cut.
+- Undo brings a game back as it was, and every way of winning takes the focus to the farewell.
 - The pointer, touch and the keys make the moves that they should, even when a gesture is interrupted, or a second finger lands during a drag or a snip.
-- A game fits a phone's screen.
+- A game fits windows of 360 by 720 and 844 by 390, and no label runs off them. Many upright phones show less than that, and have to scroll to the buttons. Long labels can overlap each other.
 
 The tests play a game with the chimes on, but nothing checks how they sound. The page hasn't been tried with a screen reader.
 
@@ -81,4 +92,4 @@ The tests play a game with the chimes on, but nothing checks how they sound. The
 | The picture | stage, sky, face, threads, beads, hint_marks, dream |
 | Words and buttons | app, worry_form, panel, advice, farewell, sound |
 
-It uses Stet's look, icons and tooltips. It leaves out extra/sortable and extra/gestures, which reorder lists and pan whole pictures, where here one bead moves freely. It leaves out widgets/shortcuts too, since Escape is the only key that isn't meant for the focused bead, thread or field.
+It uses Stet's look, icons, toasts and tooltips. It leaves out extra/sortable and extra/gestures, which reorder lists and pan whole pictures, where here one bead moves freely. It leaves out widgets/shortcuts too, since Escape is the only key that isn't meant for the focused bead, thread or field.
