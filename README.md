@@ -10,18 +10,11 @@ A quiet five-minute puzzle. The moon can't sleep, because its forehead is a web 
 
 It's written in Stet, whose pages are experimental. It has only been tried in Chromium.
 
-## Questions for the owner
-
-1. **May a wrong snip be tied back?** The brief says "only one thread", which is taken to mean one at a time. So a player can try every thread in turn. The alternative is that a wrong snip ends the game.
-2. **Should a reload lose the worries and the game?** It does, without asking, since nothing is saved. The alternatives are to ask before leaving, or to keep them in the tab and promise less.
-3. **Should translation be turned off?** A browser that translates the page may send its words, worries included, to its own service. Forbidding that would leave the advice and the hints, which quote worries, in English.
-4. **Are 24 characters enough for a worry, and may two be the same?** A longer one is cut short, even when it's pasted. Two beads with one name can be told apart by their colors, but not by a screen reader.
-
 ## How to play
 
-- **Type over** a few of the made-up worries, or keep them, and choose a web of 8, 10 or 12 beads. Nothing is saved or sent, so a reload starts afresh.
+- **Type over** a few of the made-up worries, or keep them, and choose a web of 8, 10 or 12 beads. Nothing is ever saved or sent, so a reload starts afresh.
 - **Drag the beads.** Threads that cross are dark red, and each crossing has a mark. Crossings that are too close to tell apart share a numbered mark.
-- **Snip a thread** by taking the scissors and then choosing one. If it was the wrong one, tie it back.
+- **Snip a thread** by taking the scissors and then choosing one. If it was the wrong one, tie it back: "only one thread" means one at a time.
 - **Hints** show the knot, then a thread that's sure to work, and once that's cut, where each bead can go.
 - **A new web,** or another size, can be undone for ten seconds if it replaces a game that you'd begun.
 - **On a keyboard,** Tab reaches the beads, and the arrows move one, finely with Shift. With the scissors out, Tab reaches the threads too, Enter snips, and Escape puts them away.
