@@ -1,6 +1,6 @@
 // These read the web back from what the page has drawn, and play it by the pointer.
 import test_tabs { BrowserTab, css, open_tab }
-import ./crossings { Bead, Layout, Thread, beads, find_crossings }
+import ./crossings { Bead, Crossing, Layout, Thread, beads, find_crossings }
 import ./deal { deal }
 import ./geometry { Point }
 import ./position { Position }
@@ -66,6 +66,25 @@ pub fn expect_true_count(tab: BrowserTab) {
   numbered = tab.texts(css(".mark text")).filter_map(text => text.to_int())
   expect shown_count(tab) == found.size
   expect tab.count(css(".mark")) - numbered.size + numbered.sum() == found.size
+}
+
+// Works out where two threads touch, without the page's own code for that. Where they run along
+// each other, it's the first bead that lies on the other's thread.
+pub fn touching_place(pair: Crossing, layout: Layout) -> Position {
+  (one, other) = (pair.first, pair.second)
+  spots = layout.map(point => Position.of(point))
+  for (bead, under) in [(one.from, other), (one.to, other), (other.from, one), (other.to, one)] {
+    gap = spots[bead].distance_to_segment(spots[under.from], spots[under.to])
+    if gap < 0.000001 and not under.holds(bead) { return spots[bead] }
+  }
+
+  (a, b, c, d) = (spots[one.from], spots[one.to], spots[other.from], spots[other.to])
+  (first, second) = (a.x * b.y - a.y * b.x, c.x * d.y - c.y * d.x)
+  whole = (a.x - b.x) * (c.y - d.y) - (a.y - b.y) * (c.x - d.x)
+  Position {
+    x: (first * (c.x - d.x) - second * (a.x - b.x)) / whole,
+    y: (first * (c.y - d.y) - second * (a.y - b.y)) / whole,
+  }
 }
 
 pub fn point_to(tab: BrowserTab, spot: Point) { tab.point_at(stage(), F64(spot.x), F64(spot.y)) }
