@@ -1,10 +1,12 @@
 import ./crossings { Thread, find_crossings, max_beads }
 import ./deal { deal }
+import ./helpers { touching_place }
 
 // With so few places, most layouts have piles, and threads that run along each other.
 type Cramped = Int where 0 <= it <= 4
 
 const largest_web = deal(12, 1).web
+const rounding = 0.000001
 
 // Each two places are the ends of a thread.
 fn marks_for(places: [(Int, Int)]) -> List<(F64, F64, Int)> {
@@ -25,48 +27,63 @@ test "three threads through one point get a mark that says three" {
     == [(50.0, 50.0, 3)]
 }
 
-// A numbered mark may have taken in another that touched it, whose middle was up to 22 away.
-fn is_beside(mark: Mark, thread: Thread, layout: Layout) -> Bool {
-  (from, to) = (Position.of(layout[thread.from]), Position.of(layout[thread.to]))
-  mark.spot.distance_to_segment(from, to) <= if mark.count > 1 { 11.0 + 22.0 } else { 11.0 }
+// The circles that a mark is drawn with, each as its middle and its radius.
+fn circles(mark: Mark) -> List<(Position, F64)> {
+  [(mark.spot, if mark.count > 1 { numbered_radius } else { 4.5 })]
 }
 
-test "every crossing has a mark beside both its threads" (places: [(Cramped, Cramped); max_beads]) {
-  var layout = copy largest_web.solution
-  for bead, place in places {
-    layout[bead] = geometry.Point { x: 90 * place.0, y: 90 * place.1 }
-  }
+// How far a place is outside a mark, which is negative if it's under it.
+fn gap(mark: Mark, place: Position) -> F64 {
+  circles(mark).map(((middle, radius)) => middle.distance_to(place) - radius).min()
+    else panic("a mark has no shape")
+}
 
-  found = find_crossings(largest_web.threads, layout)
+// The sizes are written out, so that they don't change along with the code's own.
+fn expect_true_marks(threads: [Thread], layout: Layout) {
+  found = find_crossings(threads, layout)
+  places = found.map(pair => touching_place(pair, layout))
   marks = mark_crossings(found, layout)
-  for pair in found {
-    expect marks.any(
-      mark => is_beside(mark, pair.first, layout) and is_beside(mark, pair.second, layout)
-    )
-  }
-}
+  expect places.filter(place => marks.all(mark => gap(mark, place) > 0.0)) == []
 
-// The radii are written out, so that they don't shrink along with the code's own.
-test "no mark covers a number, however close the beads are" (
-  places: [(Cramped, Cramped); max_beads],
-  spacing: u8,
-) {
-  var layout = copy largest_web.solution
-  for bead, place in places {
-    step = 1 + Int(spacing) / 2
-    layout[bead] = geometry.Point { x: step * place.0, y: step * place.1 }
-  }
-
-  marks = mark_crossings(find_crossings(largest_web.threads, layout), layout)
   for at, mark in marks {
-    for other in marks[..at] {
-      room = match (mark.count > 1, other.count > 1) {
+    expect places.count(place => gap(mark, place) <= 0.0) >= mark.count
+
+    // A mark is in one piece, and is too small to hide where the threads go.
+    for (middle, radius) in circles(mark) {
+      expect middle.distance_to(mark.spot) - radius < 11.0
+      expect middle.distance_to(mark.spot) + radius <= if mark.count > 1 { 31.0 } else { 7.0 }
+    }
+
+    // A number has a disc to itself, and a lone mark doesn't hide another.
+    if mark.count > 1 { expect gap(mark, mark.spot) <= -11.0 }
+    for other in marks[..at] + marks[at + 1..] {
+      if mark.count > 1 { expect gap(other, mark.spot) >= 11.0 - rounding }
+      expect mark.spot.distance_to(other.spot) >= match (mark.count > 1, other.count > 1) {
         (true, true) => 22.0
         (false, false) => 11.0
         else => 18.0
       }
-
-      expect mark.spot.distance_to(other.spot) >= room
     }
+  }
+}
+
+test "every crossing of a deal lies under a mark, and no mark covers a number" {
+  set_time_limit(120s)
+  game = deal(12, each(0..30))
+  expect_true_marks(game.threads(), game.layout)
+}
+
+test "every crossing lies under a mark, and no mark covers a number, however close the beads are" (
+  places: [(Cramped, Cramped); max_beads],
+  spacing: u8,
+) {
+  set_time_limit(120s)
+  for step in [1 + Int(spacing) / 2, 90] {
+    var layout = copy largest_web.solution
+    for bead, place in places {
+      layout[bead] = geometry.Point { x: step * place.0, y: step * place.1 }
+    }
+
+    expect_true_marks(largest_web.threads, layout)
   }
 }

@@ -43,3 +43,16 @@ test "all 38 crossings of web 9 lie under a mark, and no number is covered" {
   expect shown_count(tab) == 38 and tab.count(css(".mark text")) > 0
   expect_true_marks(tab)
 }
+
+test "in the largest webs, every crossing lies under a mark, on a laptop or a phone" {
+  set_time_limit(120s)
+  window = each((1280, 800), (375, 553))
+  tab = open_tab("/")
+  tab.set_frame_rate(4)
+  tab.resize(window.0, window.1)
+  for label in ["Everything", "Start untangling"] { tab.click(label) }
+  for _ in 0..3 {
+    expect_true_marks(tab)
+    tab.click("New web")
+  }
+}
