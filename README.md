@@ -13,7 +13,7 @@ It's written in Stet, whose pages are experimental. It has only been tried in Ch
 ## How to play
 
 - **Type over** a few of the made-up worries, or keep them, and choose a web of 8, 10 or 12 beads. Nothing is ever saved or sent, so a reload starts afresh.
-- **Drag the beads.** Threads that cross are dark red, and each crossing has a mark. Crossings that are too close to tell apart share a numbered mark.
+- **Drag the beads.** Threads that cross are dark red, and each crossing lies under a mark. Crossings that are too close to tell apart share a numbered mark, which bulges to cover them all.
 - **Snip a thread** by taking the scissors and then choosing one. If it was the wrong one, tie it back: "only one thread" means one at a time.
 - **Hints** show the knot, then a thread that's sure to work, and once that's cut, where each bead can go.
 - **A new web,** or another size, can be undone for ten seconds if it replaces a game that you'd begun.
@@ -42,7 +42,8 @@ The files are in site/src, and the longer proofs are in its proofs/.
 | **Beads stay on the forehead,** wholly on the head and above the eyebrows. | forehead.stet, game.stet |
 | **The count is exact.** `Game.crossings`, the list that the page counts, has two whole threads just when they have a point in common other than a shared bead, and has each such pair once. Nothing is rounded. | geometry.stet, crossings.stet, game.stet |
 | **Every bead has threads:** at least three as it's dealt, and two after any snip. | web.stet, piles.stet |
-| **Piling hides nothing.** If a bead is on another bead, or on a thread that it isn't tied to, each of its threads counts as crossing every other that's beneath, and the game isn't won. The marks always add up to the count. | piles.stet, marks.stet |
+| **Piling hides nothing.** If a bead is on another bead, or on a thread that it isn't tied to, each of its threads counts as crossing every other that's beneath, and the game isn't won. | piles.stet |
+| **Every crossing lies under a mark,** and the marks add up to the count. Working out a crossing's place, and drawing the marks, are only tested. | marks.stet |
 | **The hints lead to a win.** Each is offered in turn. A snip outside the knot can never win. Once the golden thread is cut, carrying each bead that the last hint names to its place does. The hints' words and shapes are only tested. | web.stet, game.stet, hints.stet |
 
 ### Where the proofs stop
@@ -65,7 +66,7 @@ That doesn't cover index.html, the style sheets, or what a browser does by itsel
 
 - Weaving finds a web, its solution leaves room between beads and threads, and at most three snips can work.
 - The page draws the web, the count, the marks and the hints that the rules give it, and the face scowls, eases and sleeps. Webs of all three sizes are played to the end.
-- Each crossing has a mark beside it, or is counted in a numbered one close by, and no mark covers a number.
+- The marks as they're drawn cover the crossings' true places. No mark covers a number, and none reaches farther than 31 units, where a bead is 36 across.
 - A bead that's dragged off the forehead stops at its edge.
 - The last hint is only shown while the golden thread is cut.
 - Undo brings a game back as it was, and every way of winning takes the focus to the farewell.

@@ -3,45 +3,113 @@ import ./crossings { Crossing, Layout }
 import ./geometry { lies_on, turn }
 import ./position { Position }
 
-pub data Mark { spot: Position, count: Int }
+pub data Disc { middle: Position, radius: F64 }
 
-pub const numbered_radius = 11.0
-pub const largest_lone_radius = 7.0
+// A mark's shape is all of its discs together. Its number, if it has one, is at `spot`.
+pub data Mark { spot: Position, count: Int, discs: List<Disc> }
 
+const numbered_radius = 11.0
+const largest_lone_radius = 7.0
 const merging_distance = 11.0
+const room_for_lone_mark = numbered_radius + largest_lone_radius
+
+// A crossing is at least this far inside the edge of its mark.
+const margin = 3.0
+
+// A mark that bulges halfway to another's number still stops short of its disc.
+const number_spacing = 2.0 * (numbered_radius + margin)
 
 pub fn mark_crossings(found: [Crossing], layout: Layout) -> List<Mark> {
   claim result.sum(mark => mark.count) == found.size
   claim every mark in result { mark.count >= 1 }
+  claim every crossing in found { is_covered(locate(crossing, layout), result) }
 
-  var marks = List<Mark>()
-  for crossing in found {
-    spot = locate(crossing, layout)
-    match marks.find_where(mark => mark.spot.distance_to(spot) < merging_distance) {
-      some(at) => marks[at].count += 1
-      none => marks.push(Mark { spot, count: 1 })
+  // The last few are larger, so that they're easy to find.
+  lone_radius = if found.size > 5 { 4.5 } else { largest_lone_radius }
+  spots = found.map(crossing => locate(crossing, layout))
+
+  // The numbers are placed first, so that each other crossing can join the nearest.
+  var marks = List<Mark>(), rest = List<Int>()
+  for at, spot in spots {
+    invariant marks.sum(mark => mark.count) + rest.size == at
+    invariant every other in 0..at { rest.has(other) or is_covered(spots[other], marks) }
+
+    if nearest(marks, spot, number_spacing) is none and is_crowded(at, spots) {
+      add_mark(edit marks, spot, numbered_radius)
+    } else {
+      rest.push(at)
     }
   }
 
-  uncover_numbers(marks)
+  numbers = marks.size
+  for done, at in rest {
+    invariant marks.sum(mark => mark.count) + rest.size == found.size + done
+    invariant every other in 0..spots.size {
+      rest[done..].has(other) or is_covered(spots[other], marks)
+    }
+
+    spot = spots[at]
+    reach = if is_crowded(at, spots) { number_spacing } else { room_for_lone_mark }
+    match nearest(marks[..numbers], spot, reach) {
+      some(host) => take_in(edit marks, host, spot)
+      none => add_mark(edit marks, spot, lone_radius)
+    }
+  }
+
+  marks
 }
 
-// A numbered mark is larger than the rest, so it takes in any that it would overlap.
-fn uncover_numbers(marks: [Mark]) -> List<Mark> {
-  proved require every mark in marks { mark.count >= 1 }
-  claim result.sum(mark => mark.count) == marks.sum(mark => mark.count)
-  claim every mark in result { mark.count >= 1 }
+// This is worded with `not` so that it needn't rule out a NaN, which no real crossing's place is.
+spec fn is_covered(spot: Position, marks: [Mark]) -> Bool {
+  any mark in marks {
+    any disc in mark.discs { not (disc.middle.distance_to(spot) > disc.radius) }
+  }
+}
 
-  var kept = List<Mark>()
-  for mark in marks.sorted_by(other => other.count == 1) {
-    room = numbered_radius + if mark.count > 1 { numbered_radius } else { largest_lone_radius }
-    match kept.find_where(other => other.count > 1 and other.spot.distance_to(mark.spot) < room) {
-      some(at) => kept[at].count += mark.count
-      none => kept.push(mark)
-    }
+fn is_crowded(at: Int, spots: [Position]) -> Bool {
+  for other, spot in spots {
+    if other != at and spot.distance_to(spots[at]) < merging_distance { return true }
   }
 
-  kept
+  false
+}
+
+// Returns the position in the list of the nearest mark that's within reach.
+fn nearest(marks: [Mark], spot: Position, reach: F64) -> Int? {
+  claim if result is some(at) { 0 <= at < marks.size }
+
+  var best: Int? = none, least = reach
+  for at, mark in marks {
+    distance = mark.spot.distance_to(spot)
+    if distance < least { (best, least) = (at, distance) }
+  }
+
+  best
+}
+
+fn add_mark(edit marks: List<Mark>, spot: Position, radius: F64) {
+  proved require radius >= margin
+  claim is_covered(spot, marks)
+  claim every other: Position {
+    if is_covered(other, old marks) { is_covered(other, marks) }
+  }
+
+  marks.push(Mark { spot, count: 1, discs: [Disc { middle: spot, radius }] })
+}
+
+fn take_in(edit marks: List<Mark>, host: Int, spot: Position) {
+  claim is_covered(spot, marks)
+  claim every other: Position {
+    if is_covered(other, old marks) { is_covered(other, marks) }
+  }
+
+  edit mark = marks[host]
+  mark.count += 1
+  if mark.discs.any(disc => disc.middle.distance_to(spot) + margin <= disc.radius) { return }
+
+  // A bulge that's centered here overlaps the number's disc, and ends just past the crossing.
+  middle = mark.spot.toward(spot, 2.0 / 3.0)
+  mark.discs.push(Disc { middle, radius: middle.distance_to(spot) + margin })
 }
 
 fn locate(crossing: Crossing, layout: Layout) -> Position {

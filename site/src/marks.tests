@@ -27,14 +27,9 @@ test "three threads through one point get a mark that says three" {
     == [(50.0, 50.0, 3)]
 }
 
-// The circles that a mark is drawn with, each as its middle and its radius.
-fn circles(mark: Mark) -> List<(Position, F64)> {
-  [(mark.spot, if mark.count > 1 { numbered_radius } else { 4.5 })]
-}
-
 // How far a place is outside a mark, which is negative if it's under it.
 fn gap(mark: Mark, place: Position) -> F64 {
-  circles(mark).map(((middle, radius)) => middle.distance_to(place) - radius).min()
+  mark.discs.map(disc => disc.middle.distance_to(place) - disc.radius).min()
     else panic("a mark has no shape")
 }
 
@@ -49,9 +44,10 @@ fn expect_true_marks(threads: [Thread], layout: Layout) {
     expect places.count(place => gap(mark, place) <= 0.0) >= mark.count
 
     // A mark is in one piece, and is too small to hide where the threads go.
-    for (middle, radius) in circles(mark) {
-      expect middle.distance_to(mark.spot) - radius < 11.0
-      expect middle.distance_to(mark.spot) + radius <= if mark.count > 1 { 31.0 } else { 7.0 }
+    for disc in mark.discs {
+      expect disc.middle.distance_to(mark.spot) - disc.radius < 11.0
+      expect disc.middle.distance_to(mark.spot) + disc.radius
+        <= if mark.count > 1 { 31.0 } else { 7.0 }
     }
 
     // A number has a disc to itself, and a lone mark doesn't hide another.

@@ -13,7 +13,8 @@
 .holding { cursor: grabbing }
 
 .marks { pointer-events: none }
-.mark circle { fill: #fff3c9; stroke: #c7283f; stroke-width: 2.5 }
+.mark circle { fill: #fff3c9; stroke: #c7283f }
+.mark .inside circle { stroke: none }
 .mark text { fill: #8e1428; font-size: 13px; font-weight: 700; text-anchor: middle }
 
 #stage.asleep { touch-action: auto }

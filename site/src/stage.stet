@@ -3,7 +3,7 @@ import ./beads { Beads }
 import ./dream { Dream }
 import ./face { Face }
 import ./hint_marks { HintMarks }
-import ./marks { largest_lone_radius, mark_crossings, numbered_radius }
+import ./marks { Mark, mark_crossings }
 import ./mood
 import ./play
 import ./pointer
@@ -13,6 +13,7 @@ import ./threads { Threads }
 
 const width = 800.0
 const height = 860.0
+const outline_width = 2.5
 const middle_of_web = Position { x: 400.0, y: 300.0 }
 
 fn place_of(event: PointerEvent) -> Position {
@@ -61,15 +62,26 @@ pub view Stage() {
 
 // These are drawn last, so that no bead ever covers one.
 view Marks() {
-  // The last few are larger, so that they're easy to find.
-  lone_radius = if play.crossings.size > 5 { 4.5 } else { largest_lone_radius }
-
-  <g class="marks" aria-hidden="true">
+  <g class="marks" stroke-width={outline_width} aria-hidden="true">
     for at, mark in mark_crossings(play.crossings, play.game.layout) key at {
       <g class="mark" transform="translate({mark.spot.x} {mark.spot.y})">
-        <circle r={if mark.count > 1 { numbered_radius } else { lone_radius }}/>
+        <Discs mark={mark}/>
+        // This paints over the outlines where the discs overlap, so that they read as one mark.
+        if mark.discs.size > 1 {
+          <g class="inside"><Discs mark={mark} inset={outline_width / 2.0}/></g>
+        }
         if mark.count > 1 { <text y="4.5">"{mark.count}"</text> }
       </g>
     }
   </g>
+}
+
+view Discs(mark: Mark, inset: F64 = 0.0) {
+  for at, disc in mark.discs key at {
+    <circle
+      cx={disc.middle.x - mark.spot.x}
+      cy={disc.middle.y - mark.spot.y}
+      r={disc.radius - inset}
+    />
+  }
 }
