@@ -54,6 +54,18 @@ test "the arrow keys move a bead, and finely with Shift" {
   expect drawn_spot(tab, 0) == Point { x: start.x + 1, y: start.y + 12 }
 }
 
+test "at the top of the forehead, Shift+Up never moves a bead down" {
+  tab = open_game()
+  drag_bead(tab, 0, Point { x: 400, y: 10 })
+  for _ in 0..6 {
+    before = drawn_spot(tab, 0)
+    tab.press_in(css("#bead-0"), "shift+up")
+    expect drawn_spot(tab, 0).y <= before.y
+  }
+
+  expect drawn_spot(tab, 0) == Point { x: 400, y: 80 }
+}
+
 test "a second finger neither takes a bead nor drops the first one's" {
   (tab, first, second) = (open_game(), dealt.layout[0], dealt.layout[1])
   tab.finger_down(stage(), F64(first.x), F64(first.y))
