@@ -40,6 +40,7 @@ The files are in site/src, and the longer proofs are in its proofs/.
 | **At most one thread is cut,** none is at the deal, and a second snip does nothing. | game.stet, deal.stet |
 | **A move changes only what it should.** A drag moves one bead, a snip or tying back moves none, and no move changes the web. | game.stet |
 | **Beads stay on the forehead,** wholly on the head and above the eyebrows. | forehead.stet, game.stet |
+| **A step never goes backward,** even at the forehead's edge, and one that ends on the forehead is taken in full. Turning an arrow key into a step is only tested. | forehead.stet |
 | **The count is exact.** `Game.crossings`, the list that the page counts, has two whole threads just when they have a point in common other than a shared bead, and has each such pair once. Nothing is rounded. | geometry.stet, crossings.stet, game.stet |
 | **Every bead has threads:** at least three as it's dealt, and two after any snip. | web.stet, piles.stet |
 | **Piling hides nothing.** If a bead is on another bead, or on a thread that it isn't tied to, each of its threads counts as crossing every other that's beneath, and the game isn't won. | piles.stet |

@@ -66,5 +66,5 @@ fn nudge(bead: Bead, event: KeyEvent) {
   }
 
   event.prevent_default()
-  play.move(bead, play.spot_of(bead).shifted(across, down))
+  play.nudge(bead, across, down)
 }

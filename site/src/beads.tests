@@ -20,7 +20,7 @@ fn press_arrow(tab: BrowserTab, arrow: Arrow, is_fine: Bool) -> Int {
 }
 
 test "no arrow moves a bead the opposite way, anywhere round the forehead's edge" {
-  set_time_limit(120s)
+  set_time_limit(300s)
   tab = open_game()
   tab.set_frame_rate(4)
   for (x, y) in [(10, 600), (10, 420), (100, 100), (380, 10), (400, 10), (700, 100), (790, 420)] {

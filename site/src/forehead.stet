@@ -33,6 +33,21 @@ pub fn pull_inside(wanted: Point) -> Point {
   }
 }
 
+// Where a step ends. Pulling it back onto the forehead could leave it behind where it began, and
+// then it isn't taken.
+pub fn step_toward(from: Point, wanted: Point) -> Point {
+  claim if has(from) { has(result) }
+  claim if has(wanted) { result == wanted }
+  claim if wanted.x < from.x { result.x <= from.x }
+  claim if wanted.x > from.x { result.x >= from.x }
+  claim if wanted.y < from.y { result.y <= from.y }
+  claim if wanted.y > from.y { result.y >= from.y }
+
+  to = pull_inside(wanted)
+  is_backward = (to.x - from.x) * (wanted.x - from.x) < 0 or (to.y - from.y) * (wanted.y - from.y) < 0
+  if is_backward { from } else { to }
+}
+
 fn shortened(step: Int, distance: Int) -> Int {
   require distance > radius
   claim result.abs() <= step.abs() and result * step >= 0

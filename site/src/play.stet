@@ -3,7 +3,9 @@ import router
 import widgets/toasts
 import ./crossings { Bead, Thread }
 import ./deal { deal }
+import ./forehead
 import ./game { Game }
+import ./geometry { Point }
 import ./hints { Hint, next_hint }
 import ./position { Position }
 import ./web { BeadCount }
@@ -81,23 +83,31 @@ pub fn pick_up(bead: Bead, pointer: Int, at: Position) {
 
 pub fn drag(pointer: Int, to: Position) {
   if @hold is some(hold) and hold.pointer == pointer {
-    move(hold.bead, to.shifted(hold.grip.x, hold.grip.y))
+    move(hold.bead, settled(hold.bead, to.shifted(hold.grip.x, hold.grip.y)))
   }
 }
 
 pub fn put_down() { @hold = none }
 
-pub fn move(bead: Bead, to: Position) {
-  if @is_asleep { return }
-  begin()
-  @game.move(bead, if snaps_into_place(bead, to) { @game.web.solution[bead] } else { to.rounded() })
+// The keys can walk a bead away from its hinted place.
+pub fn nudge(bead: Bead, across: F64, down: F64) {
+  (to, place) = (spot_of(bead).shifted(across, down), Position.of(@game.web.solution[bead]))
+  is_walking_away = to.distance_to(place) > spot_of(bead).distance_to(place)
+  wanted = if is_walking_away { to.rounded() } else { settled(bead, to) }
+  move(bead, forehead.step_toward(@game.layout[bead], wanted))
 }
 
-// A bead that comes near its hinted place settles there, though the keys can walk it away again.
-fn snaps_into_place(bead: Bead, to: Position) -> Bool {
-  place = Position.of(@game.web.solution[bead])
-  is_walking_away = @hold is none and to.distance_to(place) > spot_of(bead).distance_to(place)
-  @hint == :places and to.distance_to(place) < snapping_distance and not is_walking_away
+fn move(bead: Bead, to: Point) {
+  if @is_asleep { return }
+  begin()
+  @game.move(bead, to)
+}
+
+// A bead that comes near its hinted place settles there.
+fn settled(bead: Bead, at: Position) -> Point {
+  place = @game.web.solution[bead]
+  is_near = at.distance_to(Position.of(place)) < snapping_distance
+  if @hint == :places and is_near { place } else { at.rounded() }
 }
 
 pub fn take_scissors() {
