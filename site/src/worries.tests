@@ -39,3 +39,80 @@ test "24 characters are shown whole, and the form says when a worry reaches 60" 
     "W".repeat(23) + "…",
   ]
 }
+
+// Each of these is one character to a reader, however many code points it takes.
+table Character | text: Str {
+  space         | " "
+  letter        | "w"
+  accented      | "e\u{301}"
+  kanji         | "越"
+  emoji         | "😟"
+  flag          | "🇳🇿"
+  family        | "👨\u{200d}👩\u{200d}👧"
+}
+
+type Run = Int where 1 <= it <= 30
+
+fn spell(characters: [Character]) -> Text { characters.map(one => Text(one.text)).join("") }
+
+// This follows the rule word by word, for a worry with single spaces and none at its ends.
+fn label_of(worry: [Character]) -> Text {
+  if worry.size <= 24 { return spell(worry) }
+  var end = 23
+  for at in 1..=23 {
+    if worry[at] == :space { end = at }
+  }
+
+  spell(worry[..end]) + "…"
+}
+
+fn expect_kept(characters: [Character]) {
+  tab = open_tab("/")
+  tab.paste("Worry 1", spell(characters))
+  kept = characters[..min(characters.size, 60)]
+  expect tab.value("Worry 1") == spell(kept)
+  expect tab.is_visible(full_notice) == (characters.size >= 60)
+  worry = if kept.last() == :space { kept[..kept.size - 1] } else { kept }
+  expect tab.texts(css(".label"))[0] == label_of(worry)
+  expect tab.name_of(css("#bead-0")) == spell(worry)
+  tab.close()
+}
+
+test "every kind of character counts as one, and is never split" {
+  set_time_limit(120s)
+  character = each(Character.all[1..])
+  for size in [24, 25, 59, 60, 61] { expect_kept(List.filled(size, character)) }
+}
+
+test "a label ends with the last word that fits" {
+  set_time_limit(120s)
+  for first_word in 21..=25 {
+    expect_kept(
+      List.filled(first_word, Character.letter) + [:space, :letter, :space, :emoji, :flag]
+    )
+  }
+}
+
+test "any worry keeps its first 60 characters, and is labeled by the rule" (
+  runs: [(Character, Run); 6],
+) {
+  set_time_limit(120s)
+  expect_kept(
+    [Character.letter] + runs.flat_map(
+      ((character, size)) => List.filled(if character == :space { 1 } else { size }, character)
+        + [:letter]
+    )
+  )
+}
+
+test "a full field takes no more, and loses nothing, wherever the caret is" {
+  tab = open_tab("/")
+  worry = "0123456789".repeat(6)
+  tab.paste("Worry 1", worry[1..])
+  for key in ["home", "0", "x", "y"] { tab.press(key) }
+  expect tab.value("Worry 1") == worry
+  tab.press("backspace")
+  expect tab.value("Worry 1") == worry[1..] and not tab.is_visible(full_notice)
+  for key in ["end", "a", "b"] { tab.press(key) }
+  expect tab.value("Worry 1") == worry[1..] + "a" and tab.is_visible(full_notice)
+}
