@@ -13,6 +13,7 @@ It's written in Stet, whose pages are experimental. It has only been tried in Ch
 ## How to play
 
 - **Type over** a few of the made-up worries, or keep them, and choose a web of 8, 10 or 12 beads. Nothing is ever saved or sent, so a reload starts afresh.
+- **A worry** can have 60 characters, and the form says so when one reaches that. An emoji or an accented letter is one character, and is never split. A label shows up to 24 whole. A longer worry shows as many whole words as fit in 23, or else its first 23, and then "…". The advice quotes the label, and the farewell and a screen reader give the whole worry.
 - **Drag the beads.** Threads that cross are dark red, and each crossing lies under a mark. Crossings that are too close to tell apart share a numbered mark, which bulges to cover them all.
 - **Snip a thread** by taking the scissors and then choosing one. If it was the wrong one, tie it back: "only one thread" means one at a time.
 - **Hints** show the knot, then a thread that's sure to work, and once that's cut, where each bead can go.
@@ -24,6 +25,7 @@ Chimes are off until you turn them on. An address such as `/?web=7` always opens
 ## Where the brief was silent
 
 - A crossing is a pair of threads that touch anywhere but at a bead that both are tied to. Three threads through one point are three crossings.
+- A full field drops the excess from what was just typed or pasted, and keeps what it had. Spaces in a row count as one on a label.
 - A game that's won by a drag ends when the bead is let go.
 - While one finger holds a bead or aims the scissors at a thread, a second does nothing on the picture.
 - A press cuts only if it began with the scissors out. Putting them away, or leaving the window, calls it off.
@@ -68,6 +70,7 @@ That doesn't cover index.html, the style sheets, or what a browser does by itsel
 - Weaving finds a web, its solution leaves room between beads and threads, and at most three snips can work.
 - The page draws the web, the count, the marks and the hints that the rules give it, and the face scowls, eases and sleeps. Webs of all three sizes are played to the end.
 - The marks as they're drawn cover the crossings' true places. No mark covers a number, and none reaches farther than 31 units, where a bead is 36 across.
+- A worry keeps its first 60 characters, and its label is shortened as above.
 - A bead that's dragged off the forehead stops at its edge.
 - The last hint is only shown while the golden thread is cut.
 - Undo brings a game back as it was, and every way of winning takes the focus to the farewell.
@@ -82,7 +85,7 @@ The tests play a game with the chimes on, but nothing checks how they sound. The
 |-|-|
 | The rules | geometry, crossings, knot, forehead, web, game, piles |
 | Dealing | weave, knot_search, deal |
-| Other plain functions | hints, marks, labels, position |
+| Other plain functions | hints, marks, names, labels, position |
 | State | play, pointer, worries, mood |
 | The picture | stage, sky, face, threads, beads, hint_marks, dream |
 | Words and buttons | app, worry_form, panel, advice, farewell, sound |

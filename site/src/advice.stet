@@ -30,7 +30,7 @@ fn hint_advice() -> Text? {
     :hidden => none
     :knot => knot_advice()
     :thread => thread_advice()
-    :places => "Carry “{worries.name(try first_misplaced(play.game))}” to the golden spot."
+    :places => "Carry “{worries.names[try first_misplaced(play.game)].label}” to the golden spot."
   }
 }
 

@@ -26,7 +26,7 @@ test "the longest worries fit a phone either way up, and a whole game fits its s
   (width, height) = each((360, 720), (844, 390))
   tab = open_tab("/?web=7")
   tab.resize(width, height)
-  for label in ["Worry 1", "Worry 3"] { tab.type(label, "m".repeat(24)) }
+  for label in ["Worry 1", "Worry 3"] { tab.paste(label, "m".repeat(60)) }
   expect not tab.overflows_horizontally(css(".panel"))
   for label in ["Start untangling", "Hint", "Another hint"] { tab.click(label) }
   for target in [css("#stage"), css("section p"), "Snip a thread"] {
@@ -51,7 +51,7 @@ test "every label is wholly on the screen, whatever its letters and wherever its
   tab = open_tab("/?web=7")
   tab.resize(width, height)
   tab.set_frame_rate(4)
-  letter = each("W", "m", "Ж", "越")
+  letter = each("W", "m", "Ж", "越", "😟")
   for bead in 0..8 { tab.paste("Worry {bead + 1}", letter.repeat(24 - bead)) }
   for bead, x in [50, 750, 50, 750] { drag_bead(tab, bead, Point { x, y: 200 + 80 * bead }) }
   wait(1s)

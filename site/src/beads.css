@@ -15,12 +15,14 @@
 .bead:focus-visible .arrows { display: inline }
 
 .label {
+  --size: 27px;
   fill: var(--ink);
   stroke: #fff1e2e0;
   stroke-width: 6;
   stroke-linejoin: round;
   paint-order: stroke;
-  font: italic 27px var(--font-heading);
+  /* A whole label of emoji, which take two columns each, would be wider than the stage. */
+  font: italic min(var(--size), 1200px / var(--columns)) var(--font-heading);
   text-anchor: middle;
   dominant-baseline: central;
   pointer-events: none;
@@ -34,5 +36,5 @@
 }
 
 @media (min-width: 900px) {
-  .label { font-size: 22px; stroke-width: 5 }
+  .label { --size: 22px; stroke-width: 5 }
 }

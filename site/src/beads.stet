@@ -1,3 +1,4 @@
+import unicode
 import ./crossings { Bead }
 import ./labels { place_labels }
 import ./play
@@ -10,7 +11,7 @@ pub fn hue(bead: Bead) -> Int { (200 + 150 * bead) % 360 }
 
 pub view Beads() {
   all = play.game.web.beads()
-  places = place_labels(all.map(bead => play.spot_of(bead)), all.map(bead => worries.name(bead)))
+  places = place_labels(all.map(bead => play.spot_of(bead)), all.map(bead => worries.names[bead].label))
 
   for bead in all { <Label bead={bead} place={places[bead]}/> }
   for bead in all { <OneBead bead={bead}/> }
@@ -24,10 +25,11 @@ view Label(bead: Bead, place: Position) {
     <text
       class="label"
       style.--bead-x="{spot.x}px"
+      style.--columns={unicode.display_width(worries.names[bead].label)}
       style.--across="{place.x - spot.x}px"
       style.--down="{place.y - spot.y}px"
     >
-      {worries.name(bead)}
+      {worries.names[bead].label}
     </text>
   </g>
 }
@@ -44,7 +46,7 @@ view OneBead(bead: Bead) {
     tabindex="0"
     role="application"
     aria-roledescription="bead, which the arrow keys move"
-    aria-label={worries.name(bead)}
+    aria-label={worries.names[bead].whole}
     on.keydown={nudge(bead, event)}
   >
     <circle class="halo" r="29"/>

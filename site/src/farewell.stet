@@ -6,7 +6,7 @@ import ./worries
 pub view Farewell(snipped: Thread) {
   <section>
     <h2 tabindex="-1" autofocus>"All quiet."</h2>
-    <p id="released">"You let go of the thread between {worries.ends_of(snipped)}."</p>
+    <p id="released">"You let go of the thread between {worries.whole_ends_of(snipped)}."</p>
     <p>"The rest will keep until morning. Stay a while, and breathe with the moon."</p>
     <button on.click={play.start_over()}>"Untangle another"</button>
   </section>

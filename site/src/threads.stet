@@ -24,7 +24,7 @@ view OneThread(thread: Thread) {
       d={line}
       role="button"
       tabindex="0"
-      aria-label="Snip between {worries.ends_of(thread)}"
+      aria-label="Snip between {worries.whole_ends_of(thread)}"
       on.focus={pointer.give_way()}
       on.click={snip_focused(thread)}
       on.keydown={snip_by_key(thread, event)}

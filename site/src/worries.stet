@@ -1,9 +1,10 @@
 // What each bead is called. Nothing that's typed is saved or sent anywhere.
 import random
 import unicode
-import ./crossings { Bead, Thread, max_beads }
+import ./crossings { Bead, Thread, beads, max_beads }
+import ./names { name_beads }
 
-pub const longest = 24
+pub const longest = 60
 
 const stock: List<Text> = [
   "that email", "the rent", "what I said", "Monday", "the dentist", "that odd noise",
@@ -20,11 +21,28 @@ fn make_up() -> List<Text> {
   rng.sample(stock, max_beads)
 }
 
-pub fn write(bead: Bead, text: Str) { @typed[bead] = text }
+// Every bead that a web can have is named, so a name doesn't change with the web's size.
+pub live names = name_beads(beads(max_beads).map(bead => worry_of(bead)))
 
-pub fn name(bead: Bead) -> Text {
-  own = unicode.trim(@typed[bead])
-  if own.is_empty() { @made_up[bead] } else { own }
+fn worry_of(bead: Bead) -> Text {
+  if unicode.trim(@typed[bead]).is_empty() { @made_up[bead] } else { @typed[bead] }
 }
 
-pub fn ends_of(thread: Thread) -> Text { "“{name(thread.from)}” and “{name(thread.to)}”" }
+pub fn is_full(bead: Bead) -> Bool { unicode.grapheme_count(@typed[bead]) >= longest }
+
+// What was just put in ends at the caret, so any excess is taken from there. Returns the text
+// that's left before the caret.
+pub fn write(bead: Bead, text: Str, caret: Int) -> Text {
+  after = unicode.first_graphemes(text[caret..], longest)
+  before = unicode.first_graphemes(text[..caret], longest - unicode.grapheme_count(after))
+  @typed[bead] = before + after
+  before
+}
+
+pub fn ends_of(thread: Thread) -> Text {
+  "“{@names[thread.from].label}” and “{@names[thread.to].label}”"
+}
+
+pub fn whole_ends_of(thread: Thread) -> Text {
+  "“{@names[thread.from].whole}” and “{@names[thread.to].whole}”"
+}

@@ -10,12 +10,13 @@ small { color: var(--mist); font-size: 0.85rem }
   margin-top: 0.8rem;
 }
 
-.worry { position: relative }
+.worry { position: relative; min-width: 0 }
+.worry small { display: block; padding-top: 0.15rem; color: var(--moonlight); font-size: 0.8rem; text-align: center }
 
 .worry::before {
   content: "";
   position: absolute;
-  top: calc(50% - 0.4rem);
+  top: 0.9rem;
   left: 0.85rem;
   width: 0.8rem;
   height: 0.8rem;

@@ -38,13 +38,21 @@ view WorryField(bead: Bead) {
       aria-label="Worry {bead + 1}"
       autocomplete="off"
       spellcheck="false"
-      maxlength={worries.longest}
       placeholder={worries.made_up[bead]}
       value={worries.typed[bead]}
-      on.input={worries.write(bead, value)}
+      on.input={write(bead, value, event.selection?.1 else value.size)}
       on.keydown.enter.prevent={Window.focus(next_id)}
     />
+    if worries.is_full(bead) {
+      <small role="alert">"{worries.longest} characters is the most."</small>
+    }
   </span>
+}
+
+// This does the job of `maxlength`, which counts an emoji as several characters and may split one.
+fn write(bead: Bead, text: Str, caret: Int) {
+  before_caret = worries.write(bead, text, caret)
+  if worries.typed[bead] != text { Window.place_caret("worry-{bead}", before_caret) }
 }
 
 view LoadButton(load: Load) {
