@@ -8,6 +8,13 @@ const longest_label = 24
 pub data Name { label: Text, whole: Text }
 
 pub fn name_beads(worries: [Text]) -> List<Name> {
+  claim result.size == worries.size
+  claim every later in 0..result.size {
+    every earlier in 0..later {
+      result[earlier].label != result[later].label and result[earlier].whole != result[later].whole
+    }
+  }
+
   worries.map(worry => {
     whole = unicode.words(worry).join(" ")
     Name { label: shorten(whole), whole }

@@ -35,3 +35,53 @@ test "a typed number or a made-up worry doesn't give two beads one name" with te
   expected = ["money", "money (2)", "money (2) (2)", made_up[4], "{made_up[4]} (2)"] + made_up[5..]
   expect tab.texts(css(".label")) == expected and spoken_names(tab) == expected
 }
+
+// The first seven read the same. The rest clash with a numbered name, or only once they're
+// shortened.
+table Lookalike | typed: Str {
+  plain         | "mum's café"
+  capitals      | "MUM'S CAFÉ"
+  two_part      | "mum's cafe\u{301}"
+  curly         | "mum’s café"
+  spaced        | " mum's \u{a0}café "
+  invisible     | "mum's \u{200b} ca\u{ad}fé"
+  full_width    | "ｍum's café"
+  numbered      | "mum's café (2)"
+  long          | "the thing that I said on Monday"
+  other_long    | "the thing that I said on Friday"
+  long_two      | "the thing that I said on Friday (2)"
+  its_label     | "the thing that I said…"
+}
+
+// This knows only the spellings above, and shares nothing with the code's own comparison.
+fn heard(name: Str) -> Text {
+  var plain = name.lower_ascii()
+  for (odd, usual) in [
+    ("É", "é"),
+    ("e\u{301}", "é"),
+    ("’", "'"),
+    ("\u{a0}", " "),
+    ("\u{200b}", ""),
+    ("\u{ad}", ""),
+    ("ｍ", "m"),
+  ] {
+    plain = plain.replace(odd, usual)
+  }
+
+  plain.words().list().join(" ")
+}
+
+test "no two beads read the same, however alike their worries are" (worries: [Lookalike; 12]) {
+  names = name_beads(worries.map(worry => Text(worry.typed)))
+  expect Set.of(names.map(name => heard(name.label))).size == 12
+  expect Set.of(names.map(name => heard(name.whole))).size == 12
+  for at, name in names {
+    expect heard(name.whole).starts_with(heard(worries[at].typed))
+  }
+}
+
+test "only a worry that reads like an earlier one is numbered, and the numbers count up" {
+  worries: List<Text> = ["rent", "résumé", "rent", "resume", "rent", "rents", "rent"]
+  expect name_beads(worries).map(name => name.label)
+    == ["rent", "résumé", "rent (2)", "resume", "rent (3)", "rents", "rent (4)"]
+}
