@@ -14,6 +14,7 @@ It's written in Stet, whose pages are experimental. It has only been tried in Ch
 
 - **Type over** a few of the made-up worries, or keep them, and choose a web of 8, 10 or 12 beads. Nothing is ever saved or sent, so a reload starts afresh.
 - **A worry** can have 60 characters, and the form says so when one reaches that. An emoji or an accented letter is one character, and is never split. A label shows up to 24 whole. A longer worry shows as many whole words as fit in 23, or else its first 23, and then "…". The advice quotes the label, and the farewell and a screen reader give the whole worry.
+- **Where two beads would read the same,** typed or made up, the later one gets " (2)", and so on. The fields keep what was typed.
 - **Drag the beads.** Threads that cross are dark red, and each crossing lies under a mark. Crossings that are too close to tell apart share a numbered mark, which bulges to cover them all.
 - **Snip a thread** by taking the scissors and then choosing one. If it was the wrong one, tie it back: "only one thread" means one at a time.
 - **Hints** show the knot, then a thread that's sure to work, and once that's cut, where each bead can go.
@@ -26,6 +27,7 @@ Chimes are off until you turn them on. An address such as `/?web=7` always opens
 
 - A crossing is a pair of threads that touch anywhere but at a bead that both are tied to. Three threads through one point are three crossings.
 - A full field drops the excess from what was just typed or pasted, and keeps what it had. Spaces in a row count as one on a label.
+- Names read the same if they differ only in capitals, spacing, invisible characters, the style of an apostrophe or the way that a letter is encoded. Two long worries that share a label are numbered too, both on the label and in full.
 - A game that's won by a drag ends when the bead is let go.
 - While one finger holds a bead or aims the scissors at a thread, a second does nothing on the picture.
 - A press cuts only if it began with the scissors out. Putting them away, or leaving the window, calls it off.
@@ -47,6 +49,7 @@ The files are in site/src, and the longer proofs are in its proofs/.
 | **Every bead has threads:** at least three as it's dealt, and two after any snip. | web.stet, piles.stet |
 | **Piling hides nothing.** If a bead is on another bead, or on a thread that it isn't tied to, each of its threads counts as crossing every other that's beneath, and the game isn't won. | piles.stet |
 | **Every crossing lies under a mark,** and the marks add up to the count. Working out a crossing's place, and drawing the marks, are only tested. | marks.stet |
+| **No two beads have the same label, or the same whole name.** That names which merely read alike are told apart too, and that the page shows these names, are only tested. | names.stet |
 | **The hints lead to a win.** Each is offered in turn. A snip outside the knot can never win. Once the golden thread is cut, carrying each bead that the last hint names to its place does. The hints' words and shapes are only tested. | web.stet, game.stet, hints.stet |
 
 ### Where the proofs stop

@@ -7,6 +7,7 @@ const longest_label = 24
 // The picture and the advice use `label`, and the farewell and a screen reader use `whole`.
 pub data Name { label: Text, whole: Text }
 
+// A name that would read like an earlier one gets the first number that sets it apart.
 pub fn name_beads(worries: [Text]) -> List<Name> {
   claim result.size == worries.size
   claim every later in 0..result.size {
@@ -15,10 +16,32 @@ pub fn name_beads(worries: [Text]) -> List<Name> {
     }
   }
 
-  worries.map(worry => {
+  var names = List<Name>(), labels = Set<Text>(), wholes = Set<Text>()
+  for worry in worries {
+    invariant every earlier in names {
+      labels.has(reading(earlier.label)) and wholes.has(reading(earlier.whole))
+    }
+
     whole = unicode.words(worry).join(" ")
-    Name { label: shorten(whole), whole }
-  })
+    label = shorten(whole)
+    var name = Name { label, whole }, number = 1
+    while labels.has(reading(name.label)) or wholes.has(reading(name.whole)) {
+      number += 1
+      name = Name { label: "{label} ({number})", whole: "{whole} ({number})" }
+    }
+
+    labels.add(reading(name.label))
+    wholes.add(reading(name.whole))
+    names.push(name)
+  }
+
+  names
+}
+
+// Two names read the same if they differ only in ways that can't be seen, or can't be heard.
+fn reading(name: Str) -> Text {
+  visible = unicode.split_where(name, letter => unicode.is_default_ignorable(letter)).join("")
+  unicode.fold_simple(unicode.words(unicode.nfkd(visible)).join(" ")).replace("’", "'")
 }
 
 fn shorten(worry: Str) -> Text {
