@@ -64,3 +64,18 @@ test "the browser is asked not to remember any worry, or to check its spelling" 
   expect tab.count(css("input")) == 12
   expect tab.count(css("input[autocomplete='off'][spellcheck='false']")) == 12
 }
+
+test "the farewell's worries are marked as not to be translated, and its own words aren't"
+    with test_tabs {
+  set_time_limit(120s)
+  tab = open_tab("/?web=7")
+  for bead, worry in ["Mum's scan results on Thursday", "money", "money"] {
+    tab.paste("Worry {bead + 1}", worry)
+  }
+
+  arrange(tab, dealt.web.solution)
+  snip(tab, dealt.web.culprit)
+  expect tab.texts(css(".panel [translate='no']"))
+    == ["Mum's scan results on Thursday", "money (2)"]
+  expect tab.is_visible("All quiet.") and tab.count(css("[translate='no'] h2")) == 0
+}
