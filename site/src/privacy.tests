@@ -1,6 +1,6 @@
 import test_server { TestRequest, TestResponse, text_response }
 import test_tabs { BrowserTab, TabStorageArea, css, open_tab, wait }
-import ./helpers { arrange, dealt, snip }
+import ./helpers { arrange, clear_point, click_thread, dealt, point_to, snip }
 
 // This hears every request that the page makes, whichever site it's for.
 type Eavesdropper { heard: List<Text> = [] }
@@ -78,4 +78,53 @@ test "the farewell's worries are marked as not to be translated, and its own wor
   expect tab.texts(css(".panel [translate='no']"))
     == ["Mum's scan results on Thursday", "money (2)"]
   expect tab.is_visible("All quiet.") and tab.count(css("[translate='no'] h2")) == 0
+}
+
+// `translate` means nothing on an SVG element, which follows the HTML round it.
+const marked = "[translate='no']:not(svg, svg *)"
+
+fn secrets_in(tab: BrowserTab, selector: Str) -> Int {
+  tab.texts(css(selector)).sum(text => text.split_text("secret").list().size - 1)
+}
+
+fn expect_just_worries_marked(tab: BrowserTab) {
+  expect secrets_in(tab, "body") > 0 and secrets_in(tab, "body") == secrets_in(tab, marked)
+  for name in ["aria-label", "aria-description", "title", "alt", "data-tip"] {
+    expect tab.count(css("[{name}*='secret']"))
+      == tab.count(css("{marked}[{name}*='secret'], {marked} [{name}*='secret']"))
+  }
+
+  expect tab.count(css("input")) == tab.count(css("input{marked}"))
+
+  // The page's own words are left to be translated.
+  expect tab.texts(css(".panel {marked}:not(input)"))
+    .all(text => text is "secret" or text.starts_with("secret ("))
+  own_label = "[aria-label]:not([aria-label^='secret'])"
+  expect tab.count(css("{marked}{own_label}, {marked} {own_label}")) == 0
+}
+
+test "wherever a worry appears, it's marked as not to be translated" with test_tabs {
+  set_time_limit(300s)
+  tab = open_tab("/?web=7")
+  tab.set_frame_rate(4)
+  for bead in dealt.web.beads() { tab.paste("Worry {bead + 1}", "secret") }
+  expect_just_worries_marked(tab)
+  for label in ["Start untangling", "Snip a thread"] { tab.click(label) }
+  point_to(tab, clear_point(tab, dealt.web.threads[3]))
+  expect secrets_in(tab, "[role='status']") == 2
+  expect_just_worries_marked(tab)
+  click_thread(tab, dealt.web.threads[3])
+  expect_just_worries_marked(tab)
+  for label in ["Hint", "Another hint", "Tie it back"] {
+    tab.click(label)
+    expect_just_worries_marked(tab)
+  }
+
+  snip(tab, dealt.web.culprit)
+  tab.click("Another hint")
+  expect secrets_in(tab, "[role='status']") == 1
+  expect_just_worries_marked(tab)
+  arrange(tab, dealt.web.solution)
+  expect secrets_in(tab, "#released") == 2
+  expect_just_worries_marked(tab)
 }
