@@ -66,6 +66,7 @@ That doesn't cover index.html, the style sheets, or what a browser does by itsel
 
 - A whole game, from typing to closing the tab, makes no request and stores nothing (privacy.tests).
 - The fields ask the browser not to remember them or check their spelling.
+- Wherever a worry appears, it's marked as not to be translated, since a browser that translates the page may send its words to a service. **A browser may ignore this.** The page's own words are left translatable, but for "bead", which a screen reader calls each one.
 - The built site's content policy allows no other site, and it has no script but those that Stet built (test/built_site.sh).
 
 ## What's only tested
@@ -91,6 +92,6 @@ The tests play a game with the chimes on, but nothing checks how they sound. The
 | Other plain functions | hints, marks, names, labels, position |
 | State | play, pointer, worries, mood |
 | The picture | stage, sky, face, threads, beads, hint_marks, dream |
-| Words and buttons | app, worry_form, panel, advice, farewell, sound |
+| Words and buttons | app, worry_form, panel, advice, quotes, farewell, sound |
 
 It uses Stet's look, icons, toasts and tooltips. It leaves out extra/sortable and extra/gestures, which reorder lists and pan whole pictures, where here one bead moves freely. It leaves out widgets/shortcuts too, since Escape is the only key that isn't meant for the focused bead, thread or field.

@@ -2,35 +2,30 @@
 import ./hints { first_misplaced }
 import ./play
 import ./pointer
-import ./worries
+import ./quotes { Ends, Quoted }
 
 const nearly_flat = 3
 
-pub fn advice() -> Text {
-  if play.crossings.is_empty() { return "Nothing crosses. You can let go now." }
-  if pointer.thread is some(thread) { return "Snip between {worries.ends_of(thread)}?" }
-  if hint_advice() is some(text) { return text }
-  if play.has_scissors {
-    return "Choose the thread to let go. If it’s the wrong one, you can tie it back."
-  }
-
-  if play.game.snipped is some(cut) {
-    return "You snipped between {worries.ends_of(cut)}. If the rest won’t lie flat, tie it back and try another."
-  }
-
-  if play.crossings.size <= nearly_flat {
+pub view Advice() {
+  if play.crossings.is_empty() {
+    "Nothing crosses. You can let go now."
+  } else if pointer.thread is some(thread) {
+    "Snip between " <Ends thread={thread}/> "?"
+  } else if play.hint == :knot {
+    {knot_advice()}
+  } else if play.hint == :thread {
+    <ThreadAdvice/>
+  } else if play.hint == :places and first_misplaced(play.game) is some(bead) {
+    "Carry " <Quoted bead={bead}/> " to the golden spot."
+  } else if play.has_scissors {
+    "Choose the thread to let go. If it’s the wrong one, you can tie it back."
+  } else if play.game.snipped is some(cut) {
+    "You snipped between " <Ends thread={cut}/>
+    ". If the rest won’t lie flat, tie it back and try another."
+  } else if play.crossings.size <= nearly_flat {
     "Nearly there, but dragging alone can never finish this. Which thread is always in the way?"
   } else {
     "Drag the beads so that fewer threads cross. One knot won’t come out, and for that you have one snip."
-  }
-}
-
-fn hint_advice() -> Text? {
-  match play.hint {
-    :hidden => none
-    :knot => knot_advice()
-    :thread => thread_advice()
-    :places => "Carry “{worries.names[try first_misplaced(play.game)].label}” to the golden spot."
   }
 }
 
@@ -43,9 +38,13 @@ fn knot_advice() -> Text {
   }
 }
 
-fn thread_advice() -> Text {
+view ThreadAdvice() {
   culprit = play.game.web.culprit
-  if play.game.snipped == culprit { return "That was a good snip. The rest can lie flat." }
-  promise = "The golden thread, between {worries.ends_of(culprit)}, is sure to work."
-  if play.game.snipped is none { promise } else { "{promise} Tie yours back to try it." }
+
+  if play.game.snipped == culprit {
+    "That was a good snip. The rest can lie flat."
+  } else {
+    "The golden thread, between " <Ends thread={culprit}/> ", is sure to work."
+    if play.game.snipped is not none { " Tie yours back to try it." }
+  }
 }

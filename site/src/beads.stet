@@ -45,7 +45,8 @@ view OneBead(bead: Bead) {
     transform="translate({spot.x} {spot.y})"
     tabindex="0"
     role="application"
-    aria-roledescription="bead, which the arrow keys move"
+    aria-roledescription="bead"
+    aria-describedby="bead-help"
     aria-label={worries.names[bead].whole}
     on.keydown={nudge(bead, event)}
   >

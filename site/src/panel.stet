@@ -1,6 +1,6 @@
 // The words and buttons beside the picture, during a game.
 import icons { Icon }
-import ./advice { advice }
+import ./advice { Advice }
 import ./hints { next_hint }
 import ./play
 
@@ -10,7 +10,7 @@ pub view Panel() {
       <b>"{play.crossings.size}"</b>
       if play.crossings.size == 1 { " crossing" } else { " crossings" }
     </h2>
-    <p role="status">{advice()}</p>
+    <p role="status"><Advice/></p>
     <div class="tools"><ScissorsButton/><HintButton/></div>
     <footer>
       <button class="ghost" on.click={play.deal_again(play.game.web.bead_count)}>"New web"</button>

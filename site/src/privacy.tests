@@ -76,7 +76,7 @@ test "the farewell's worries are marked as not to be translated, and its own wor
   arrange(tab, dealt.web.solution)
   snip(tab, dealt.web.culprit)
   expect tab.texts(css(".panel [translate='no']"))
-    == ["Mum's scan results on Thursday", "money (2)"]
+    == ["“Mum's scan results on Thursday”", "“money (2)”"]
   expect tab.is_visible("All quiet.") and tab.count(css("[translate='no'] h2")) == 0
 }
 
@@ -98,7 +98,7 @@ fn expect_just_worries_marked(tab: BrowserTab) {
 
   // The page's own words are left to be translated.
   expect tab.texts(css(".panel {marked}:not(input)"))
-    .all(text => text is "secret" or text.starts_with("secret ("))
+    .all(text => text == "“secret”" or (text.starts_with("“secret (") and text.ends_with(")”")))
   own_label = "[aria-label]:not([aria-label^='secret'])"
   expect tab.count(css("{marked}{own_label}, {marked} {own_label}")) == 0
 }
@@ -112,6 +112,7 @@ test "wherever a worry appears, it's marked as not to be translated" with test_t
   for label in ["Start untangling", "Snip a thread"] { tab.click(label) }
   point_to(tab, clear_point(tab, dealt.web.threads[3]))
   expect secrets_in(tab, "[role='status']") == 2
+  expect tab.count(css("[hidden] {marked}")) == 2 * dealt.web.threads.size
   expect_just_worries_marked(tab)
   click_thread(tab, dealt.web.threads[3])
   expect_just_worries_marked(tab)

@@ -9,7 +9,7 @@ import ./play
 import ./pointer
 import ./position { Position }
 import ./sky { Pillow }
-import ./threads { Threads }
+import ./threads { SnipNames, Threads }
 
 const width = 800.0
 const height = 860.0
@@ -20,7 +20,20 @@ fn place_of(event: PointerEvent) -> Position {
   Position { x: event.x * width / event.width, y: event.y * width / event.width }
 }
 
+// Only HTML can be marked as not to be translated, so the whole picture is, for its worries' sake.
+// The words that a screen reader gets for it are kept outside.
 pub view Stage() {
+  <div translate="no"><Picture/></div>
+  <div hidden>
+    <span id="stage-name">
+      if play.is_asleep { "The moon, fast asleep" } else { "A web of worries on the moon’s forehead" }
+    </span>
+    <span id="bead-help">"The arrow keys move it."</span>
+    if play.has_scissors { <SnipNames/> }
+  </div>
+}
+
+view Picture() {
   live looking_at = pointer.bead.map(bead => play.spot_of(bead)) else middle_of_web
   live faded = mood.dream_between(0.5, 1.2)
 
@@ -32,13 +45,7 @@ pub view Stage() {
     class.holding={play.hold is not none}
     viewBox="0 0 {width} {height}"
     role="group"
-    aria-label={
-      if play.is_asleep {
-        "The moon, fast asleep"
-      } else {
-        "A web of worries on the moon’s forehead"
-      }
-    }
+    aria-labelledby="stage-name"
     on.pointerdown={if event.button == 0 { pointer.press(event.id, place_of(event)) }}
     on.pointermove={pointer.move(event.id, place_of(event))}
     on.pointerup={pointer.lift(event.id)}

@@ -2,7 +2,7 @@ import math { tau }
 import ./crossings { Bead, Thread }
 import ./play
 import ./pointer
-import ./worries
+import ./quotes { Ends }
 
 pub view Threads() {
   if play.game.snipped is some(cut) {
@@ -10,6 +10,13 @@ pub view Threads() {
     <LooseEnd bead={cut.to} lost={cut.from}/>
   }
   for thread in play.game.threads() key (thread.from, thread.to) { <OneThread thread={thread}/> }
+}
+
+// What a screen reader calls each thread's button.
+pub view SnipNames() {
+  for thread in play.game.threads() key (thread.from, thread.to) {
+    <span id="snip-{thread.from}-{thread.to}">"Snip between " <Ends thread={thread} is_whole/></span>
+  }
 }
 
 view OneThread(thread: Thread) {
@@ -24,7 +31,7 @@ view OneThread(thread: Thread) {
       d={line}
       role="button"
       tabindex="0"
-      aria-label="Snip between {worries.whole_ends_of(thread)}"
+      aria-labelledby="snip-{thread.from}-{thread.to}"
       on.focus={pointer.give_way()}
       on.click={snip_focused(thread)}
       on.keydown={snip_by_key(thread, event)}

@@ -1,7 +1,7 @@
 // What each bead is called. Nothing that's typed is saved or sent anywhere.
 import random
 import unicode
-import ./crossings { Bead, Thread, beads, max_beads }
+import ./crossings { Bead, beads, max_beads }
 import ./names { name_beads }
 
 pub const longest = 60
@@ -37,12 +37,4 @@ pub fn write(bead: Bead, text: Str, caret: Int) -> Text {
   before = unicode.first_graphemes(text[..caret], longest - unicode.grapheme_count(after))
   @typed[bead] = before + after
   before
-}
-
-pub fn ends_of(thread: Thread) -> Text {
-  "“{@names[thread.from].label}” and “{@names[thread.to].label}”"
-}
-
-pub fn whole_ends_of(thread: Thread) -> Text {
-  "“{@names[thread.from].whole}” and “{@names[thread.to].whole}”"
 }

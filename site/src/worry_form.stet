@@ -28,14 +28,16 @@ pub view WorryForm() {
   </form>
 }
 
-// A browser's autocomplete would keep what's typed, and its spelling checker may send it away.
+// A browser's autocomplete would keep what's typed, and its spelling checker or its translator may
+// send it away.
 view WorryField(bead: Bead) {
   next_id = if bead + 1 < play.game.web.bead_count { "worry-{bead + 1}" } else { "begin" }
 
   <span class="worry" style.--hue={hue(bead)}>
+    <label class="sr-only" for="worry-{bead}">"Worry {bead + 1}"</label>
     <input
       id="worry-{bead}"
-      aria-label="Worry {bead + 1}"
+      translate="no"
       autocomplete="off"
       spellcheck="false"
       placeholder={worries.made_up[bead]}
