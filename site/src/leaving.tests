@@ -1,6 +1,6 @@
-import test_tabs { BrowserTab, TabStorageArea, open_tab }
+import test_tabs { BrowserTab, TabStorageArea, css, open_tab }
 import ./geometry { Point }
-import ./helpers { arrange, dealt, drag_bead, snip }
+import ./helpers { arrange, dealt, drag_bead, drawn_threads, ends_of, open_game, snip }
 
 with test_tabs
 
@@ -42,4 +42,56 @@ test "a typed worry is no reason to ask while the moon is asleep, but is once it
   is_awake = each(false, true)
   if is_awake { tab.click("Untangle another") }
   expect asks_at_reload(tab) == is_awake
+}
+
+type Step =
+  | write
+  | blank
+  | nudge_and_back
+  | snip_and_tie_back
+  | take_scissors
+  | hint
+  | new_web
+  | undo
+
+test "after any steps, the browser asks just if a worry is typed or this game was begun" (
+  steps: [Step; 5],
+) {
+  set_time_limit(120s)
+  tab = open_game()
+  tab.set_frame_rate(4)
+  var is_typed = false, is_begun = false
+  for step in steps {
+    match step {
+      :write | :blank => {
+        tab.click("Change worries")
+        tab.type("Worry 8", if step == :write { "x" } else { " " })
+        tab.click("Start untangling")
+        is_typed = step == :write
+      }
+      :nudge_and_back => {
+        for key in ["shift+up", "shift+down"] { tab.press_in(css("#bead-0"), key) }
+        is_begun = true
+      }
+      :snip_and_tie_back => {
+        tab.click("Snip a thread")
+        tab.press_in("Snip between {ends_of(tab, drawn_threads(tab)[0])}", "enter")
+        tab.click("Tie it back")
+        is_begun = true
+      }
+      :take_scissors => for label in ["Snip a thread", "Not yet"] { tab.click(label) }
+      :hint => for label in ["Hint", "Hide the hint"] { tab.click(label) }
+      :new_web => {
+        tab.click("New web")
+        is_begun = false
+      }
+      :undo => {
+        tab.press_in(css("#bead-0"), "shift+up")
+        for label in ["New web", "Undo"] { tab.click(label) }
+        is_begun = true
+      }
+    }
+  }
+
+  expect asks_at_reload(tab) == (is_typed or is_begun)
 }
