@@ -12,7 +12,7 @@ It's written in Stet, whose pages are experimental. It has only been tried in Ch
 
 ## How to play
 
-- **Type over** a few of the made-up worries, or keep them, and choose a web of 8, 10 or 12 beads. Nothing is ever saved or sent, so a reload starts afresh.
+- **Type over** a few of the made-up worries, or keep them, and choose a web of 8, 10 or 12 beads. Nothing is ever saved or sent, so a reload starts afresh. The browser asks before you leave or reload, if you've typed a worry or begun the game by a move or a snip, unless the moon is asleep.
 - **A worry** can have 60 characters, and the form says so when one reaches that. An emoji or an accented letter is one character, and is never split. A label shows up to 24 whole. A longer worry shows as many whole words as fit in 23, or else its first 23, and then "…". The advice quotes the label, and the farewell and a screen reader give the whole worry.
 - **Where two beads would read the same,** typed or made up, the later one gets " (2)", and so on. The fields keep what was typed.
 - **Drag the beads.** Threads that cross are dark red, and each crossing lies under a mark. Crossings that are too close to tell apart share a numbered mark, which bulges to cover them all.
@@ -28,6 +28,7 @@ Chimes are off until you turn them on. An address such as `/?web=7` always opens
 - A crossing is a pair of threads that touch anywhere but at a bead that both are tied to. Three threads through one point are three crossings.
 - A full field drops the excess from what was just typed or pasted, and keeps what it had. Spaces in a row count as one on a label.
 - Names read the same if they differ only in capitals, spacing, invisible characters, the style of an apostrophe or the way that a letter is encoded. Two long worries that share a label are numbered too, both on the label and in full.
+- A game stays begun if its move or snip is taken back, until there's a new web. A typed worry still counts when a smaller web has no bead for it, and a blank one doesn't.
 - A game that's won by a drag ends when the bead is let go.
 - While one finger holds a bead or aims the scissors at a thread, a second does nothing on the picture.
 - A press cuts only if it began with the scissors out. Putting them away, or leaving the window, calls it off.
@@ -77,6 +78,7 @@ That doesn't cover index.html, the style sheets, or what a browser does by itsel
 - A worry keeps its first 60 characters, and its label is shortened as above.
 - A bead that's dragged off the forehead stops at its edge.
 - The last hint is only shown while the golden thread is cut.
+- The browser is told to ask before leaving just when it should. A phone's browser may not ask.
 - Undo brings a game back as it was, and every way of winning takes the focus to the farewell.
 - The pointer, touch and the keys make the moves that they should, even when a gesture is interrupted, or a second finger lands during a drag or a snip.
 - A game fits windows of 360 by 720 and 844 by 390, and no label runs off them. Many upright phones show less than that, and have to scroll to the buttons. Long labels can overlap each other.

@@ -54,14 +54,12 @@ type Step =
   | new_web
   | undo
 
-test "after any steps, the browser asks just if a worry is typed or this game was begun" (
-  steps: [Step; 5],
-) {
+test "after any two steps, the browser asks just if a worry is typed or this game was begun" {
   set_time_limit(120s)
   tab = open_game()
   tab.set_frame_rate(4)
   var is_typed = false, is_begun = false
-  for step in steps {
+  for step in [each(Step.all), each(Step.all)] {
     match step {
       :write | :blank => {
         tab.click("Change worries")

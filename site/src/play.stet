@@ -9,6 +9,7 @@ import ./geometry { Point }
 import ./hints { Hint, next_hint }
 import ./position { Position }
 import ./web { BeadCount }
+import ./worries
 
 // `grip` is how far the bead's middle is from the pointer, so that it doesn't jump when it's taken.
 pub data Hold { bead: Bead, pointer: Int, grip: Position }
@@ -24,6 +25,9 @@ pub var scissors = Scissors.away
 pub var hint = Hint.hidden
 pub var hold: Hold? = none
 var as_dealt = @game
+
+// This stays true if the move or the snip is taken back.
+var is_begun = false
 
 pub live crossings = @game.crossings()
 pub live crossings_as_dealt = @as_dealt.crossings().size
@@ -56,6 +60,7 @@ action offer_back(dealt: Game, played: Game, shown: Hint) {
 fn set_out(dealt: Game, played: Game, shown: Hint) {
   @as_dealt = dealt
   @game = played
+  @is_begun = played != dealt
   @hint = shown
   @hold = none
   @scissors = :away
@@ -101,6 +106,7 @@ fn move(bead: Bead, to: Point) {
   if @is_asleep { return }
   begin()
   @game.move(bead, to)
+  if @game.layout != @as_dealt.layout { @is_begun = true }
 }
 
 // A bead that comes near its hinted place settles there.
@@ -127,6 +133,7 @@ pub fn open_scissors() {
 pub fn snip(thread: Thread) {
   if not @has_scissors { return }
   @game.snip(thread)
+  @is_begun = true
   put_scissors_away()
 }
 
@@ -138,6 +145,12 @@ pub fn tie_back() {
 pub fn show_next_hint() { @hint = next_hint(@hint, @game) else @hint }
 
 pub fn hide_hint() { @hint = :hidden }
+
+task ask_before_leaving {
+  run while (@is_begun or worries.has_typed) and not @is_asleep
+
+  await router.ask_before_leaving("Leave? Nothing is saved.")
+}
 
 // A button that's let go in another window is never reported.
 task let_go_on_leaving {

@@ -24,8 +24,12 @@ fn make_up() -> List<Text> {
 // Every bead that a web can have is named, so a name doesn't change with the web's size.
 pub live names = name_beads(beads(max_beads).map(bead => worry_of(bead)))
 
+pub live has_typed = not @typed.all(text => is_blank(text))
+
+fn is_blank(text: Str) -> Bool { unicode.trim(text).is_empty() }
+
 fn worry_of(bead: Bead) -> Text {
-  if unicode.trim(@typed[bead]).is_empty() { @made_up[bead] } else { @typed[bead] }
+  if is_blank(@typed[bead]) { @made_up[bead] } else { @typed[bead] }
 }
 
 pub fn is_full(bead: Bead) -> Bool { unicode.grapheme_count(@typed[bead]) >= longest }
