@@ -1,4 +1,5 @@
-import test_tabs { BrowserTab, css, open_tab }
+import test_tabs { BrowserTab, css, open_tab, wait }
+import ./helpers { arrange, dealt, ends_of, open_game }
 
 with test_tabs
 
@@ -25,4 +26,59 @@ test "by the keys alone, each button that goes hands the focus to something sens
     tab.press("enter")
     expect tab.is_focused(heir) and tab.is_visible(heir)
   }
+}
+
+type Screen = form | game | scissors | first_hint | second_hint | last_hint | new_web | farewell
+
+fn open_screen(screen: Screen) -> BrowserTab {
+  tab = if screen == :form { open_tab("/?web=7") } else { open_game() }
+  tab.set_frame_rate(4)
+  if screen is :second_hint | :last_hint | :new_web | :farewell {
+    tab.click("Snip a thread")
+    tab.press_in("Snip between {ends_of(tab, dealt.web.culprit)}", "enter")
+  }
+
+  buttons: List<Text> = match screen {
+    :form | :game | :farewell => []
+    :scissors => ["Snip a thread"]
+    :first_hint => ["Hint"]
+    :second_hint => ["Hint", "Another hint"]
+    :last_hint => ["Hint", "Another hint", "Another hint"]
+    :new_web => ["New web"]
+  }
+
+  for button in buttons { tab.press_in(button, "enter") }
+  if screen == :farewell { arrange(tab, dealt.web.solution) }
+  tab
+}
+
+// A field would bring up a phone's keyboard, and the whole page is no place in particular.
+fn expect_focus_in_sight(tab: BrowserTab) {
+  wait(1s)
+  focused = css(":is(h2, p, button:enabled, .bead):focus")
+  expect tab.count(focused) == 1 and tab.is_visible(focused)
+}
+
+test "after any button on any screen, something visible has the focus, and it isn't a field" {
+  set_time_limit(120s)
+  tab = open_screen(each(Screen.all))
+  for _ in 0..=each(0..tab.count(css("button:enabled"))) {
+    tab.press("tab")
+    while tab.count(css("button:focus")) == 0 { tab.press("tab") }
+  }
+
+  tab.press("enter")
+  expect_focus_in_sight(tab)
+}
+
+test "Escape on a thread hands the focus to the scissors' button" {
+  tab = open_screen(:scissors)
+  tab.press_in("Snip between {ends_of(tab, dealt.web.culprit)}", "escape")
+  expect tab.is_focused("Snip a thread")
+}
+
+test "a game that's started by an arrow key leaves the focus on its bead" {
+  tab = open_screen(:form)
+  tab.press_in(css("#bead-0"), "down")
+  expect tab.is_visible(css("#count")) and tab.is_focused(css("#bead-0"))
 }
