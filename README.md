@@ -19,7 +19,7 @@ It's written in Stet, whose pages are experimental. It has only been tried in Ch
 - **Snip a thread** by taking the scissors and then choosing one. If it was the wrong one, tie it back: "only one thread" means one at a time.
 - **Hints** show the knot, then a thread that's sure to work, and once that's cut, where each bead can go.
 - **A new web,** or another size, can be undone for ten seconds if it replaces a game that you'd begun.
-- **On a keyboard,** Tab reaches the beads, and the arrows move one, finely with Shift. With the scissors out, Tab reaches the threads too, Enter snips, and Escape puts them away.
+- **On a keyboard,** Tab reaches the beads, and the arrows move one, finely with Shift. With the scissors out, Tab reaches the threads too, Enter snips, and Escape puts them away. A button that goes, or is disabled, hands the focus to a heading, the advice or another button. Only dismissing the Undo notice can send it to a field, if that's where it came from.
 
 Chimes are off until you turn them on. An address such as `/?web=7` always opens with the same web.
 
@@ -80,6 +80,7 @@ That doesn't cover index.html, the style sheets, or what a browser does by itsel
 - The last hint is only shown while the golden thread is cut.
 - The browser is told to ask before leaving just when it should. A phone's browser may not ask.
 - Undo brings a game back as it was, and every way of winning takes the focus to the farewell.
+- After any button on any screen, something visible has the focus.
 - The pointer, touch and the keys make the moves that they should, even when a gesture is interrupted, or a second finger lands during a drag or a snip.
 - A game fits windows of 360 by 720 and 844 by 390, and no label runs off them. Many upright phones show less than that, and have to scroll to the buttons. Long labels can overlap each other.
 

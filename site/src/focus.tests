@@ -82,3 +82,18 @@ test "a game that's started by an arrow key leaves the focus on its bead" {
   tab.press_in(css("#bead-0"), "down")
   expect tab.is_visible(css("#count")) and tab.is_focused(css("#bead-0"))
 }
+
+test "Undo keeps the focus in sight, even if it came from a field or a button that Undo takes away" {
+  set_time_limit(120s)
+  tab = open_screen(:first_hint)
+  tab.press_in(css("#bead-0"), "down")
+  for button in ["Another hint", "New web", "Change worries"] { tab.press_in(button, "enter") }
+  origin = each("Worry 1", "Another hint", "Hide the hint")
+  if origin != "Worry 1" {
+    for button in ["Start untangling", "Hint"] { tab.press_in(button, "enter") }
+  }
+
+  tab.focus(origin)
+  if each(true, false) { tab.press_in("Undo", "enter") } else { tab.click("Undo") }
+  expect_focus_in_sight(tab)
+}

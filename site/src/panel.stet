@@ -6,17 +6,17 @@ import ./play
 
 pub view Panel() {
   <section>
-    <h2 id="count" aria-live="polite" aria-atomic="true">
+    <h2 id="count" tabindex="-1" aria-live="polite" aria-atomic="true">
       <b>"{play.crossings.size}"</b>
       if play.crossings.size == 1 { " crossing" } else { " crossings" }
     </h2>
-    <p role="status"><Advice/></p>
+    <p id="advice" role="status" tabindex="-1"><Advice/></p>
     <div class="tools"><ScissorsButton/><HintButton/></div>
     <footer>
       <button class="ghost" on.click={play.deal_again(play.game.web.bead_count)}>"New web"</button>
-      <button class="ghost" on.click={play.edit_worries()}>"Change worries"</button>
+      <button class="ghost" on.click={play.edit_worries(); Window.focus("question")}>"Change worries"</button>
       if play.hint != :hidden {
-        <button class="ghost" on.click={play.hide_hint()}>"Hide the hint"</button>
+        <button class="ghost" on.click={play.hide_hint(); Window.focus("hint")}>"Hide the hint"</button>
       }
     </footer>
   </section>
@@ -25,6 +25,7 @@ pub view Panel() {
 // This is one button throughout, so that it keeps the focus.
 view ScissorsButton() {
   <button
+    id="scissors"
     class.primary={play.game.snipped is none and not play.has_scissors}
     on.click={use_scissors()}
   >
@@ -39,10 +40,18 @@ view ScissorsButton() {
 }
 
 view HintButton() {
-  <button disabled={next_hint(play.hint, play.game) is none} on.click={play.show_next_hint()}>
+  <button id="hint" disabled={not has_next_hint()} on.click={show_hint()}>
     <Icon name={icons.sparkles}/>
     if play.hint == :hidden { "Hint" } else { "Another hint" }
   </button>
+}
+
+fn has_next_hint() -> Bool { next_hint(play.hint, play.game) is not none }
+
+// A disabled button can't keep the focus. On the advice, one more Enter does no harm.
+fn show_hint() {
+  play.show_next_hint()
+  if not has_next_hint() { Window.focus("advice") }
 }
 
 fn use_scissors() {

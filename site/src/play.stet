@@ -25,6 +25,7 @@ pub var scissors = Scissors.away
 pub var hint = Hint.hidden
 pub var hold: Hold? = none
 var as_dealt = @game
+var times_undone = 0
 
 // This stays true if the move or the snip is taken back.
 var is_begun = false
@@ -54,7 +55,18 @@ pub fn deal_again(bead_count: BeadCount) {
 action offer_back(dealt: Game, played: Game, shown: Hint) {
   restart if running
 
-  if await toasts.show_with_button("Here’s a new web.", "Undo") { set_out(dealt, played, shown) }
+  if await toasts.show_with_button("Here’s a new web.", "Undo") {
+    set_out(dealt, played, shown)
+    @times_undone += 1
+  }
+}
+
+// The toast hands the focus back, perhaps to a field or to a button that's now disabled. The action
+// can't be relied on to move it, since the button that started it may have gone.
+task focus_after_undo {
+  restart on @times_undone
+
+  if @times_undone > 0 { Window.focus(if @is_writing { "question" } else { "count" }) }
 }
 
 fn set_out(dealt: Game, played: Game, shown: Hint) {

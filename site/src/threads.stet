@@ -35,6 +35,7 @@ view OneThread(thread: Thread) {
       on.focus={pointer.give_way()}
       on.click={snip_focused(thread)}
       on.keydown={snip_by_key(thread, event)}
+      on.keydown.escape={play.put_scissors_away(); Window.focus("scissors")}
     />
   }
   <path

@@ -12,10 +12,10 @@ table Load   | label: Str   | bead_count: BeadCount {
 }
 
 pub view WorryForm() {
-  <form on.submit={play.begin()}>
+  <form on.submit={play.begin(); Window.focus("count")}>
     <p>"The moon can’t sleep. Untangle its worries, and find the one thread that has to go."</p>
     <div role="group" aria-labelledby="question">
-      <h2 id="question">"What’s on your mind?"</h2>
+      <h2 id="question" tabindex="-1">"What’s on your mind?"</h2>
       <small>"Type over a few, or keep these. Nothing is saved or sent."</small>
       <div class="worries">
         for bead in play.game.web.beads() { <WorryField bead={bead}/> }
