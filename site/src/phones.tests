@@ -1,5 +1,5 @@
 import test_tabs { BrowserTab, css, open_tab }
-import ./helpers { drawn_threads, snip }
+import ./helpers { clear_point, click_thread, drawn_threads, point_to, snip, thread_target }
 
 with test_tabs
 
@@ -7,6 +7,9 @@ with test_tabs
 table Phone | width: Int | height: Int | stage_width: F64 {
   small     | 375        | 553         | 342.8
   short     | 390        | 664         | 390.0
+  narrow    | 360        | 720         | 360.0
+  tall      | 412        | 790         | 412.0
+  sideways  | 844        | 390         | 347.0
 }
 
 fn open_on(phone: Phone) -> BrowserTab {
@@ -61,5 +64,62 @@ test "a short phone shows Start untangling, and then the whole game, without scr
   for label in ["Hint", "Another hint"] {
     tab.click(label)
     expect_whole_game(tab, phone)
+  }
+}
+
+test "the first screen shows Start untangling for every size of web, and it covers no field in use" {
+  set_time_limit(120s)
+  phone = each(Phone.all)
+  tab = open_on(phone)
+  for size in ["A lot", "A little", "Everything"] {
+    tab.click(size)
+    expect tab.bounding_box(css("main")).y == 0.0
+    expect_on_screen(tab, phone, "Start untangling")
+  }
+
+  tab.focus("Worry 1")
+  for bead in 1..12 {
+    tab.press("enter")
+    tab.paste("Worry {bead + 1}", "W".repeat(60))
+    field = css(".worry:focus-within")
+    expect_on_screen(tab, phone, field)
+    for control in [css(".loads"), "Start untangling"] {
+      expect not tab.bounding_box(field).overlaps(tab.bounding_box(control))
+    }
+  }
+}
+
+test "the whole game stays on the screen whatever the advice says, with the widest of worries" {
+  set_time_limit(300s)
+  phone = each(Phone.all)
+  tab = open_on(phone)
+  tab.click("Everything")
+  worry = each("W", "😟").repeat(60)
+  for bead in 0..12 { tab.paste("Worry {bead + 1}", worry) }
+  for label in ["Start untangling", "Hint", "Another hint"] {
+    tab.click(label)
+    expect_whole_game(tab, phone)
+  }
+
+  (threads, golden) = (drawn_threads(tab), tab.attribute(css(".culprit"), "d"))
+  culprit = threads.first_where(thread => tab.attribute(thread_target(thread), "d") == golden)
+    else panic("no thread is golden")
+  wrong = threads.last_where(thread => thread != culprit) else panic("there's one thread")
+  for thread in [wrong, culprit] {
+    tab.click("Snip a thread")
+    point_to(tab, clear_point(tab, thread))
+    expect_whole_game(tab, phone)
+    click_thread(tab, thread)
+    expect_whole_game(tab, phone)
+    if thread == culprit { tab.click("Another hint") }
+    expect_whole_game(tab, phone)
+    for label in [
+      "Hide the hint", "Change worries", "Start untangling", "Hint", "Another hint", "Tie it back",
+    ] {
+      // The form scrolls, and the game has to come back from it unscrolled.
+      if label == "Start untangling" { tab.focus("Worry 12") }
+      tab.click(label)
+      if label != "Change worries" { expect_whole_game(tab, phone) }
+    }
   }
 }
