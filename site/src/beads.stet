@@ -11,7 +11,8 @@ pub fn hue(bead: Bead) -> Int { (200 + 150 * bead) % 360 }
 
 pub view Beads() {
   all = play.game.web.beads()
-  places = place_labels(all.map(bead => play.spot_of(bead)), all.map(bead => worries.names[bead].label))
+  places =
+    place_labels(all.map(bead => play.spot_of(bead)), all.map(bead => worries.names[bead].label))
 
   for bead in all { <Label bead={bead} place={places[bead]}/> }
   for bead in all { <OneBead bead={bead}/> }

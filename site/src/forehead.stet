@@ -44,7 +44,8 @@ pub fn step_toward(from: Point, wanted: Point) -> Point {
   claim if wanted.y > from.y { result.y >= from.y }
 
   to = pull_inside(wanted)
-  is_backward = (to.x - from.x) * (wanted.x - from.x) < 0 or (to.y - from.y) * (wanted.y - from.y) < 0
+  is_backward =
+    (to.x - from.x) * (wanted.x - from.x) < 0 or (to.y - from.y) * (wanted.y - from.y) < 0
   if is_backward { from } else { to }
 }
 

@@ -14,9 +14,25 @@ pub view Panel() {
     <div class="tools"><ScissorsButton/><HintButton/></div>
     <footer>
       <button class="ghost" on.click={play.deal_again(play.game.web.bead_count)}>"New web"</button>
-      <button class="ghost" on.click={play.edit_worries(); Window.focus("question")}>"Change worries"</button>
+      <button
+        class="ghost"
+        on.click={
+          play.edit_worries()
+          Window.focus("question")
+        }
+      >
+        "Change worries"
+      </button>
       if play.hint != :hidden {
-        <button class="ghost" on.click={play.hide_hint(); Window.focus("hint")}>"Hide the hint"</button>
+        <button
+          class="ghost"
+          on.click={
+            play.hide_hint()
+            Window.focus("hint")
+          }
+        >
+          "Hide the hint"
+        </button>
       }
     </footer>
   </section>

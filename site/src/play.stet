@@ -66,7 +66,9 @@ action offer_back(dealt: Game, played: Game, shown: Hint) {
 task focus_after_undo {
   restart on @times_undone
 
-  if @times_undone > 0 { Window.focus(if @is_writing { "question" } else { "count" }) }
+  if @times_undone > 0 {
+    Window.focus(if @is_writing { "question" } else { "count" })
+  }
 }
 
 fn set_out(dealt: Game, played: Game, shown: Hint) {

@@ -26,7 +26,11 @@ pub view Stage() {
   <div translate="no"><Picture/></div>
   <div hidden>
     <span id="stage-name">
-      if play.is_asleep { "The moon, fast asleep" } else { "A web of worries on the moon’s forehead" }
+      if play.is_asleep {
+        "The moon, fast asleep"
+      } else {
+        "A web of worries on the moon’s forehead"
+      }
     </span>
     <span id="bead-help">"The arrow keys move it."</span>
     if play.has_scissors { <SnipNames/> }

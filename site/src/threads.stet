@@ -15,7 +15,9 @@ pub view Threads() {
 // What a screen reader calls each thread's button.
 pub view SnipNames() {
   for thread in play.game.threads() key (thread.from, thread.to) {
-    <span id="snip-{thread.from}-{thread.to}">"Snip between " <Ends thread={thread} is_whole/></span>
+    <span id="snip-{thread.from}-{thread.to}">
+      "Snip between " <Ends thread={thread} is_whole/>
+    </span>
   }
 }
 
@@ -35,7 +37,10 @@ view OneThread(thread: Thread) {
       on.focus={pointer.give_way()}
       on.click={snip_focused(thread)}
       on.keydown={snip_by_key(thread, event)}
-      on.keydown.escape={play.put_scissors_away(); Window.focus("scissors")}
+      on.keydown.escape={
+        play.put_scissors_away()
+        Window.focus("scissors")
+      }
     />
   }
   <path
