@@ -82,7 +82,8 @@ That doesn't cover index.html, the style sheets, or what a browser does by itsel
 - Undo brings a game back as it was, and every way of winning takes the focus to the farewell.
 - After any button on any screen, something visible has the focus.
 - The pointer, touch and the keys make the moves that they should, even when a gesture is interrupted, or a second finger lands during a drag or a snip.
-- A game fits windows of 360 by 720 and 844 by 390, and no label runs off them. Many upright phones show less than that, and have to scroll to the buttons. Long labels can overlap each other.
+- Windows of 375 by 553, 390 by 664, 360 by 720, 412 by 790 and 844 by 390 show "Start untangling" on the first screen, for every size of web. They show the web, the eyes and mouth, the count, the advice and both buttons together, even with the widest worries. On a short phone the clouds flatten and then the title goes, and long advice can push "New web" and its neighbors off the screen.
+- No label runs off a phone's edge, but long ones can overlap each other.
 
 The tests play a game with the chimes on, but nothing checks how they sound. The page hasn't been tried with a screen reader.
 

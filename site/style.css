@@ -18,6 +18,9 @@ html, body {
   color: #f4efff;
 }
 
+/* A field that's being typed in, and its note, stay clear of the form's buttons. */
+html:has(input:focus) { scroll-padding-bottom: 9.5rem }
+
 h2 { font-family: var(--font-heading) }
 
 button {

@@ -38,3 +38,18 @@ h1 {
   .picture { position: sticky; top: 2svh; display: grid; align-items: center; width: 100%; height: 96svh }
   .panel { width: 100% }
 }
+
+/* On a short phone the web keeps its size, so the clouds and then the title give way. */
+@media (orientation: portrait) and (max-height: 780px) {
+  main { gap: 0; padding: 0.6rem 0 0 }
+  h1 { font-size: 1.6rem }
+  .panel { width: min(100% - 1.5rem, 28rem) }
+
+  /* sky.css flattens the clouds, which leaves the bottom 50 of the stage's units empty. */
+  .picture { margin-bottom: calc(min(100%, 62svh) * -50 / 800) }
+}
+
+@media (orientation: portrait) and (max-height: 630px) {
+  main { padding: 0 }
+  h1 { position: absolute; clip-path: inset(50%) }
+}

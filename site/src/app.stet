@@ -14,7 +14,7 @@ import ./worry_form { WorryForm }
 view Page() uses Intl, Media, Random, Window {
   <div class="night dark" on.keydown.escape={play.put_scissors_away()}>
     <Sky tension={mood.tension}/>
-    <main>
+    <main id="page">
       <h1>"Let One " <em>"Worry"</em> " Go"</h1>
       <div class="panel">
         if play.is_asleep and play.game.snipped is some(cut) {

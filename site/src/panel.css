@@ -17,3 +17,12 @@ footer { display: flex; flex-wrap: wrap; margin-inline: -0.7rem }
   h2 b { font-size: 3.4em }
   p { font-size: 1.1rem }
 }
+
+/* This leaves room for six lines of advice, which two of the widest labels can take. */
+@media (orientation: portrait) and (max-height: 780px) {
+  section { gap: 0.25rem }
+  h2 { font-size: 1.1rem }
+  h2 b { font-size: 1.6em }
+  p { min-height: 3.9em; font-size: 0.95rem; line-height: 1.3 }
+  .tools button { min-height: 2.75rem }
+}

@@ -28,7 +28,7 @@ pub view Panel() {
           class="ghost"
           on.click={
             play.hide_hint()
-            Window.focus("hint")
+            focus_in_game("hint")
           }
         >
           "Hide the hint"
@@ -36,6 +36,12 @@ pub view Panel() {
       }
     </footer>
   </section>
+}
+
+// A phone may have been scrolled to reach the button that's gone, so this brings the web back too.
+pub fn focus_in_game(id: Str) {
+  Window.scroll_to("page")
+  Window.focus(id)
 }
 
 // This is one button throughout, so that it keeps the focus.

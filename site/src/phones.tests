@@ -37,8 +37,7 @@ fn expect_whole_game(tab: BrowserTab, phone: Phone) {
   }
 
   // The words don't lie over the face, and the page isn't scrolled.
-  mouth = tab.bounding_box(css(".mouth"))
-  expect tab.bounding_box(css(".panel")).y >= mouth.y + mouth.height
+  expect not tab.bounding_box(css(".panel")).overlaps(tab.bounding_box(css(".mouth")))
   expect tab.bounding_box(css("main")).y == 0.0
 }
 

@@ -24,3 +24,7 @@
 @media (orientation: landscape) and (min-width: 600px) {
   .sky svg { mask: radial-gradient(30% 48% at 22% 48%, #0001 70%, #000) }
 }
+
+@media (orientation: portrait) and (max-height: 780px) {
+  .pillow { transform-origin: 400px 760px; scale: 1 0.48 }
+}

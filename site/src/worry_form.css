@@ -44,3 +44,30 @@ input::placeholder { color: #b0a7d0; font-style: italic }
 .loads button[aria-pressed="true"] { background: #ffffff29; color: #fff }
 
 #begin { width: 100% }
+
+/* These stay in sight while the fields scroll behind them. */
+.start {
+  position: sticky;
+  bottom: 0;
+  display: grid;
+  gap: inherit;
+  margin-block: -0.5rem;
+  padding-block: 0.5rem;
+  border-radius: 1.75rem 1.75rem 0 0;
+  backdrop-filter: blur(14px);
+}
+
+@media (max-height: 780px) and (orientation: portrait), (max-height: 560px) {
+  form { gap: 0.5rem; padding-bottom: 0.5rem }
+  p { font-size: 0.95rem; line-height: 1.3 }
+  h2 { margin: 0; font-size: 1.2rem }
+  small { font-size: 0.8rem }
+  .worries { gap: 0.35rem 0.5rem; margin-block: 0.3rem }
+  input { min-height: 2.4rem }
+
+  /* In one row, they leave the first few fields in sight. */
+  .start { display: flex; flex-wrap: wrap; padding-block: 0.35rem }
+  .loads { flex: auto; grid-template-columns: repeat(3, auto) }
+  .loads button { padding-inline: 0.4rem; font-size: 0.85rem }
+  #begin { flex: auto; width: auto; min-height: 2.75rem; padding-inline: 0.7rem; font-size: 0.9rem }
+}

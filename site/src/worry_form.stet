@@ -1,6 +1,7 @@
 // The first panel, where the player types over as many made-up worries as they like.
 import ./beads { hue }
 import ./crossings { Bead }
+import ./panel { focus_in_game }
 import ./play
 import ./web { BeadCount }
 import ./worries
@@ -12,7 +13,7 @@ table Load   | label: Str   | bead_count: BeadCount {
 }
 
 pub view WorryForm() {
-  <form on.submit={play.begin(); Window.focus("count")}>
+  <form on.submit={start()}>
     <p>"The moon can’t sleep. Untangle its worries, and find the one thread that has to go."</p>
     <div role="group" aria-labelledby="question">
       <h2 id="question" tabindex="-1">"What’s on your mind?"</h2>
@@ -21,11 +22,18 @@ pub view WorryForm() {
         for bead in play.game.web.beads() { <WorryField bead={bead}/> }
       </div>
     </div>
-    <div class="loads" role="group" aria-label="How much is on your mind">
-      for load in Load.all { <LoadButton load={load}/> }
+    <div class="start">
+      <div class="loads" role="group" aria-label="How much is on your mind">
+        for load in Load.all { <LoadButton load={load}/> }
+      </div>
+      <button id="begin" class="primary">"Start untangling"</button>
     </div>
-    <button id="begin" class="primary">"Start untangling"</button>
   </form>
+}
+
+fn start() {
+  play.begin()
+  focus_in_game("count")
 }
 
 // A browser's autocomplete would keep what's typed, and its spelling checker or its translator may
@@ -46,7 +54,7 @@ view WorryField(bead: Bead) {
       on.keydown.enter.prevent={Window.focus(next_id)}
     />
     if worries.is_full(bead) {
-      <small role="alert">"{worries.longest} characters is the most."</small>
+      <small id="full-{bead}" role="alert">"{worries.longest} characters is the most."</small>
     }
   </span>
 }
@@ -55,6 +63,7 @@ view WorryField(bead: Bead) {
 fn write(bead: Bead, text: Str, caret: Int) {
   before_caret = worries.write(bead, text, caret)
   if worries.typed[bead] != text { Window.place_caret("worry-{bead}", before_caret) }
+  if worries.is_full(bead) { Window.scroll_into_view("full-{bead}") }
 }
 
 view LoadButton(load: Load) {
