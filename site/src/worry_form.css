@@ -64,6 +64,7 @@ input::placeholder { color: #b0a7d0; font-style: italic }
   small { font-size: 0.8rem }
   .worries { gap: 0.35rem 0.5rem; margin-block: 0.3rem }
   input { min-height: 2.4rem }
+  .worry::before { top: 0.8rem }
 
   /* In one row, they leave the first few fields in sight. */
   .start { display: flex; flex-wrap: wrap; padding-block: 0.35rem }
