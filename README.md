@@ -57,7 +57,7 @@ The files are in site/src, and the longer proofs are in its proofs/.
 
 - **They're about a `Game`, and not the page.** Turning a gesture into a move, and drawing the result, are only tested.
 - **The code that weaves webs isn't proved.** It proposes a web along with its knot and its solution, a check on every deal is proved to accept it just when it's fair, and no web can be made in any other way.
-- **They're about calls that return.** Counting and deciding a win are proved to end without a panic, but that dealing ends is only tested.
+- **They're about calls that return.** Counting and deciding a win are proved to end without a panic, but that dealing and naming end is only tested.
 
 ## Worries aren't saved or sent
 

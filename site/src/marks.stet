@@ -32,6 +32,8 @@ pub fn mark_crossings(found: [Crossing], layout: Layout) -> List<Mark> {
   var marks = List<Mark>(), rest = List<Int>()
   for at, spot in spots {
     invariant marks.sum(mark => mark.count) + rest.size == at
+
+    // In both loops, each crossing is either covered already or still waiting in `rest`.
     invariant every other in 0..at { rest.has(other) or is_covered(spots[other], marks) }
 
     if nearest(marks, spot, number_spacing) is none and is_crowded(at, spots) {
