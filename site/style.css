@@ -45,6 +45,13 @@ button.ghost:hover { color: #fff }
   .toasts { --toasts-inset: 0.5rem 1rem auto auto }
 }
 
+/* With no title above the web, it has to be slim to miss the top beads. */
+@media (orientation: portrait) and (max-height: 630px) {
+  .toasts { --toasts-inset: -0.35rem 1rem auto auto }
+  .toast { padding-block: 0.1rem }
+  .toast button { min-height: 2.1rem }
+}
+
 @media (prefers-reduced-motion: reduce) {
   * {
     animation: none !important;

@@ -3,7 +3,7 @@ section { display: grid; gap: 0.8rem; justify-items: start; animation: appear 2.
 h2 { margin: 0; outline: none; font-size: 2.2rem; font-weight: 400 }
 p { margin: 0; color: var(--mist); line-height: 1.5; overflow-wrap: anywhere }
 #released { color: var(--moonlight); font: italic 1.3em / 1.35 var(--font-heading) }
-button { margin-top: 0.5rem }
+button { margin-block: 0.5rem }
 
 @media (min-width: 900px) and (min-height: 560px) {
   section { gap: 1.2rem; padding-top: 6svh; font-size: 1.1rem }

@@ -1,4 +1,4 @@
-import test_tabs { BrowserTab, css, open_tab }
+import test_tabs { BrowserTab, css, open_tab, wait }
 import ./helpers { clear_point, click_thread, drawn_threads, point_to, snip, thread_target }
 
 with test_tabs
@@ -121,4 +121,15 @@ test "the whole game stays on the screen whatever the advice says, with the wide
       if label != "Change worries" { expect_whole_game(tab, phone) }
     }
   }
+}
+
+test "the offer to undo covers no bead of the new web" {
+  set_time_limit(120s)
+  tab = open_on(each(Phone.small, Phone.short))
+  for label in ["Everything", "Start untangling"] { tab.click(label) }
+  tab.press_in(css("#bead-0"), "up")
+  tab.click("New web")
+  wait(1s)
+  toast = tab.bounding_box(css(".toast"))
+  expect not tab.bounding_boxes(css(".glass")).any(bead => bead.overlaps(toast))
 }
