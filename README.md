@@ -28,7 +28,7 @@ Chimes are off until you turn them on. An address such as `/?web=7` always opens
 - A crossing is a pair of threads that touch anywhere but at a bead that both are tied to. Three threads through one point are three crossings.
 - A full field drops the excess from what was just typed or pasted, and keeps what it had. Spaces in a row count as one on a label.
 - Names read the same if they differ only in capitals, spacing, invisible characters, the style of an apostrophe or the way that a letter is encoded. Two long worries that share a label are numbered too, both on the label and in full.
-- A game stays begun if its move or snip is taken back, until there's a new web. A typed worry still counts when a smaller web has no bead for it, and a blank one doesn't.
+- The browser still asks before leaving if a move or a snip has been taken back, until there's a new web. A typed worry still counts when a smaller web has no bead for it, and a blank one doesn't.
 - A game that's won by a drag ends when the bead is let go.
 - While one finger holds a bead or aims the scissors at a thread, a second does nothing on the picture.
 - A press cuts only if it began with the scissors out. Putting them away, or leaving the window, calls it off.
