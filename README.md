@@ -17,11 +17,28 @@ It's written in Stet, whose pages are experimental. It has only been tried in Ch
 - **Where two beads would read the same,** typed or made up, the later one gets " (2)", and so on. The fields keep what was typed.
 - **Drag the beads.** Threads that cross are dark red, and each crossing lies under a mark. Crossings that are too close to tell apart share a numbered mark, which bulges to cover them all.
 - **Snip a thread** by taking the scissors and then choosing one. If it was the wrong one, tie it back: "only one thread" means one at a time.
-- **Hints** show the knot, then a thread that's sure to work, and once that's cut, where each bead can go.
+- **Hints** start from your own game, as the next section says.
 - **A new web,** or another size, can be undone for ten seconds if it replaces a game that you'd begun.
-- **On a keyboard,** Tab reaches the beads, and the arrows move one, finely with Shift. With the scissors out, Tab reaches the threads too, Enter snips, and Escape puts them away. A button that goes, or is disabled, hands the focus to a heading, the advice or another button. Only dismissing the Undo notice can send it to a field, if that's where it came from.
+- **"Untangle another"** draws the made-up worries afresh, and keeps the typed ones.
+- **On a keyboard,** Tab reaches the beads and thickens their threads, and the arrows move one, finely with Shift. With the scissors out, Tab reaches the threads too, Enter snips, and Escape puts them away. A button that goes, or is disabled, hands the focus to a heading, the advice or another button. Only dismissing the Undo notice can send it to a field, if that's where it came from.
 
 Chimes are off until you turn them on. An address such as `/?web=7` always opens with the same web.
+
+## Hints
+
+A snip is *good* if the rest of the web can lie flat, and *hopeless* otherwise. Nothing tells them apart until you ask.
+
+| | The first hint | The second |
+|-|-|-|
+| Before a snip | shows a knot | turns a good thread golden |
+| After a hopeless snip | says so, and shows a knot that's still there | turns a good thread golden, and says to tie back |
+| After a good snip | says so | names a bead and shows a golden spot for it, then the next |
+
+- **The golden thread** is the good one with the most crossings when you ask, or in a tie the one whose beads come first in the form. It stays golden while beads move, and through a hopeless snip and tying back.
+- **The spots start from where the beads are.** If one carry can win, with a clear patch as wide as a bead to land in, the hint is that carry. No bead is carried twice, and none that's carried ends up overlapping another.
+- **They needn't be the fewest carries.** Where one won't do, a short search leaves as many beads alone as it can. At worst every bead is carried once.
+- **A spot holds still** while its own bead moves, and that bead settles on it. The next spot appears when the bead is let go there. Moving any other bead and letting go works the spots out afresh. With the keys, letting go is releasing the key.
+- **A snip that's made while a hint shows** is called good or hopeless at once, but spots have to be asked for. Tying back a good snip goes back to the first hint. Hiding the hint starts the hints over, and Undo brings a hint back as it was.
 
 ## Where the brief was silent
 
@@ -29,6 +46,8 @@ Chimes are off until you turn them on. An address such as `/?web=7` always opens
 - A full field drops the excess from what was just typed or pasted, and keeps what it had. Spaces in a row count as one on a label.
 - Names read the same if they differ only in capitals, spacing, invisible characters, the style of an apostrophe or the way that a letter is encoded. Two long worries that share a label are numbered too, both on the label and in full.
 - The browser still asks before leaving if a move or a snip has been taken back, until there's a new web. A typed worry still counts when a smaller web has no bead for it, and a blank one doesn't.
+- A press on a pile takes the top bead, unless the bead that the hint names is in it.
+- No bead has the same made-up worry after "Untangle another" as before it.
 - A game that's won by a drag ends when the bead is let go.
 - While one finger holds a bead or aims the scissors at a thread, a second does nothing on the picture.
 - A press cuts only if it began with the scissors out. Putting them away, or leaving the window, calls it off.
