@@ -23,6 +23,19 @@ pub fn Thread.between(a: Bead, b: Bead) -> Thread {
 
 pub fn Thread.holds(self, bead: Bead) -> Bool { @from == bead or @to == bead }
 
+// Whether there's a thread between each two beads, for searches that ask often.
+pub type Joins = [[Bool; max_beads]; max_beads]
+
+pub fn joins_of(threads: [Thread]) -> Joins {
+  var joins: Joins = [[false; max_beads]; max_beads]
+  for thread in threads {
+    joins[thread.from][thread.to] = true
+    joins[thread.to][thread.from] = true
+  }
+
+  joins
+}
+
 // Two threads cross if they touch anywhere but at a bead that both are tied to.
 pub fn cross(one: Thread, other: Thread, layout: Layout) -> Bool {
   (a, b) = (layout[one.from], layout[one.to])

@@ -1,10 +1,9 @@
 // Looks for a knot among some threads. Nothing relies on this search being right, since a web is
 // only made from a knot that passes `Knot.is_in`.
-import ./crossings { Bead, Thread, max_beads }
+import ./crossings { Bead, Joins, Thread, joins_of }
 import ./knot { Knot, Strand }
 
 type Trio = [Bead; 3]
-type Joins = [[Bool; max_beads]; max_beads]
 
 // A detour is a strand of more than one thread.
 data Candidate { houses: Trio, wells: Trio, detours: Int }
@@ -13,12 +12,7 @@ data Candidate { houses: Trio, wells: Trio, detours: Int }
 const most_detours = 3
 
 pub fn find_knot(threads: [Thread], bead_count: Int) -> Knot? {
-  var joins: Joins = [[false; max_beads]; max_beads]
-  for thread in threads {
-    joins[thread.from][thread.to] = true
-    joins[thread.to][thread.from] = true
-  }
-
+  joins = joins_of(threads)
   for candidate in candidates(joins, bead_count) {
     (houses, wells) = (candidate.houses, candidate.wells)
     var found = Knot { houses, wells, strands: [[[], [], []], [[], [], []], [[], [], []]] }
