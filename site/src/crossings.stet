@@ -1,9 +1,10 @@
 // What a crossing is, and how they're counted.
-import ./geometry { Along, Point, coincide, lies_on, meet, overlap }
+import ./geometry { Along, Point, coincide, distance_squared, lies_on, meet, overlap }
 
 part proofs/crossings
 
 pub const max_beads = 12
+pub const bead_width = 36
 
 pub type Bead = Int where 0 <= it < max_beads
 
@@ -14,6 +15,23 @@ pub data Thread { from: Bead, to: Bead } where from < to
 pub data Crossing { first: Thread, second: Thread }
 
 pub fn beads(count: Int) -> List<Bead> { List.filled_by(count, bead => Bead(bead)) }
+
+// Whether a bead overlaps none of the others.
+pub fn stands_clear(bead: Bead, layout: Layout, bead_count: Int) -> Bool {
+  require bead_count <= max_beads
+
+  // This is the picture's bead, in beads.stet, whose radius is 18.
+  claim result == every other in 0..bead_count {
+    other == bead or distance_squared(layout[bead], layout[other]) >= (18 + 18) * (18 + 18)
+  }
+
+  for other in 0..bead_count {
+    is_near = distance_squared(layout[bead], layout[other]) < bead_width * bead_width
+    if other != bead and is_near { return false }
+  }
+
+  true
+}
 
 pub fn Thread.between(a: Bead, b: Bead) -> Thread {
   require a != b

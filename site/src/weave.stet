@@ -1,12 +1,13 @@
 // Makes a web backward: weave one that lies flat, and then add the thread that knots it.
 import random { Rng }
 import ./crossings { Bead, Layout, Thread, beads, cross, max_beads }
+import ./flat_search { find_flat_layout }
 import ./forehead
 import ./geometry { Point, distance_squared }
 import ./knot { Knot }
 import ./knot_search { find_knot }
 import ./position { Position }
-import ./web { BeadCount, Web, has_loose_bead }
+import ./web { BeadCount, Outcome, Web, has_loose_bead }
 
 // A solution leaves this much room, so that it never takes a steady hand.
 const bead_spacing = 115
@@ -34,8 +35,8 @@ fn try_weaving(bead_count: BeadCount, edit rng: Rng) -> Web? {
   // The threads are drawn and tabbed through in this order, which mustn't give the culprit away.
   threads.sort_by(thread => (thread.from, thread.to))
   found = try find_knot(threads, bead_count)
-  if is_too_easy(threads, found, bead_count) { return none }
-  Web.checked(bead_count, threads, found, culprit, solution)
+  outcomes = try judge_snips(threads, found, bead_count)
+  Web.checked(bead_count, threads, found, culprit, solution, outcomes)
 }
 
 // A thread that crossed just one other would make a knot that half of the web could undo.
@@ -43,19 +44,27 @@ fn long_ways_across(bead_count: BeadCount, threads: [Thread], layout: Layout) ->
   all_pairs(bead_count).filter(pair => threads.count(thread => cross(pair, thread, layout)) >= 2)
 }
 
-// A snip can only work if it's in every knot, so each knot that's found clears some suspects.
-fn is_too_easy(threads: [Thread], first: Knot, bead_count: BeadCount) -> Bool {
-  var suspects = threads.filter(thread => first.has(thread)), good_snips = 0
-  while suspects.pop() is some(suspect) {
-    match find_knot(web.without(threads, suspect), bead_count) {
-      some(other) => suspects.retain(thread => other.has(thread))
-      none => good_snips += 1
+// Returns none if too many snips are good, or if one can't be shown to be either good or hopeless.
+fn judge_snips(threads: [Thread], first: Knot, bead_count: BeadCount) -> Map<Thread, Outcome>? {
+  var knots: List<Knot> = [first], outcomes = Map<Thread, Outcome>(), suspects = List<Thread>()
+  for thread in threads {
+    // A snip can only work if it's in every knot, so each knot that's found settles many of them.
+    if knots.first_where(known => not known.has(thread)) is some(missed) {
+      outcomes[thread] = :hopeless(missed)
+    } else if find_knot(web.without(threads, thread), bead_count) is some(found) {
+      outcomes[thread] = :hopeless(found)
+      knots.push(found)
+    } else {
+      suspects.push(thread)
+      if suspects.size > most_good_snips { return none }
     }
-
-    if good_snips > most_good_snips { return true }
   }
 
-  false
+  for thread in suspects {
+    outcomes[thread] = :good(try find_flat_layout(web.without(threads, thread), bead_count))
+  }
+
+  outcomes
 }
 
 // Returns none if the first beads happen to leave no room for the rest.

@@ -32,17 +32,47 @@ test "any seed weaves such a web" (seed: Int, bead_count: BeadCount) {
   expect_good_puzzle(woven_from(seed, bead_count))
 }
 
+fn outcomes_of(woven: Web) -> Map<Thread, Outcome> {
+  Map.of(woven.threads, thread => (thread, woven.outcome(thread)))
+}
+
+test "the good snips of the webs in the ticket are the ones that it lists" {
+  for (seed, good) in [(7, [(1, 3), (4, 6), (5, 8)]), (1, [(1, 7), (2, 3), (5, 6)])] {
+    woven = woven_from(seed, 8)
+    found = woven.threads.filter(thread => woven.is_good(thread))
+    expect found.map(thread => (thread.from + 1, thread.to + 1)) == good
+  }
+}
+
+test "a web is refused if any snip is misjudged, or isn't judged" {
+  woven = woven_from(1, 8)
+  var outcomes = outcomes_of(woven)
+  thread = each(woven.threads)
+  if each(true, false) {
+    outcomes[thread] = if woven.is_good(thread) {
+      :hopeless(woven.knot)
+    } else {
+      :good(woven.solution)
+    }
+  } else {
+    _ = outcomes.swap_remove(thread)
+  }
+
+  expect Web.checked(8, woven.threads, woven.knot, woven.culprit, woven.solution, outcomes) is none
+}
+
 test "a web is refused if its evidence is wrong" {
   good = woven_from(1, 8)
   (threads, culprit, solution) = (good.threads, good.culprit, good.solution)
-  rest = web.without(threads, culprit)
-  expect Web.checked(8, threads, good.knot, culprit, solution) == good
-  expect Web.checked(8, threads, good.knot, rest[0], solution) is none
-  expect Web.checked(8, rest, good.knot, rest[0], solution) is none
-  expect Web.checked(8, threads, good.knot, culprit, [forehead.middle; max_beads]) is none
+  (rest, outcomes) = (web.without(threads, culprit), outcomes_of(good))
+  expect Web.checked(8, threads, good.knot, culprit, solution, outcomes) == good
+  expect Web.checked(8, threads, good.knot, rest[0], solution, outcomes) is none
+  expect Web.checked(8, rest, good.knot, rest[0], solution, outcomes) is none
+  expect Web.checked(8, threads, good.knot, culprit, [forehead.middle; max_beads], outcomes) is none
 }
 
 test "a web is refused if a bead has no threads" {
   good = woven_from(1, 8)
-  expect Web.checked(9, good.threads, good.knot, good.culprit, good.solution) is none
+  expect Web.checked(9, good.threads, good.knot, good.culprit, good.solution, outcomes_of(good))
+    is none
 }

@@ -1,4 +1,4 @@
-import ./crossings { Bead, Layout, Thread, find_crossings, is_flat, max_beads }
+import ./crossings { Bead, Layout, Thread, find_crossings, is_flat, max_beads, stands_clear }
 import ./forehead
 import ./knot { Knot, is_tied }
 
@@ -6,6 +6,9 @@ pub type BeadCount = Int where 8 <= it <= max_beads
 
 // With fewer threads than this, a bead would only be a bend in a longer thread.
 const fewest_threads_at_bead = 3
+
+// What a snip leaves: a layout in which the rest lies flat, or a knot that's still there.
+pub type Outcome = good(Layout) | hopeless(Knot)
 
 // A web carries the evidence that it's a fair puzzle, and can't be made without it.
 pub type Web {
@@ -16,6 +19,7 @@ pub type Web {
   // Without this thread, it lies flat in the layout `solution`. Other snips may work too.
   pub readonly culprit: Thread,
   pub readonly solution: Layout,
+  outcomes: Map<Thread, Outcome>,
 }
   claim is_tied(@knot, @threads)
   claim @threads.has(@culprit) and is_flat(without(@threads, @culprit), @solution)
@@ -24,6 +28,28 @@ pub type Web {
     thread.to < @bead_count and @threads.count(other => other == thread) == 1
   }
   claim every bead in 0..@bead_count { threads_at(bead, @threads) >= 3 }
+  claim every thread in @threads {
+    @outcomes.get(thread) is some(outcome)
+      and is_borne_out(outcome, without(@threads, thread), @bead_count)
+  }
+
+fn is_borne_out(outcome: Outcome, rest: [Thread], bead_count: BeadCount) -> Bool {
+  claim result == match outcome {
+    :good(layout) =>
+      is_flat(rest, layout)
+        and (every spot in layout { forehead.has(spot) })
+        and every bead in 0..bead_count { stands_clear(bead, layout, bead_count) }
+    :hopeless(knot) => is_tied(knot, rest)
+  }
+
+  match outcome {
+    :good(layout) =>
+      find_crossings(rest, layout).is_empty()
+        and layout.all(forehead.has)
+        and crossings.beads(bead_count).all(bead => stands_clear(bead, layout, bead_count))
+    :hopeless(knot) => knot.is_in(rest)
+  }
+}
 
 pub spec fn threads_at(bead: Int, threads: [Thread]) -> Int {
   threads.count(thread => thread.from == bead or thread.to == bead)
@@ -48,6 +74,7 @@ pub fn Web.checked(
   knot: Knot,
   culprit: Thread,
   solution: Layout,
+  outcomes: Map<Thread, Outcome>,
 ) -> Web? {
   is_fair = knot.is_in(threads)
     and threads.has(culprit)
@@ -57,12 +84,35 @@ pub fn Web.checked(
     and threads.all(
       thread => thread.to < bead_count and threads.count(other => other == thread) == 1
     )
-  if is_fair { Web { bead_count, threads, knot, culprit, solution } } else { none }
+    and threads.all(
+      thread => outcomes.get(thread) is some(outcome)
+        and is_borne_out(outcome, without(threads, thread), bead_count)
+    )
+  if is_fair { Web { bead_count, threads, knot, culprit, solution, outcomes } } else { none }
 }
 
 // A check that refused everything would keep a Web's claims too, and no deal would ever end.
 pub proof fn fair_web_is_accepted(web: Web) {
-  claim Web.checked(web.bead_count, web.threads, web.knot, web.culprit, web.solution) == web
+  claim Web.checked(web.bead_count, web.threads, web.knot, web.culprit, web.solution, web.outcomes) == web
+}
+
+// The meaning of a good snip: some arrangement, on the forehead or off it, lays the rest flat.
+pub spec fn Web.can_lie_flat_without(self, snipped: Thread?) -> Bool {
+  any layout: Layout { is_flat(without(@threads, snipped), layout) }
+}
+
+pub fn Web.outcome(self, snipped: Thread) -> Outcome {
+  require @threads.has(snipped)
+  claim is_borne_out(result, without(@threads, snipped), @bead_count)
+  claim (result is :good(_)) == @can_lie_flat_without(snipped)
+
+  @outcomes.get(snipped) else panic("every thread has an outcome")
+}
+
+pub fn Web.is_good(self, thread: Thread) -> Bool {
+  claim result == (@threads.has(thread) and @can_lie_flat_without(thread))
+
+  @threads.has(thread) and @outcome(thread) is :good(_)
 }
 
 // The page draws these beads, and the pointer chooses among them.
