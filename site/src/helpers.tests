@@ -2,11 +2,38 @@
 import test_tabs { BrowserTab, css, open_tab }
 import ./crossings { Bead, Crossing, Layout, Thread, beads, find_crossings }
 import ./deal { deal }
+import ./game { Game }
 import ./geometry { Point }
 import ./position { Position }
 import ./web { without }
 
 pub const dealt = deal(8, 7)
+
+// The ticket's arrangement A, in which both crossings are on one thread.
+pub const arrangement_a: List<(Int, Int)> = [
+  (80, 440), (380, 280), (620, 460), (540, 340), (560, 140), (400, 340), (440, 380), (500, 100),
+]
+
+// The ticket's case 5, which one carry wins once 1–3 is cut.
+pub const one_from_winning: List<(Int, Int)> = [
+  (516, 290), (300, 460), (233, 357), (116, 444), (315, 147), (514, 435), (351, 345), (453, 150),
+]
+
+pub fn layout_of(places: [(Int, Int)]) -> Layout {
+  var layout = dealt.layout
+  for bead, (x, y) in places { layout[bead] = Point { x, y } }
+  layout
+}
+
+// The form and the ticket number the beads from 1.
+pub fn between(first: Int, second: Int) -> Thread { Thread.between(first - 1, second - 1) }
+
+pub fn played(game: Game, snipped: Thread?, layout: Layout) -> Game {
+  var moved = game
+  if snipped is some(thread) { moved.snip(thread) }
+  for bead in game.web.beads() { moved.move(bead, layout[bead]) }
+  moved
+}
 
 pub fn stage() -> Text { css("#stage") }
 
