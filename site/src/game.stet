@@ -69,6 +69,11 @@ pub fn Game.is_won(self) -> Bool {
   @crossings().is_empty()
 }
 
+// Some arrangement in which the whole threads lie flat, if a good snip has been made.
+pub fn Game.flat_layout(self) -> Layout? {
+  if @web.outcome(try @snipped) is :good(layout) { layout } else { none }
+}
+
 pub fn Game.move(edit self, bead: Bead, to: Point) {
   claim if forehead.has(to) { @layout[bead] == to }
   claim every other: Bead { other == bead or @layout[other] == (old @layout)[other] }

@@ -35,18 +35,16 @@ pub type Web {
 
 fn is_borne_out(outcome: Outcome, rest: [Thread], bead_count: BeadCount) -> Bool {
   claim result == match outcome {
-    :good(layout) =>
-      is_flat(rest, layout)
-        and (every spot in layout { forehead.has(spot) })
-        and every bead in 0..bead_count { stands_clear(bead, layout, bead_count) }
+    :good(layout) => is_flat(rest, layout)
+      and (every spot in layout { forehead.has(spot) })
+      and every bead in 0..bead_count { stands_clear(bead, layout, bead_count) }
     :hopeless(knot) => is_tied(knot, rest)
   }
 
   match outcome {
-    :good(layout) =>
-      find_crossings(rest, layout).is_empty()
-        and layout.all(forehead.has)
-        and crossings.beads(bead_count).all(bead => stands_clear(bead, layout, bead_count))
+    :good(layout) => find_crossings(rest, layout).is_empty()
+      and layout.all(forehead.has)
+      and crossings.beads(bead_count).all(bead => stands_clear(bead, layout, bead_count))
     :hopeless(knot) => knot.is_in(rest)
   }
 }
@@ -88,12 +86,17 @@ pub fn Web.checked(
       thread => outcomes.get(thread) is some(outcome)
         and is_borne_out(outcome, without(threads, thread), bead_count)
     )
-  if is_fair { Web { bead_count, threads, knot, culprit, solution, outcomes } } else { none }
+  if is_fair {
+    Web { bead_count, threads, knot, culprit, solution, outcomes }
+  } else {
+    none
+  }
 }
 
 // A check that refused everything would keep a Web's claims too, and no deal would ever end.
 pub proof fn fair_web_is_accepted(web: Web) {
-  claim Web.checked(web.bead_count, web.threads, web.knot, web.culprit, web.solution, web.outcomes) == web
+  claim Web.checked(web.bead_count, web.threads, web.knot, web.culprit, web.solution, web.outcomes)
+    == web
 }
 
 // The meaning of a good snip: some arrangement, on the forehead or off it, lays the rest flat.
