@@ -1,5 +1,5 @@
 // What the panel says about the game as it stands.
-import ./hints { first_misplaced }
+import ./crossings { Thread }
 import ./play
 import ./pointer
 import ./quotes { Ends, Quoted }
@@ -11,12 +11,14 @@ pub view Advice() {
     "Nothing crosses. You can let go now."
   } else if pointer.thread is some(thread) {
     "Snip between " <Ends thread={thread}/> "?"
-  } else if play.hint == :knot {
+  } else if play.hint is :knot(_) {
     {knot_advice()}
-  } else if play.hint == :thread {
-    <ThreadAdvice/>
-  } else if play.hint == :places and first_misplaced(play.game) is some(bead) {
-    "Carry " <Quoted bead={bead}/> " to the golden spot."
+  } else if play.hint is :golden(thread) {
+    <GoldenAdvice thread={thread}/>
+  } else if play.hint == :good {
+    "That was a good snip. The rest can lie flat."
+  } else if play.hint.carry() is some(carry) {
+    "Carry " <Quoted bead={carry.bead}/> " to the golden spot."
   } else if play.has_scissors {
     "Choose the thread to let go. If it’s the wrong one, you can tie it back."
   } else if play.game.snipped is some(cut) {
@@ -30,21 +32,18 @@ pub view Advice() {
 }
 
 fn knot_advice() -> Text {
-  match play.game.snipped {
-    none => "This is a knot: three circles, each tied to three squares. It can never lie flat, so your snip has to be one of its threads."
-    some(cut) if play.game.web.knot.has(cut) =>
-      "Your snip undid this knot, though there may be another."
-    else => "Your snip missed this knot, which can never lie flat. Tie it back, and try one of these threads."
+  if play.game.snipped is none {
+    "This is a knot: three circles, each tied to three squares. It can never lie flat, so your snip has to be one of its threads."
+  } else {
+    "The rest can’t lie flat. This knot is still there: three circles, each tied to three squares."
   }
 }
 
-view ThreadAdvice() {
-  culprit = play.game.web.culprit
-
-  if play.game.snipped == culprit {
-    "That was a good snip. The rest can lie flat."
+view GoldenAdvice(thread: Thread) {
+  if play.game.snipped is none {
+    "The golden thread, between " <Ends thread={thread}/> ", is sure to work."
   } else {
-    "The golden thread, between " <Ends thread={culprit}/> ", is sure to work."
-    if play.game.snipped is not none { " Tie yours back to try it." }
+    "The rest can’t lie flat. Tie yours back, and snip the golden thread, between "
+    <Ends thread={thread}/> "."
   }
 }

@@ -1,6 +1,10 @@
 import test_tabs { BrowserTab, css }
+import ./crossings { Bead }
 import ./geometry { Point }
-import ./helpers { carry_bead, dealt, drag_bead, drawn_spot, open_game, snip }
+import ./helpers {
+  carry_bead, dealt, drag_bead, drawn_spot, golden_spot, named_bead, open_game, snip,
+  take_both_hints,
+}
 
 with test_tabs
 
@@ -12,10 +16,10 @@ table Arrow | x: Int | y: Int {
 }
 
 // Returns how far the bead went the way that the arrow points.
-fn press_arrow(tab: BrowserTab, arrow: Arrow, is_fine: Bool) -> Int {
-  before = drawn_spot(tab, 0)
-  tab.press_in(css("#bead-0"), if is_fine { "shift+{arrow.name}" } else { arrow.name })
-  after = drawn_spot(tab, 0)
+fn press_arrow(tab: BrowserTab, bead: Bead, arrow: Arrow, is_fine: Bool) -> Int {
+  before = drawn_spot(tab, bead)
+  tab.press_in(css("#bead-{bead}"), if is_fine { "shift+{arrow.name}" } else { arrow.name })
+  after = drawn_spot(tab, bead)
   (after.x - before.x) * arrow.x + (after.y - before.y) * arrow.y
 }
 
@@ -26,19 +30,25 @@ test "no arrow moves a bead the opposite way, anywhere round the forehead's edge
   for (x, y) in [(10, 600), (10, 420), (100, 100), (380, 10), (400, 10), (700, 100), (790, 420)] {
     for arrow in Arrow.all {
       drag_bead(tab, 0, Point { x, y })
-      for is_fine in [true, true, true, false] { expect press_arrow(tab, arrow, is_fine) >= 0 }
+      for is_fine in [true, true, true, false] { expect press_arrow(tab, 0, arrow, is_fine) >= 0 }
     }
   }
 }
 
 test "nor does a hinted place pull it back, even while the pointer holds another bead" {
   set_time_limit(120s)
-  (tab, place) = (open_game(), dealt.web.solution[0])
+  (arrow, is_fine) = (each(Arrow.all), each(true, false))
+  tab = open_game()
   snip(tab, dealt.web.culprit)
-  drag_bead(tab, 0, Point { x: place.x + 5, y: place.y + 5 })
-  for label in ["Hint", "Another hint", "Another hint"] { tab.click(label) }
-  if each(false, true) { carry_bead(tab, 1, Point { x: 400, y: 300 }) }
-  for arrow in Arrow.all.reversed() {
-    for is_fine in [true, false] { expect press_arrow(tab, arrow, is_fine) >= 0 }
-  }
+  take_both_hints(tab)
+  (bead, place) = (named_bead(tab), golden_spot(tab))
+
+  // Keys that walk a bead off its place are the only way to leave it so near.
+  carry_bead(tab, bead, place)
+  tab.focus(css("#bead-{bead}"))
+  for key in ["shift+right", "shift+down"] { tab.press(key) }
+  tab.pointer_up()
+  expect drawn_spot(tab, bead) == Point { x: place.x + 1, y: place.y + 1 }
+  if each(false, true) { carry_bead(tab, (bead + 1) % 8, Point { x: 400, y: 300 }) }
+  expect golden_spot(tab) == place and press_arrow(tab, bead, arrow, is_fine) >= 0
 }

@@ -1,5 +1,6 @@
 import test_tabs { BrowserTab, css, open_tab, wait }
-import ./helpers { arrange, dealt, ends_of, open_game }
+import ./crossings { Thread }
+import ./helpers { arrange, between, dealt, ends_of, open_game }
 
 with test_tabs
 
@@ -28,22 +29,38 @@ test "by the keys alone, each button that goes hands the focus to something sens
   }
 }
 
-type Screen = form | game | scissors | first_hint | second_hint | last_hint | new_web | farewell
+type Screen =
+  | form
+  | game
+  | scissors
+  | first_hint
+  | second_hint
+  | hopeless_knot
+  | hopeless_thread
+  | good_snip
+  | last_hint
+  | new_web
+  | farewell
 
 fn open_screen(screen: Screen) -> BrowserTab {
   tab = if screen == :form { open_tab("/?web=7") } else { open_game() }
   tab.set_frame_rate(4)
-  if screen is :second_hint | :last_hint | :new_web | :farewell {
+  snipped: Thread? = match screen {
+    :hopeless_knot | :hopeless_thread => between(4, 5)
+    :good_snip | :last_hint | :new_web | :farewell => dealt.web.culprit
+    else => none
+  }
+
+  if snipped is some(thread) {
     tab.click("Snip a thread")
-    tab.press_in("Snip between {ends_of(tab, dealt.web.culprit)}", "enter")
+    tab.press_in("Snip between {ends_of(tab, thread)}", "enter")
   }
 
   buttons: List<Text> = match screen {
     :form | :game | :farewell => []
     :scissors => ["Snip a thread"]
-    :first_hint => ["Hint"]
-    :second_hint => ["Hint", "Another hint"]
-    :last_hint => ["Hint", "Another hint", "Another hint"]
+    :first_hint | :hopeless_knot | :good_snip => ["Hint"]
+    :second_hint | :hopeless_thread | :last_hint => ["Hint", "Another hint"]
     :new_web => ["New web"]
   }
 

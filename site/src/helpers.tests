@@ -165,3 +165,51 @@ pub fn ends_of(tab: BrowserTab, thread: Thread) -> Text {
 pub fn arrange(tab: BrowserTab, layout: Layout) {
   for bead in drawn_beads(tab) { drag_bead(tab, bead, layout[bead]) }
 }
+
+pub fn advice(tab: BrowserTab) -> Text { tab.texts(css("#advice"))[0] }
+
+pub fn take_both_hints(tab: BrowserTab) {
+  for label in ["Hint", "Another hint"] { tab.click(label) }
+}
+
+pub fn golden_thread(tab: BrowserTab) -> Thread? {
+  if tab.count(css(".culprit")) == 0 { return none }
+  line = tab.attribute(css(".culprit"), "d")
+  drawn_threads(tab).first_where(thread => tab.attribute(thread_target(thread), "d") == line)
+}
+
+// The threads that the first hint leaves unfaded.
+pub fn lit_threads(tab: BrowserTab) -> List<Thread> {
+  drawn_threads(tab).filter(
+    thread => tab.attribute(thread_target(thread), "class")?.contains("outside-knot") == false
+  )
+}
+
+pub fn golden_spot(tab: BrowserTab) -> Point {
+  Point { x: number(tab, ".place", "cx"), y: number(tab, ".place", "cy") }
+}
+
+pub fn named_bead(tab: BrowserTab) -> Bead {
+  words = advice(tab)
+  named = tab.texts(css(".label")).find_where(name => words == "Carry “{name}” to the golden spot.")
+  Bead(named else panic("the advice names no bead"))
+}
+
+// Plays to the end with an unsteady hand, and returns the beads that were carried.
+pub fn follow_spots(tab: BrowserTab) -> List<Bead> {
+  var carried = List<Bead>()
+  while tab.count(css("#released")) == 0 {
+    (bead, spot) = (named_bead(tab), golden_spot(tab))
+    expect not carried.has(bead)
+    drag_bead(tab, bead, Point { x: spot.x + 12, y: spot.y - 9 })
+    expect drawn_spot(tab, bead) == spot
+    carried.push(bead)
+  }
+
+  spots = drawn_beads(tab).map(bead => Position.of(drawn_spot(tab, bead)))
+  for bead in carried {
+    expect spots.count(other => other.distance_to(spots[bead]) < 36.0) == 1
+  }
+
+  carried
+}

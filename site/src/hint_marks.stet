@@ -1,17 +1,16 @@
 // What a hint adds to the picture, beneath the web.
-import ./hints { first_misplaced }
 import ./play
 
 pub view HintMarks() {
-  (web, layout) = (play.game.web, play.game.layout)
+  layout = play.game.layout
 
   match play.hint {
-    :hidden => {}
-    :knot => {
-      for bead in web.knot.houses {
+    :hidden | :good => {}
+    :knot(knot) => {
+      for bead in knot.houses {
         <circle class="house" cx={layout[bead].x} cy={layout[bead].y} r="27"/>
       }
-      for bead in web.knot.wells {
+      for bead in knot.wells {
         <rect
           class="well"
           x={layout[bead].x - 25}
@@ -22,14 +21,13 @@ pub view HintMarks() {
         />
       }
     }
-    :thread => {
-      if play.game.snipped == web.culprit { return }
-      (from, to) = (layout[web.culprit.from], layout[web.culprit.to])
+    :golden(thread) => {
+      (from, to) = (layout[thread.from], layout[thread.to])
       <path class="culprit" d="M{from.x} {from.y}L{to.x} {to.y}"/>
     }
-    :places => {
-      bead = first_misplaced(play.game) else return
-      (from, to) = (layout[bead], web.solution[bead])
+    :spots(plan) => {
+      carry = plan.next() else return
+      (from, to) = (layout[carry.bead], carry.to)
       <path class="trail" d="M{to.x} {to.y}L{from.x} {from.y}"/>
       <circle class="place" cx={to.x} cy={to.y} r="25"/>
     }

@@ -1,13 +1,21 @@
-import test_tabs { BrowserTab, css, role }
+import test_tabs { BrowserTab, css, open_tab }
 import ./crossings { Thread }
 import ./geometry { Point }
-import ./helpers { dealt, drag_bead, drawn_spot, ends_of, number, open_game, snip, thread_target }
+import ./helpers {
+  advice, arrange, arrangement_a, between, carry_bead, dealt, drag_bead, drawn_spot, ends_of,
+  follow_spots, golden_spot, golden_thread, layout_of, lit_threads, named_bead, one_from_winning,
+  open_game, point_to, shown_count, snip, take_both_hints, thread_target,
+}
+import ./knot_search { find_knot }
 
 with test_tabs
 
-const culprit = dealt.web.culprit
+const good_advice = "That was a good snip. The rest can lie flat."
 
-test "the first hint shows the knot, and says whether the snip missed it" {
+const hopeless_advice =
+  "The rest can’t lie flat. This knot is still there: three circles, each tied to three squares."
+
+test "the first hint shows the knot, and after a hopeless snip one that's still there" {
   tab = open_game()
   tab.click("Hint")
 
@@ -24,44 +32,176 @@ test "the first hint shows the knot, and says whether the snip missed it" {
       .any(box => box.overlaps(tab.bounding_box(css("#bead-{bead}"))))
   }
 
-  snip(tab, Thread.between(2, 4))
-  expect tab.has_text(css("section p"), "Your snip missed this knot")
-  tab.click("Tie it back")
-  snip(tab, Thread.between(1, 7))
-  expect tab.has_text(css("section p"), "Your snip undid this knot")
+  // The first of these misses that knot, and the second undoes it but leaves another.
+  for thread in [Thread.between(2, 4), Thread.between(0, 1)] {
+    snip(tab, thread)
+    expect advice(tab) == hopeless_advice
+    expect_a_knot(tab)
+    tab.click("Tie it back")
+  }
 }
 
-test "doing as the hints say wins, even with an unsteady hand" {
+// The unfaded threads make a knot by themselves, and it has no thread to spare.
+fn expect_a_knot(tab: BrowserTab) {
+  lit = lit_threads(tab)
+  knot = find_knot(lit, 8) else panic("those threads aren't a knot")
+  expect knot.is_in(lit) and lit.all(thread => knot.has(thread))
+  expect tab.count(css(".house")) == 3 and tab.count(css(".well")) == 3
+}
+
+test "the golden thread is the good one that's most crossed when it's asked for" {
   set_time_limit(120s)
   tab = open_game()
-  tab.click("Hint")
-  tab.click("Another hint")
-  expect tab.is_visible("The golden thread, between {ends_of(tab, culprit)}, is sure to work.")
-  expect tab.attribute(css(".culprit"), "d") == tab.attribute(thread_target(culprit), "d")
-  snip(tab, culprit)
-  tab.click("Another hint")
-  for bead, name in tab.texts(css(".label")) {
-    expect tab.is_visible("Carry “{name}” to the golden spot.")
-    drag_bead(tab, bead, Point {
-      x: number(tab, ".place", "cx") + 12,
-      y: number(tab, ".place", "cy") - 9,
-    })
-  }
-
+  take_both_hints(tab)
+  expect golden_thread(tab) == between(5, 8)
+  expect advice(tab) == "The golden thread, between {ends_of(tab, between(5, 8))}, is sure to work."
+  arrange(tab, layout_of(arrangement_a))
+  expect shown_count(tab) == 2 and golden_thread(tab) == between(5, 8)
+  tab.click("Hide the hint")
+  expect golden_thread(tab) is none
+  take_both_hints(tab)
+  expect golden_thread(tab) == between(4, 6)
+  snip(tab, between(4, 6))
   expect tab.count(css("#released")) == 1
 }
 
-test "places are only shown for the snip that they belong to" {
+test "of good threads that are equally crossed, the first in the form is golden" {
+  tab = open_tab("/?web=1")
+  tab.click("Start untangling")
+  take_both_hints(tab)
+  expect golden_thread(tab) == between(1, 7)
+}
+
+test "a hopeless snip is called so only when asked, and the golden thread outlasts it" {
+  set_time_limit(120s)
   tab = open_game()
-  snip(tab, culprit)
-  for label in ["Hint", "Another hint", "Another hint"] { tab.click(label) }
+  for (thread, count) in [(between(4, 6), 31), (between(4, 5), 34)] {
+    if thread == between(4, 5) { tab.click("Tie it back") }
+    snip(tab, thread)
+    expect shown_count(tab) == count
+    expect advice(tab)
+      == "You snipped between {ends_of(tab, thread)}. If the rest won’t lie flat, tie it back and try another."
+  }
+
+  tab.click("Hint")
+  expect advice(tab) == hopeless_advice and golden_thread(tab) is none
+  expect_a_knot(tab)
+  tab.click("Another hint")
+  expect golden_thread(tab) == between(5, 8) and tab.is_disabled("Another hint")
+  expect advice(tab)
+    == "The rest can’t lie flat. Tie yours back, and snip the golden thread, between {ends_of(tab, between(5, 8))}."
+  tab.click("Tie it back")
+  expect golden_thread(tab) == between(5, 8)
+  snip(tab, between(5, 8))
+  expect advice(tab) == good_advice and tab.count(css(".place, .culprit, .house")) == 0
+  tab.click("Another hint")
+  expect tab.count(css(".place")) == 1
+}
+
+test "any snip that's made while a hint shows is judged at once, and shows no spot" {
+  set_time_limit(300s)
+  tab = open_game()
+  tab.set_frame_rate(4)
+  is_golden = each(false, true)
+  for thread in dealt.web.threads {
+    tab.click("Hint")
+    if is_golden { tab.click("Another hint") }
+    tab.click("Snip a thread")
+    tab.press_in("Snip between {ends_of(tab, thread)}", "enter")
+    if [between(1, 3), between(4, 6), between(5, 8)].has(thread) {
+      expect advice(tab) == good_advice and tab.count(css(".culprit, .house, .outside-knot")) == 0
+    } else {
+      expect advice(tab).starts_with("The rest can’t lie flat.")
+      expect tab.count(css(".culprit")) == Int(is_golden)
+    }
+
+    expect tab.count(css(".place")) == 0
+    for label in ["Tie it back", "Hide the hint"] { tab.click(label) }
+  }
+}
+
+test "after any good snip, doing as the hints say wins with it, even with an unsteady hand" {
+  set_time_limit(120s)
+  (tab, thread) = (open_game(), each(between(1, 3), between(4, 6), between(5, 8)))
+  ends = ends_of(tab, thread)
+  snip(tab, thread)
+  tab.click("Hint")
+  expect advice(tab) == good_advice and tab.count(css(".place")) == 0
+  tab.click("Another hint")
+  expect follow_spots(tab).size <= 5
+  expect tab.texts(css("#released")) == ["You let go of the thread between {ends}."]
+}
+
+test "a game that's one carry from winning is shown that carry" {
+  set_time_limit(120s)
+  tab = open_game()
+  snip(tab, between(1, 3))
+  arrange(tab, layout_of(one_from_winning))
+  take_both_hints(tab)
+  expect shown_count(tab) == 5 and follow_spots(tab) == [1]
+}
+
+// The third bead is one carry from winning, and the hint says so.
+fn open_with_a_stray() -> BrowserTab {
+  tab = open_game()
+  arrange(tab, layout_of(arrangement_a))
+  drag_bead(tab, 2, Point { x: 200, y: 200 })
+  snip(tab, between(4, 6))
+  take_both_hints(tab)
+  expect shown_count(tab) == 10 and named_bead(tab) == 2
+  tab
+}
+
+test "a spot holds still for its own bead, and is worked out afresh once another is let go" {
+  set_time_limit(120s)
+  tab = open_with_a_stray()
+  spot = golden_spot(tab)
+  for key in ["left", "up", "right", "down"] {
+    tab.press_in(css("#bead-2"), key)
+    expect golden_spot(tab) == spot
+  }
+
+  carry_bead(tab, 2, spot)
+  expect golden_spot(tab) == spot
+  point_to(tab, Point { x: 200, y: 200 })
+  tab.pointer_up()
+  carry_bead(tab, 1, Point { x: 700, y: 420 })
+  expect golden_spot(tab) == spot and named_bead(tab) == 2
+  tab.pointer_up()
+  expect shown_count(tab) == 13 and follow_spots(tab).size == 2
+}
+
+type Release = key_up | tab_away | leave_window
+
+test "a bead that the keys move is let go with the key, or with the focus" {
+  set_time_limit(120s)
+  tab = open_with_a_stray()
+  spot = golden_spot(tab)
+  tab.focus(css("#bead-1"))
+  tab.key_down("left")
+  for _ in 0..20 { tab.key_repeat("left") }
+  expect golden_spot(tab) == spot and named_bead(tab) == 2
+  match each(Release.all) {
+    :key_up => tab.key_up("left")
+    :tab_away => tab.focus("Hide the hint")
+    :leave_window => {
+      tab.hide()
+      tab.show()
+    }
+  }
+
+  expect follow_spots(tab).sorted() == [1, 2]
+}
+
+test "tying back takes the spots away, and doesn't give a thread away" {
+  tab = open_game()
+  snip(tab, between(4, 6))
+  take_both_hints(tab)
   expect tab.count(css(".place")) == 1
   tab.click("Tie it back")
-  snip(tab, Thread.between(2, 4))
-  expect tab.count(css(".place")) == 0 and tab.has_text(css("section p"), "Tie yours back")
-  expect tab.is_disabled("Another hint")
-  tab.click("Hide the hint")
-  expect tab.count(css(".culprit")) == 0
+  expect tab.count(css(".place, .culprit")) == 0 and advice(tab).starts_with("This is a knot")
+  snip(tab, between(4, 6))
+  expect tab.count(css(".place")) == 0 and advice(tab) == good_advice
 }
 
 test "a new web starts with no hint" {
@@ -72,14 +212,21 @@ test "a new web starts with no hint" {
 }
 
 test "the keys settle a bead on its hinted place, and can walk it off again" {
-  (tab, place) = (open_game(), dealt.web.solution[0])
-  snip(tab, culprit)
-  drag_bead(tab, 0, Point { x: place.x + 35, y: place.y })
-  for label in ["Hint", "Another hint", "Another hint"] { tab.click(label) }
-  tab.press_in(css("#bead-0"), "left")
-  expect drawn_spot(tab, 0) == place
-  tab.press("left")
-  expect drawn_spot(tab, 0) == Point { x: place.x - 12, y: place.y }
+  tab = open_game()
+  snip(tab, between(4, 6))
+  take_both_hints(tab)
+  (bead, place) = (named_bead(tab), golden_spot(tab))
+  (key, step) = if place.x < 400 { ("left", -12) } else { ("right", 12) }
+  drag_bead(tab, bead, Point { x: place.x - 3 * step, y: place.y })
+  tab.focus(css("#bead-{bead}"))
+  tab.key_down(key)
+  expect drawn_spot(tab, bead) == place
+  tab.key_repeat(key)
+  expect drawn_spot(tab, bead) == Point { x: place.x + step, y: place.y }
+  tab.key_up(key)
+  expect golden_spot(tab) == place
+  tab.press(if key == "left" { "right" } else { "left" })
+  expect drawn_spot(tab, bead) == place and named_bead(tab) != bead
 }
 
 test "the keys' focus can be told from the circle that a hint puts round a bead" {

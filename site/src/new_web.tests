@@ -1,13 +1,22 @@
 import test_tabs { BrowserTab, css, wait }
 import ./geometry { Point }
-import ./helpers { dealt, drag_bead, drawn_layout, drawn_threads, open_game, snip }
+import ./helpers {
+  arrange, arrangement_a, dealt, drag_bead, drawn_layout, drawn_threads, layout_of, named_bead,
+  open_game, snip, take_both_hints,
+}
 
 with test_tabs
 
-type Progress = dragged | snipped | hinted
+type Progress = dragged | snipped | golden | hinted
 
 fn press_all(tab: BrowserTab, buttons: [Text]) {
   for button in buttons { tab.click(button) }
+}
+
+// The golden thread, or the trail from a bead to its spot.
+fn hinted_line(tab: BrowserTab) -> Text? {
+  line = css(".culprit, .trail")
+  if tab.count(line) == 0 { none } else { tab.attribute(line, "d") }
 }
 
 test "whatever replaces a game that's been played, it can be brought back just as it was" {
@@ -19,13 +28,21 @@ test "whatever replaces a game that's been played, it can be brought back just a
     :snipped => snip(tab, dealt.web.threads[3])
     :hinted => {
       snip(tab, dealt.web.culprit)
-      press_all(tab, ["Hint", "Another hint", "Another hint"])
+      take_both_hints(tab)
+
+      // Spots that were worked out afresh would be different now.
+      drag_bead(tab, named_bead(tab), Point { x: 400, y: 300 })
+    }
+    :golden => {
+      take_both_hints(tab)
+      arrange(tab, layout_of(arrangement_a))
     }
   }
 
   wait(3s)
   (layout, threads) = (drawn_layout(tab), drawn_threads(tab))
   (words, mouth) = (tab.texts(css("section")), tab.attribute(css(".mouth"), "d"))
+  hinted = hinted_line(tab)
   match each(0..3) {
     0 => tab.click("New web")
     1 => press_all(tab, ["New web", "New web", "Snip a thread"])
@@ -37,6 +54,7 @@ test "whatever replaces a game that's been played, it can be brought back just a
   wait(3s)
   expect drawn_layout(tab) == layout and drawn_threads(tab) == threads
   expect tab.texts(css("section")) == words and tab.attribute(css(".mouth"), "d") == mouth
+  expect hinted_line(tab) == hinted
 }
 
 test "there's nothing to bring back of a game that's untouched, or won" {
@@ -46,7 +64,7 @@ test "there's nothing to bring back of a game that's untouched, or won" {
     tab.click("New web")
   } else {
     snip(tab, dealt.web.culprit)
-    helpers.arrange(tab, dealt.web.solution)
+    arrange(tab, dealt.web.solution)
     tab.click("Untangle another")
   }
 

@@ -1,7 +1,6 @@
 // The words and buttons beside the picture, during a game.
 import icons { Icon }
 import ./advice { Advice }
-import ./hints { next_hint }
 import ./play
 
 pub view Panel() {
@@ -62,18 +61,16 @@ view ScissorsButton() {
 }
 
 view HintButton() {
-  <button id="hint" disabled={not has_next_hint()} on.click={show_hint()}>
+  <button id="hint" disabled={play.hint.is_last()} on.click={show_hint()}>
     <Icon name={icons.sparkles}/>
     if play.hint == :hidden { "Hint" } else { "Another hint" }
   </button>
 }
 
-fn has_next_hint() -> Bool { next_hint(play.hint, play.game) is not none }
-
 // A disabled button can't keep the focus. On the advice, one more Enter does no harm.
 fn show_hint() {
   play.show_next_hint()
-  if not has_next_hint() { Window.focus("advice") }
+  if play.hint.is_last() { Window.focus("advice") }
 }
 
 fn use_scissors() {

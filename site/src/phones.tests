@@ -1,5 +1,7 @@
 import test_tabs { BrowserTab, css, open_tab, wait }
-import ./helpers { clear_point, click_thread, drawn_threads, point_to, snip, thread_target }
+import ./helpers {
+  clear_point, click_thread, drawn_threads, golden_thread, lit_threads, point_to, snip,
+}
 
 with test_tabs
 
@@ -100,10 +102,13 @@ test "the whole game stays on the screen whatever the advice says, with the wide
     expect_whole_game(tab, phone)
   }
 
-  (threads, golden) = (drawn_threads(tab), tab.attribute(css(".culprit"), "d"))
-  culprit = threads.first_where(thread => tab.attribute(thread_target(thread), "d") == golden)
-    else panic("no thread is golden")
-  wrong = threads.last_where(thread => thread != culprit) else panic("there's one thread")
+  culprit = golden_thread(tab) else panic("no thread is golden")
+
+  // A snip outside the knot is hopeless.
+  for label in ["Hide the hint", "Hint"] { tab.click(label) }
+  lit = lit_threads(tab)
+  wrong = drawn_threads(tab).last_where(thread => not lit.has(thread)) else panic("it's all knot")
+  tab.click("Another hint")
   for thread in [wrong, culprit] {
     tab.click("Snip a thread")
     point_to(tab, clear_point(tab, thread))

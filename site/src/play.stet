@@ -6,7 +6,7 @@ import ./deal { deal }
 import ./forehead
 import ./game { Game }
 import ./geometry { Point }
-import ./hints { Hint, next_hint }
+import ./hints { Hint }
 import ./position { Position }
 import ./web { BeadCount }
 import ./worries
@@ -37,8 +37,14 @@ pub live has_scissors = @scissors != :away
 // A bead that's only passing through a winning spot doesn't end the game.
 pub live is_asleep = @hold is none and @game.is_won()
 
-// The last hint's places would mislead after any other snip.
-tested claim if @hint == :places { @game.snipped == @game.web.culprit }
+// The hint has to hear of every snip, and of every thread that's tied back.
+tested claim match @hint {
+  :hidden => true
+  :knot(knot) => knot.is_in(@game.threads())
+  :golden(thread) => @game.web.is_good(thread) and @game.flat_layout() is none
+  :good | :spots(_) => @game.flat_layout() is not none
+}
+
 tested claim if @has_scissors { @game.snipped is none }
 
 // An address such as /?web=7 always opens with the same web.
@@ -47,6 +53,7 @@ fn first_seed() -> Int { router.query("web")?.to_int() else random_seed() }
 fn random_seed() -> Int { Random.below(1_000_000_000) }
 
 pub fn deal_again(bead_count: BeadCount) {
+  put_down()
   if @game != @as_dealt and not @game.is_won() { offer_back(@as_dealt, @game, @hint) }
   dealt = deal(bead_count, random_seed())
   set_out(dealt, dealt, :hidden)
@@ -106,12 +113,21 @@ pub fn drag(pointer: Int, to: Position) {
   }
 }
 
-pub fn put_down() { @hold = none }
+pub fn put_down() {
+  @hold = none
+  let_go()
+}
+
+// The spots wait for this, so that they hold still and never slow a move down.
+pub fn let_go() {
+  if @hold is none and not @is_asleep { @hint = @hint.after_letting_go(@game) }
+}
 
 // The keys can walk a bead away from its hinted place.
 pub fn nudge(bead: Bead, across: F64, down: F64) {
-  (to, place) = (spot_of(bead).shifted(across, down), Position.of(@game.web.solution[bead]))
-  is_walking_away = to.distance_to(place) > spot_of(bead).distance_to(place)
+  to = spot_of(bead).shifted(across, down)
+  is_walking_away =
+    hinted_place(bead) is some(place) and to.distance_to(place) > spot_of(bead).distance_to(place)
   wanted = if is_walking_away { to.rounded() } else { settled(bead, to) }
   move(bead, forehead.step_toward(@game.layout[bead], wanted))
 }
@@ -125,9 +141,13 @@ fn move(bead: Bead, to: Point) {
 
 // A bead that comes near its hinted place settles there.
 fn settled(bead: Bead, at: Position) -> Point {
-  place = @game.web.solution[bead]
-  is_near = at.distance_to(Position.of(place)) < snapping_distance
-  if @hint == :places and is_near { place } else { at.rounded() }
+  place = hinted_place(bead) else at
+  if at.distance_to(place) < snapping_distance { place.rounded() } else { at.rounded() }
+}
+
+fn hinted_place(bead: Bead) -> Position? {
+  carry = try @hint.carry()
+  if carry.bead == bead { Position.of(carry.to) } else { none }
 }
 
 pub fn take_scissors() {
@@ -147,16 +167,17 @@ pub fn open_scissors() {
 pub fn snip(thread: Thread) {
   if not @has_scissors { return }
   @game.snip(thread)
+  @hint = @hint.after_scissors(@game)
   @is_begun = true
   put_scissors_away()
 }
 
 pub fn tie_back() {
   @game.tie_back()
-  if @hint == :places { @hint = :thread }
+  @hint = @hint.after_scissors(@game)
 }
 
-pub fn show_next_hint() { @hint = next_hint(@hint, @game) else @hint }
+pub fn show_next_hint() { @hint = @hint.next(@game) }
 
 pub fn hide_hint() { @hint = :hidden }
 

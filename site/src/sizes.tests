@@ -4,7 +4,7 @@ import ./crossings { find_crossings }
 import ./geometry { Point }
 import ./helpers {
   drag_bead, drawn_beads, drawn_layout, drawn_spot, drawn_threads, ends_of, expect_true_count,
-  number, shown_count, snip, stage, thread_target,
+  follow_spots, golden_thread, lit_threads, shown_count, snip, stage,
 }
 import ./knot_search { find_knot }
 import ./web { without }
@@ -76,27 +76,17 @@ test "following the hints wins, and the next web is as large" {
   tab = open_larger(size)
   tab.click("Hint")
   threads = drawn_threads(tab)
-  lit = threads.filter(
-    thread => tab.attribute(thread_target(thread), "class")?.contains("outside-knot") == false
-  )
+  lit = lit_threads(tab)
   expect lit.size < threads.size and find_knot(lit, size.bead_count)?.is_in(lit) == true
 
   tab.click("Another hint")
-  golden = tab.attribute(css(".culprit"), "d")
-  culprit = threads.first_where(thread => tab.attribute(thread_target(thread), "d") == golden)
-    else panic("no thread is golden")
+  culprit = golden_thread(tab) else panic("no thread is golden")
   ends = ends_of(tab, culprit)
   snip(tab, culprit)
   expect drawn_threads(tab) == without(threads, culprit)
 
   tab.click("Another hint")
-  for bead, name in tab.texts(css(".label")) {
-    // The web may lie flat before its last beads have moved.
-    if tab.count(css("#released")) == 1 { break }
-    expect tab.is_visible("Carry “{name}” to the golden spot.")
-    drag_bead(tab, bead, Point { x: number(tab, ".place", "cx"), y: number(tab, ".place", "cy") })
-  }
-
+  expect follow_spots(tab).size < size.bead_count
   expect find_crossings(without(threads, culprit), drawn_layout(tab)).is_empty()
   wait(7s)
   expect tab.is_visible("You let go of the thread between {ends}.")

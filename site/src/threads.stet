@@ -47,7 +47,7 @@ view OneThread(thread: Thread) {
     id="thread-{thread.from}-{thread.to}"
     class="thread"
     class.crossed={play.crossings.any(pair => pair.first == thread or pair.second == thread)}
-    class.outside-knot={play.hint == :knot and not play.game.web.knot.has(thread)}
+    class.outside-knot={play.hint is :knot(knot) and not knot.has(thread)}
     class.tugged={pointer.bead is some(bead) and thread.holds(bead)}
     d={line}
   />

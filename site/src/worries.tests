@@ -12,13 +12,15 @@ test "a long worry is shortened on its label, and is whole in the farewell" {
   tab.paste("Worry {culprit.to + 1}", "money")
   expect tab.value("Worry {culprit.from + 1}") == "Mum's scan results on Thursday"
   expect tab.texts(css(".label"))[culprit.from] == "Mum's scan results on…"
-  for label in ["Start untangling", "Hint", "Another hint"] { tab.click(label) }
+
+  // In this arrangement, the dealer's thread is the one that turns golden.
+  arrange(tab, dealt.web.solution)
+  for label in ["Hint", "Another hint"] { tab.click(label) }
   expect tab.is_visible(
     "The golden thread, between “Mum's scan results on…” and “money”, is sure to work."
   )
   tab.click("Snip a thread")
   tab.press_in("Snip between “Mum's scan results on Thursday” and “money”", "enter")
-  arrange(tab, dealt.web.solution)
   expect tab.is_visible(
     "You let go of the thread between “Mum's scan results on Thursday” and “money”."
   )
