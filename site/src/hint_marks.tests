@@ -249,3 +249,15 @@ test "whichever bead has the focus, it alone reaches beyond all of the hint's sh
     }
   }
 }
+
+test "a press on a pile takes the bead that the hint names, and a press beside it doesn't" {
+  set_time_limit(120s)
+  tab = open_with_a_stray()
+  (offset, taken) = each((0, 2), (17, 2), (18, 7))
+  drag_bead(tab, 2, Point { x: 500 - offset, y: 100 })
+  expect named_bead(tab) == 2
+  point_to(tab, drawn_spot(tab, 7))
+  expect tab.count(css("#bead-{taken}.touched")) == 1
+  carry_bead(tab, 7, Point { x: 300, y: 200 })
+  expect drawn_spot(tab, taken).y == 200
+}

@@ -1,6 +1,6 @@
 // Turns the pointer's events into moves. It always acts on whatever is nearest, so targets can be
 // as large as a finger without one stealing a press that's meant for another.
-import ./crossings { Bead, Thread }
+import ./crossings { Bead, Thread, bead_width }
 import ./play
 import ./position { Position }
 
@@ -39,7 +39,14 @@ fn bead_near(place: Position?) -> Bead? {
   // Of beads in a pile, the last is on top.
   nearest =
     try play.game.web.beads().reversed().min_by(other => at.distance_to(play.spot_of(other)))
-  if at.distance_to(play.spot_of(nearest)) <= @bead_reach { nearest } else { none }
+  if at.distance_to(play.spot_of(nearest)) <= @bead_reach { or_named(nearest) } else { none }
+}
+
+// The bead that a hint names has to come out of a pile, however deep it lies.
+fn or_named(nearest: Bead) -> Bead {
+  named = play.hint.carry()?.bead else return nearest
+  is_piled = play.spot_of(named).distance_to(play.spot_of(nearest)) < F64(bead_width) / 2.0
+  if is_piled { named } else { nearest }
 }
 
 // While one pointer is closing the scissors, no other moves their aim.

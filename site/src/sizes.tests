@@ -4,7 +4,7 @@ import ./crossings { find_crossings }
 import ./geometry { Point }
 import ./helpers {
   drag_bead, drawn_beads, drawn_layout, drawn_spot, drawn_threads, ends_of, expect_true_count,
-  follow_spots, golden_thread, lit_threads, shown_count, snip, stage,
+  follow_spots, golden_thread, lit_threads, take_both_hints, shown_count, snip, stage,
 }
 import ./knot_search { find_knot }
 import ./web { without }
@@ -97,4 +97,17 @@ test "following the hints wins, and the next web is as large" {
     tab.click(label)
     expect drawn_beads(tab).size == size.bead_count
   }
+}
+
+test "the spots take twelve beads out of a pile, and no two overlap" {
+  set_time_limit(120s)
+  tab = open_larger(:twelve)
+  take_both_hints(tab)
+  snip(tab, golden_thread(tab) else panic("no thread is golden"))
+  tab.click("Hide the hint")
+  for bead in drawn_beads(tab) { drag_bead(tab, bead, Point { x: 400, y: 300 }) }
+  take_both_hints(tab)
+
+  // One bead can stay where the pile was. Each of the others is checked to be clear of them all.
+  expect follow_spots(tab).size == 11
 }
