@@ -89,6 +89,7 @@ fn set_out(dealt: Game, played: Game, shown: Hint) {
 
 pub fn start_over() {
   deal_again(@game.web.bead_count)
+  worries.make_up_afresh()
   edit_worries()
 }
 

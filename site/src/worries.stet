@@ -21,6 +21,12 @@ fn make_up() -> List<Text> {
   rng.sample(stock, max_beads)
 }
 
+// Chance alone would now and then leave a bead with the worry that it had.
+pub fn make_up_afresh() {
+  before = copy @made_up
+  while beads(max_beads).any(bead => @made_up[bead] == before[bead]) { @made_up = make_up() }
+}
+
 // Every bead that a web can have is named, so a name doesn't change with the web's size.
 pub live names = name_beads(beads(max_beads).map(bead => worry_of(bead)))
 

@@ -1,5 +1,5 @@
 import test_tabs { css, open_tab }
-import ./helpers { arrange, dealt }
+import ./helpers { arrange, dealt, snip }
 
 with test_tabs
 
@@ -117,4 +117,20 @@ test "a full field takes no more, and loses nothing, wherever the caret is" {
   expect tab.value("Worry 1") == worry[1..] and not tab.is_visible(full_notice)
   for key in ["end", "a", "b"] { tab.press(key) }
   expect tab.value("Worry 1") == worry[1..] + "a" and tab.is_visible(full_notice)
+}
+
+test "Untangle another draws the made-up worries afresh and keeps the typed, and New web keeps all" {
+  set_time_limit(120s)
+  tab = open_tab("/?web=7")
+  tab.set_frame_rate(4)
+  for (field, worry) in [("Worry 2", "the move"), ("Worry 5", "Sam")] { tab.paste(field, worry) }
+  before = tab.texts(css(".label"))
+  arrange(tab, dealt.web.solution)
+  snip(tab, dealt.web.culprit)
+  tab.click("Untangle another")
+  after = tab.texts(css(".label"))
+  expect dealt.web.beads().filter(bead => after[bead] == before[bead]) == [1, 4]
+  expect tab.value("Worry 2") == "the move" and tab.attribute("Worry 1", "placeholder") == after[0]
+  for label in ["Start untangling", "New web"] { tab.click(label) }
+  expect tab.texts(css(".label")) == after
 }
