@@ -4,6 +4,7 @@ import ./farewell { Farewell }
 import ./mood
 import ./panel { Panel }
 import ./play
+import ./pointer
 import ./sky { Sky }
 import ./sound { SoundButton }
 import ./stage { Stage }
@@ -12,7 +13,11 @@ import ./worry_form { WorryForm }
 // The page promises that worries aren't saved or sent, so this list has nothing that could do
 // either.
 view Page() uses Intl, Media, Random, Window {
-  <div class="night dark" on.keydown.escape={play.put_scissors_away()}>
+  <div
+    class="night dark"
+    on.keydown={pointer.use_keys()}
+    on.keydown.escape={play.put_scissors_away()}
+  >
     <Sky tension={mood.tension}/>
     <main id="page">
       <h1>"Let One " <em>"Worry"</em> " Go"</h1>

@@ -51,7 +51,11 @@ view OneBead(bead: Bead) {
     aria-label={worries.names[bead].whole}
     on.keydown={nudge(bead, event)}
     on.keyup={play.let_go()}
-    on.blur={play.let_go()}
+    on.focus={pointer.focus_on(bead)}
+    on.blur={
+      pointer.focus_on(none)
+      play.let_go()
+    }
   >
     <circle class="halo" r="29"/>
     <path class="arrows" d="M-46 -11v22l16 -11zM46 -11v22l-16 -11z"/>

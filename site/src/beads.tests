@@ -1,9 +1,9 @@
 import test_tabs { BrowserTab, css }
-import ./crossings { Bead }
+import ./crossings { Bead, Thread }
 import ./geometry { Point }
 import ./helpers {
-  carry_bead, dealt, drag_bead, drawn_spot, golden_spot, named_bead, open_game, snip,
-  take_both_hints,
+  carry_bead, dealt, drag_bead, drawn_spot, golden_spot, named_bead, open_game, point_to, snip,
+  thick_threads, take_both_hints,
 }
 
 with test_tabs
@@ -51,4 +51,29 @@ test "nor does a hinted place pull it back, even while the pointer holds another
   expect drawn_spot(tab, bead) == Point { x: place.x + 1, y: place.y + 1 }
   if each(false, true) { carry_bead(tab, (bead + 1) % 8, Point { x: 400, y: 300 }) }
   expect golden_spot(tab) == place and press_arrow(tab, bead, arrow, is_fine) >= 0
+}
+
+fn threads_of(bead: Bead) -> List<Thread> { dealt.web.threads.filter(thread => thread.holds(bead)) }
+
+test "a bead's threads are thickened for as long as the keys' focus is on it" {
+  tab = open_game()
+  tab.focus("Change worries")
+  for bead in dealt.web.beads() {
+    tab.press("tab")
+    expect thick_threads(tab) == threads_of(bead)
+  }
+
+  tab.press("tab")
+  expect thick_threads(tab) == []
+}
+
+test "a bead that the mouse has left isn't thickened by its focus, until a key is used" {
+  set_time_limit(120s)
+  tab = open_game()
+  drag_bead(tab, 3, Point { x: 400, y: 300 })
+  expect thick_threads(tab) == threads_of(3)
+  point_to(tab, Point { x: 400, y: 700 })
+  expect tab.is_focused(css("#bead-3")) and thick_threads(tab) == []
+  tab.press("up")
+  expect thick_threads(tab) == threads_of(3)
 }

@@ -213,3 +213,9 @@ pub fn follow_spots(tab: BrowserTab) -> List<Bead> {
 
   carried
 }
+
+pub fn thick_threads(tab: BrowserTab) -> List<Thread> {
+  drawn_threads(tab).filter(
+    thread => tab.attribute(thread_target(thread), "class")?.contains("tugged") == true
+  )
+}

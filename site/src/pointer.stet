@@ -12,9 +12,16 @@ live bead_reach = if play.has_scissors { 22.0 } else { 44.0 }
 // This is in the stage's coordinates.
 pub var spot: Position? = none
 
+// A press can focus a bead too, but then it isn't the keys' bead until a key is used.
+var focused: Bead? = none
+var is_using_keys = true
+
 live cutter: Int? = if play.scissors is :closing(id) { id } else { none }
 
 pub live bead: Bead? = if play.hold is some(hold) { hold.bead } else { bead_near(@spot) }
+
+// The beads whose threads are thickened.
+pub live tugged: List<Bead> = [@bead, if @is_using_keys { @focused } else { none }].filter_map(one => one)
 
 pub live thread: Thread? = if play.has_scissors and @bead is none {
   thread_near(@spot)
@@ -53,6 +60,8 @@ fn or_named(nearest: Bead) -> Bead {
 fn is_stray(id: Int) -> Bool { @cutter is not none and @cutter != id }
 
 pub fn press(id: Int, at: Position) {
+  @is_using_keys = false
+
   // A finger that isn't aiming at a thread may only be resting, so a new one takes over from it.
   if is_stray(id) and @thread is not none { return }
   @spot = at
@@ -81,3 +90,7 @@ pub fn leave(id: Int) {
 
 // When the keys take aim, a mouse that was left over the web points at nothing until it moves.
 pub fn give_way() { @spot = none }
+
+pub fn use_keys() { @is_using_keys = true }
+
+pub fn focus_on(bead: Bead?) { @focused = bead }

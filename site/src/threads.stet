@@ -48,7 +48,7 @@ view OneThread(thread: Thread) {
     class="thread"
     class.crossed={play.crossings.any(pair => pair.first == thread or pair.second == thread)}
     class.outside-knot={play.hint is :knot(knot) and not knot.has(thread)}
-    class.tugged={pointer.bead is some(bead) and thread.holds(bead)}
+    class.tugged={pointer.tugged.any(bead => thread.holds(bead))}
     d={line}
   />
 }
