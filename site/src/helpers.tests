@@ -215,7 +215,6 @@ pub fn follow_spots(tab: BrowserTab) -> List<Bead> {
 }
 
 pub fn thick_threads(tab: BrowserTab) -> List<Thread> {
-  drawn_threads(tab).filter(
-    thread => tab.attribute(thread_target(thread), "class")?.contains("tugged") == true
-  )
+  drawn_threads(tab)
+    .filter(thread => tab.attribute(thread_target(thread), "class")?.contains("tugged") == true)
 }

@@ -1,6 +1,7 @@
 import test_tabs { BrowserTab, css, open_tab, wait }
 import ./helpers {
-  clear_point, click_thread, drawn_threads, golden_thread, lit_threads, point_to, snip,
+  advice, arrange, between, dealt, drag_bead, golden_spot, named_bead, clear_point, click_thread,
+  drawn_threads, golden_thread, lit_threads, point_to, snip,
 }
 
 with test_tabs
@@ -30,10 +31,15 @@ fn expect_on_screen(tab: BrowserTab, phone: Phone, target: Str, count: Int = 1) 
   }
 }
 
-fn expect_whole_game(tab: BrowserTab, phone: Phone) {
+fn expect_whole_game(tab: BrowserTab, phone: Phone, beads: Int = 12) {
   expect tab.bounding_box(css("#stage")).width >= phone.stage_width
   for (selector, count) in [
-    (".bead", 12), (".lid", 2), (".mouth", 1), ("#count", 1), ("#advice", 1), (".tools button", 2),
+    (".bead", beads),
+    (".lid", 2),
+    (".mouth", 1),
+    ("#count", 1),
+    ("#advice", 1),
+    (".tools button", 2),
   ] {
     expect_on_screen(tab, phone, css(selector), count: count)
   }
@@ -137,4 +143,71 @@ test "the offer to undo covers no bead of the new web" {
   wait(1s)
   toast = tab.bounding_box(css(".toast"))
   expect not tab.bounding_boxes(css(".glass")).any(bead => bead.overlaps(toast))
+}
+
+test "Untangle another is on the screen and covers no words, whatever the worries" {
+  set_time_limit(120s)
+  (phone, worry) = each(
+    (Phone.short, "Mum's scan results on Thursday"),
+    (Phone.short, "😟".repeat(60)),
+    (Phone.small, "W".repeat(60)),
+    (Phone.small, "﷽".repeat(60)),
+    (Phone.narrow, "😟".repeat(60)),
+    (Phone.tall, "😟".repeat(60)),
+    (Phone.sideways, "😟".repeat(60)),
+  )
+  (tab, culprit) = (open_on(phone), dealt.web.culprit)
+  for bead in [culprit.from, culprit.to] { tab.paste("Worry {bead + 1}", worry) }
+  tab.click("Start untangling")
+  arrange(tab, dealt.web.solution)
+  snip(tab, culprit)
+  wait(3s)
+  expect tab.bounding_box(css("main")).y == 0.0
+  expect_on_screen(tab, phone, "Untangle another")
+  button = tab.bounding_box("Untangle another")
+  expect not tab.bounding_boxes(css(".panel :is(h2, p)")).any(words => words.overlaps(button))
+}
+
+test "on the smallest phone, a game of long worries is helped from a hopeless snip to the end" {
+  set_time_limit(300s)
+  tab = open_on(:small)
+  typed = List.filled_by(
+    6,
+    bead => "{bead + 1}. Whether Mum and Dad will manage the move to the new flat?",
+  )
+  for bead, worry in typed { tab.paste("Worry {bead + 1}", worry) }
+  made_up = tab.texts(css(".label"))[6..]
+  tab.click("Start untangling")
+  snip(tab, between(4, 5))
+  expect_in_sight_and_thickened(tab)
+  for label in ["Hint", "Another hint", "Tie it back"] {
+    tab.click(label)
+    expect_in_sight_and_thickened(tab)
+  }
+
+  snip(tab, between(5, 8))
+  expect advice(tab).starts_with("That was a good snip.")
+  expect_in_sight_and_thickened(tab)
+  tab.click("Another hint")
+  while tab.count(css("#released")) == 0 {
+    expect_in_sight_and_thickened(tab)
+    drag_bead(tab, named_bead(tab), golden_spot(tab))
+  }
+
+  expect tab.bounding_box(css("main")).y == 0.0
+  expect_on_screen(tab, :small, "Untangle another")
+  tab.click("Untangle another")
+  for bead, worry in typed {
+    expect worry.size == 60 and tab.value("Worry {bead + 1}") == worry
+  }
+
+  for at, worry in made_up { expect tab.texts(css(".label"))[6 + at] != worry }
+}
+
+fn expect_in_sight_and_thickened(tab: BrowserTab) {
+  tab.focus(css("#bead-0"))
+  tab.press("tab")
+  expect tab.count(css(".tugged[id$='-1'], .tugged[id^='thread-1-']"))
+    == dealt.web.threads.count(thread => thread.holds(1))
+  expect_whole_game(tab, :small, beads: 8)
 }

@@ -21,7 +21,8 @@ live cutter: Int? = if play.scissors is :closing(id) { id } else { none }
 pub live bead: Bead? = if play.hold is some(hold) { hold.bead } else { bead_near(@spot) }
 
 // The beads whose threads are thickened.
-pub live tugged: List<Bead> = [@bead, if @is_using_keys { @focused } else { none }].filter_map(one => one)
+pub live tugged: List<Bead> =
+  [@bead, if @is_using_keys { @focused } else { none }].filter_map(one => one)
 
 pub live thread: Thread? = if play.has_scissors and @bead is none {
   thread_near(@spot)
