@@ -1,6 +1,6 @@
 // The moves: drag a bead, snip a thread, or tie it back.
 import ./crossings {
-  Bead, Crossing, Layout, Thread, find_crossings, is_flat, times_listed, touch_at,
+  Bead, Crossing, Layout, Thread, find_crossings, is_flat, stands_clear, times_listed, touch_at,
 }
 import ./forehead
 import ./geometry { Along, Point }
@@ -71,6 +71,13 @@ pub fn Game.is_won(self) -> Bool {
 
 // Some arrangement in which the whole threads lie flat, if a good snip has been made.
 pub fn Game.flat_layout(self) -> Layout? {
+  claim (result is not none) == (@snipped is some(cut) and @web.is_good(cut))
+  claim if result is some(layout) {
+    is_flat(@threads(), layout) and every bead in 0..@web.bead_count {
+      forehead.has(layout[bead]) and stands_clear(bead, layout, @web.bead_count)
+    }
+  }
+
   if @web.outcome(try @snipped) is :good(layout) { layout } else { none }
 }
 

@@ -1,9 +1,10 @@
 // The hints. The first says where the game stands, and the second what to do next.
-import ./crossings { Thread }
+import ./crossings { Bead, Thread, stands_clear }
 import ./game { Game }
 import ./knot { Knot, is_tied }
 import ./landing { Carry }
-import ./plan { Plan, plan_for }
+import ./plan { Plan, finished_plan_has_won, plan_for }
+import ./web
 
 // Once a thread is cut, `knot` and `golden` call that snip hopeless, and the other two call it
 // good.
@@ -25,6 +26,7 @@ pub spec fn is_true_of(hint: Hint, game: Game) -> Bool {
 fn first_hint(game: Game) -> Hint {
   claim is_true_of(result, game) and result is :knot(_) | :good
 
+  proof web.some_snip_is_needed(game.web)
   cut = game.snipped else return :knot(game.web.knot)
   match game.web.outcome(cut) {
     :good(_) => :good
@@ -39,7 +41,7 @@ pub fn Hint.next(self, game: Game) -> Hint {
   claim match self {
     :hidden => result is :knot(_) | :good
     :knot(_) => result == :golden(most_crossed_good_thread(game))
-    :good => result is :spots(plan) and plan.is_current(game)
+    :good => result is :spots(plan) and plan.is_current(game) and plan.is_direct(game)
     :golden(_) | :spots(_) => result == self
   }
 
@@ -89,7 +91,10 @@ pub fn Hint.after_scissors(self, game: Game) -> Hint {
 
 pub fn Hint.after_letting_go(self, game: Game) -> Hint {
   claim if is_true_of(self, game) { is_true_of(result, game) }
-  claim if self is not :spots(_) { result == self }
+  claim match self {
+    :spots(plan) => result == :spots(plan.after_letting_go(game))
+    else => result == self
+  }
 
   if self is :spots(plan) { :spots(plan.after_letting_go(game)) } else { self }
 }
@@ -97,4 +102,36 @@ pub fn Hint.after_letting_go(self, game: Game) -> Hint {
 // The bead that the hint names, and its spot.
 pub fn Hint.carry(self) -> Carry? {
   if self is :spots(plan) { plan.next() } else { none }
+}
+
+// Takes both hints after a good snip, and does as they say by the player's own moves. Returns the
+// beads that were carried.
+pub fn follow_hints(edit game: Game) -> List<Bead> {
+  proved require game.snipped is some(cut) and game.web.can_lie_flat_without(cut)
+  claim game.is_won() and game.snipped == old game.snipped and identical(game.web, old game.web)
+  claim every bead in result {
+    result.count_of(bead) == 1 and stands_clear(bead, game.layout, game.web.bead_count)
+  }
+
+  var hint = Hint.hidden.next(game).next(game), carried = List<Bead>()
+  spec first = hint
+  while hint.carry() is some(carry) {
+    invariant game.snipped == old game.snipped and identical(game.web, old game.web)
+    invariant first is :spots(whole)
+      and hint is :spots(plan)
+      and plan.suits(game)
+      and plan.is_current(game)
+      and plan.goal == whole.goal
+      and carried + plan.waiting == whole.waiting
+
+    game.move(carry.bead, carry.to)
+    carried.push(carry.bead)
+    hint = hint.after_letting_go(game)
+  }
+
+  if hint is :spots(finished) {
+    proof finished_plan_has_won(finished, game)
+  }
+
+  carried
 }

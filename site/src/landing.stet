@@ -5,11 +5,18 @@ import ./game { Game }
 import ./geometry { Point, distance_squared }
 import ./position { Position }
 
+part proofs/landing
+
 pub data Carry { bead: Bead, to: Point }
 
 // The search first tries the middle of each square of this size. A patch that's as wide as a bead
 // always covers the middle of the square that its own middle is in.
 const square = 12
+
+// The squares cover the forehead.
+const first_middle = Point { x: 60, y: 84 }
+const columns = 58
+const rows = 33
 
 // More room than this is no better to look at.
 pub const ample_room = 30.0
@@ -24,16 +31,32 @@ pub spec fn wins_by(game: Game, carry: Carry) -> Bool {
   carry.bead < game.web.bead_count and is_flat(game.threads(), with_carry(game.layout, carry))
 }
 
+// Whether a carry lands clear of the other beads, and would win anywhere within a bead's radius.
+pub spec fn has_clear_patch(game: Game, carry: Carry) -> Bool {
+  can_land(carry, game) and every to: Point {
+    if distance_squared(to, carry.to) <= 18 * 18 { wins_by(game, Carry { bead: carry.bead, to }) }
+  }
+}
+
 // Finds a carry that wins and overlaps no bead, if there's one with a clear patch to land in. It
 // may miss one that has only a sliver.
 pub fn find_winning_carry(game: Game) -> Carry? {
   claim if result is some(carry) { wins_by(game, carry) and can_land(carry, game) }
+  claim every carry: Carry {
+    if has_clear_patch(game, carry) { result is not none }
+  }
 
-  found = game.crossings()
-  suspects = game.web.beads()
-    .filter(bead => found.all(pair => pair.first.holds(bead) or pair.second.holds(bead)))
   threads = game.threads()
-  carries = suspects.flat_map(bead => winning_carries(game, threads, bead))
+  var carries = List<Carry>()
+  for bead in 0..game.web.bead_count {
+    invariant every carry in carries { wins_by(game, carry) and can_land(carry, game) }
+    invariant every carry: Carry {
+      if carry.bead < bead and has_clear_patch(game, carry) { not carries.is_empty() }
+    }
+
+    carries.append(winning_carries(game, bead))
+  }
+
   carries.min_by(
     carry => (
       -room_around(carry.bead, threads, with_carry(game.layout, carry), game.web.bead_count),
@@ -42,21 +65,55 @@ pub fn find_winning_carry(game: Game) -> Carry? {
   )
 }
 
-fn winning_carries(game: Game, threads: [Thread], bead: Bead) -> List<Carry> {
+fn winning_carries(game: Game, bead: Bead) -> List<Carry> {
+  require bead < game.web.bead_count
+  claim every carry in result { wins_by(game, carry) and can_land(carry, game) }
+  claim every to: Point {
+    if has_clear_patch(game, Carry { bead, to }) { not result.is_empty() }
+  }
+
+  threads = game.threads()
+  prove every to: Point {
+    wins_by(game, Carry { bead, to })
+      == (is_in_every_crossing(bead, threads, game.layout)
+        and uncrosses(Carry { bead, to }, threads, game.layout))
+  } by {
+    what_one_carry_needs(Carry { bead, to }, threads, game.layout)
+  }
+
+  if not is_in_every_crossing(bead, threads, game.layout) { return [] }
   uncrossed = middles_of_squares().filter(to => uncrosses(Carry { bead, to }, threads, game.layout))
   clear = uncrossed.map(to => Carry { bead, to }).filter(carry => can_land(carry, game))
   if not clear.is_empty() { return clear }
 
   // A patch between other beads, or at the forehead's edge, may only be clear at its very middle.
-  uncrossed
-    .flat_map(middle => points_of_square(middle))
+  nearby = uncrossed.flat_map(middle => points_of_square(middle))
+  prove every to: Point {
+    if has_clear_patch(game, Carry { bead, to }) {
+      nearby.has(to) and wins_by(game, Carry { bead, to })
+    }
+  } by {
+    if has_clear_patch(game, Carry { bead, to }) {
+      patch_covers_a_middle(game, Carry { bead, to })
+      prove uncrossed.has(middle_of_square(to))
+    }
+  }
+
+  nearby
     .map(to => Carry { bead, to })
     .filter(carry => can_land(carry, game) and uncrosses(carry, threads, game.layout))
 }
 
-fn can_land(carry: Carry, game: Game) -> Bool {
+pub fn can_land(carry: Carry, game: Game) -> Bool {
   forehead.has(carry.to)
     and stands_clear(carry.bead, with_carry(game.layout, carry), game.web.bead_count)
+}
+
+fn is_in_every_crossing(bead: Bead, threads: [Thread], layout: Layout) -> Bool {
+  threads.all(
+    one => one.holds(bead)
+      or threads.all(other => other == one or other.holds(bead) or not cross(one, other, layout))
+  )
 }
 
 // Whether a carry leaves none of its bead's threads crossed.
@@ -68,23 +125,21 @@ fn uncrosses(carry: Carry, threads: [Thread], layout: Layout) -> Bool {
   )
 }
 
-// These cover the forehead.
 fn middles_of_squares() -> List<Point> {
-  var middles = List<Point>()
-  for x in 60..=744 by square {
-    for y in 72..=468 by square { middles.push(Point { x, y }) }
-  }
-
-  middles
+  List.filled_by(columns * rows, at => Point {
+    x: first_middle.x + at / rows * square,
+    y: first_middle.y + at % rows * square,
+  })
 }
 
 fn points_of_square(middle: Point) -> List<Point> {
-  var points = List<Point>()
-  for x in middle.x - square / 2..middle.x + square / 2 {
-    for y in middle.y - square / 2..middle.y + square / 2 { points.push(Point { x, y }) }
-  }
+  require 60 <= middle.x <= 744 and 84 <= middle.y <= 468
+  claim never panics
 
-  points
+  List.filled_by(square * square, at => Point {
+    x: middle.x - square / 2 + at / square,
+    y: middle.y - square / 2 + at % square,
+  })
 }
 
 // The narrowest gap between a bead or its threads and the rest of the web.

@@ -86,3 +86,10 @@ test "a plan holds while its next bead wanders, and is made afresh when another 
   game.move(7, Point { x: 100, y: 400 })
   expect plan.after_letting_go(game) == plan_for(game) and plan_for(game) != plan
 }
+
+test "the spots still win when the search finds nothing" {
+  var game = deal(10, 548147040)
+  game.snip(Thread.between(6, 7))
+  expect find_goal(game, game.flat_layout() else panic("the snip is hopeless")) is none
+  expect follow(game).size <= 10
+}

@@ -109,7 +109,14 @@ pub fn Web.outcome(self, snipped: Thread) -> Outcome {
   claim is_borne_out(result, without(@threads, snipped), @bead_count)
   claim (result is :good(_)) == @can_lie_flat_without(snipped)
 
-  @outcomes.get(snipped) else panic("every thread has an outcome")
+  outcome = @outcomes.get(snipped) else panic("a thread has no outcome")
+  if outcome is :hopeless(left) {
+    prove every layout: Layout { not is_flat(without(@threads, snipped), layout) } by {
+      knot.knot_never_lies_flat(left, without(@threads, snipped), layout)
+    }
+  }
+
+  outcome
 }
 
 pub fn Web.is_good(self, thread: Thread) -> Bool {
@@ -129,6 +136,14 @@ pub proof fn no_web_lies_flat_as_dealt(web: Web, layout: Layout) {
   claim not is_flat(web.threads, layout)
 
   knot.knot_never_lies_flat(web.knot, web.threads, layout)
+}
+
+pub proof fn some_snip_is_needed(web: Web) {
+  claim not web.can_lie_flat_without(none)
+
+  prove every layout: Layout { not is_flat(without(web.threads, none), layout) } by {
+    no_web_lies_flat_as_dealt(web, layout)
+  }
 }
 
 // The first hint relies on this.
