@@ -26,7 +26,6 @@ proof fn squares_cover_the_forehead(point: Point) {
   claim middles_of_squares().has(middle) and points_of_square(middle).has(point)
   claim distance_squared(middle, point) <= 18 * 18
 
-  prove 60 <= point.x <= 740 and 80 <= point.y <= 470
   prove middles_of_squares()[(middle.x - 60) / 12 * rows + (middle.y - 84) / 12] == middle
   prove points_of_square(middle)[(point.x - middle.x + 6) * 12 + point.y - middle.y + 6] == point
 }
@@ -39,5 +38,4 @@ proof fn patch_covers_a_middle(game: Game, carry: Carry) {
   claim wins_by(game, carry) and wins_by(game, Carry { bead: carry.bead, to: middle })
 
   squares_cover_the_forehead(carry.to)
-  prove distance_squared(carry.to, carry.to) == 0
 }
