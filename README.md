@@ -36,7 +36,7 @@ A snip is *good* if the rest of the web can lie flat, and *hopeless* otherwise. 
 
 - **The golden thread** is the good one with the most crossings when you ask, or in a tie the one whose beads come first in the form. It stays golden while beads move, and through a hopeless snip and tying back.
 - **The spots start from where the beads are.** If one carry can win, with a clear patch as wide as a bead to land in, the hint is that carry. No bead is carried twice, and none that's carried ends up overlapping another.
-- **They needn't be the fewest carries.** Where one won't do, a short search leaves as many beads alone as it can. At worst every bead is carried once.
+- **They needn't be the fewest carries.** Where one won't do, a short search leaves as many beads alone as it can. At worst every bead is carried once. Leaving beads alone comes before leaving room, so a spot can be close to a thread.
 - **A spot holds still** while its own bead moves, and that bead settles on it. The next spot appears when the bead is let go there. Moving any other bead and letting go works the spots out afresh. With the keys, letting go is releasing the key.
 - **A snip that's made while a hint shows** is called good or hopeless at once, but spots have to be asked for. Tying back a good snip goes back to the first hint. Hiding the hint starts the hints over, and Undo brings a hint back as it was.
 
@@ -70,13 +70,17 @@ The files are in site/src, and the longer proofs are in its proofs/.
 | **Piling hides nothing.** If a bead is on another bead, or on a thread that it isn't tied to, each of its threads counts as crossing every other that's beneath, and the game isn't won. | piles.stet |
 | **Every crossing lies under a mark,** and the marks add up to the count. Working out a crossing's place, and drawing the marks, are only tested. | marks.stet |
 | **No two beads have the same label, or the same whole name.** That names which merely read alike are told apart too, and that the page shows these names, are only tested. | names.stet |
-| **The hints lead to a win.** Each is offered in turn. A snip outside the knot can never win. Once the golden thread is cut, carrying each bead that the last hint names to its place does. The hints' words and shapes are only tested. | web.stet, game.stet, hints.stet |
+| **No hint calls a hopeless snip good, or a good one hopeless.** A knot that's shown is made of whole threads, and a snip outside the first knot can never win. Each hint comes in turn, and a snip brings no spots and no new golden thread. The hints' words and shapes are only tested. | web.stet, game.stet, hints.stet |
+| **A golden thread is always good,** and when it's chosen it's the good one with the most crossings, or the first in a tie. | hints.stet |
+| **After any good snip, from any arrangement, following the spots wins with that snip.** No bead is carried twice, and after the last spot no carried bead overlaps another. Moving the named bead leaves its spot as it is. | plan.stet, hints.stet |
+| **If one carry can win when the spots are worked out,** landing clear of the other beads in a patch as wide as a bead, then there's just one spot. | landing.stet, plan.stet |
 
 ### Where the proofs stop
 
 - **They're about a `Game`, and not the page.** Turning a gesture into a move, and drawing the result, are only tested.
-- **The code that weaves webs isn't proved.** It proposes a web along with its knot and its solution, a check on every deal is proved to accept it just when it's fair, and no web can be made in any other way.
-- **They're about calls that return.** Counting and deciding a win are proved to end without a panic, but that dealing and naming end is only tested.
+- **The code that weaves webs isn't proved.** It proposes a web along with its knot, its solution, and a flat layout or a knot for every snip. A check on every deal is proved to accept it just when it's fair, and no web can be made in any other way.
+- **Nor is the search for several carries.** Its answer is checked each time, and if it has none, every bead is carried to the layout that came with the web.
+- **They're about calls that return.** Counting and deciding a win are proved to end without a panic, but that dealing, naming and working out the spots end is only tested.
 
 ## Worries aren't saved or sent
 
@@ -96,23 +100,26 @@ That doesn't cover index.html, the style sheets, or what a browser does by itsel
 - The marks as they're drawn cover the crossings' true places. No mark covers a number, and none reaches farther than 31 units, where a bead is 36 across.
 - A worry keeps its first 60 characters, and its label is shortened as above.
 - A bead that's dragged off the forehead stops at its edge.
-- The last hint is only shown while the golden thread is cut.
+- The hint hears of every snip, of tying back, and of each bead that's let go. Without a hint, the advice is the same for a good snip and a hopeless one.
+- The spots leave beads alone: two to four that have strayed from a solved web take no more carries than that, in the games that are tried. If one carry becomes enough partway through, it's the next spot. A game that's won before the last spot has no carried bead overlapping another.
+- The named bead comes out of a pile, and the keys' focus thickens a bead's threads.
 - The browser is told to ask before leaving just when it should. A phone's browser may not ask.
 - Undo brings a game back as it was, and every way of winning takes the focus to the farewell.
 - After any button on any screen, something visible has the focus.
 - The pointer, touch and the keys make the moves that they should, even when a gesture is interrupted, or a second finger lands during a drag or a snip.
-- Windows of 375 by 553, 390 by 664, 360 by 720, 412 by 790 and 844 by 390 show "Start untangling" on the first screen, for every size of web. They show the web, the eyes and mouth, the count, the advice and both buttons together, even with the widest worries. On a short phone the clouds flatten and then the title goes, and long advice can push "New web" and its neighbors off the screen.
+- Windows of 375 by 553, 390 by 664, 360 by 720, 412 by 790 and 844 by 390 show "Start untangling" on the first screen, for every size of web. They show the web, the eyes and mouth, the count, the advice and both buttons together, even with the widest worries. On a short phone the clouds flatten and then the title goes, and long advice can push "New web" and its neighbors off the screen. "Untangle another" stands beside the farewell's heading, so it's in sight whatever the worries.
 - No label runs off a phone's edge, but long ones can overlap each other.
 
-The tests play a game with the chimes on, but nothing checks how they sound. The page hasn't been tried with a screen reader.
+Working out the spots for twelve beads took 0.1 to 0.2 seconds in Chromium on a computer, which was measured by hand. It's never done during a drag. The tests play a game with the chimes on, but nothing checks how they sound. The page hasn't been tried with a screen reader.
 
 ## The code
 
 | Part | Files |
 |-|-|
 | The rules | geometry, crossings, knot, forehead, web, game, piles |
-| Dealing | weave, knot_search, deal |
-| Other plain functions | hints, marks, names, labels, position |
+| Dealing | weave, knot_search, flat_search, deal |
+| Help | hints, plan, landing, goal_search |
+| Other plain functions | marks, names, labels, position |
 | State | play, pointer, worries, mood |
 | The picture | stage, sky, face, threads, beads, hint_marks, dream |
 | Words and buttons | app, worry_form, panel, advice, quotes, farewell, sound |
