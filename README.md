@@ -17,12 +17,23 @@ It's written in Stet, whose pages are experimental. It has only been tried in Ch
 - **Where two beads would read the same,** typed or made up, the later one gets " (2)", and so on. The fields keep what was typed.
 - **Drag the beads.** Threads that cross are dark red, and each crossing lies under a mark. Crossings that are too close to tell apart share a numbered mark, which bulges to cover them all.
 - **Snip a thread** by taking the scissors and then choosing one. If it was the wrong one, tie it back: "only one thread" means one at a time.
-- **Hints** start from your own game, as the next section says.
-- **A new web,** or another size, can be undone for ten seconds if it replaces a game that you'd begun.
+- **"Take back"** takes back the latest move that still stands, all the way to the deal. There's no redo.
+- **Hints** start from your own game, as their section says.
+- **A new web,** or another size, can be undone for ten seconds if it replaces a game that you'd begun, and that still has a move to take back. Undo brings its moves back too.
 - **"Untangle another"** draws the made-up worries afresh, and keeps the typed ones.
 - **On a keyboard,** Tab reaches the beads and thickens their threads, and the arrows move one, finely with Shift. With the scissors out, Tab reaches the threads too, Enter snips, and Escape puts them away. A button that goes, or is disabled, hands the focus to a heading, the advice or another button. Only dismissing the Undo notice can send it to a field, if that's where it came from.
 
 Chimes are off until you turn them on. An address such as `/?web=7` always opens with the same web.
+
+## Taking back a move
+
+Two rules must always hold. Taking back a move leaves every bead and thread exactly as they were before that move, and taking back every move gives the web as it was dealt.
+
+- **A move** is a drag, a run of arrow presses on one bead, a snip or tying back. A run ends when another move is made, or one is taken back.
+- **A drag or a run that leaves its bead where it began isn't a move,** so it doesn't end a run either. Nor does a hint, changing the worries, or a new web that's undone.
+- **The button** puts the scissors away, and does nothing at all while a bead is held. It's disabled when there's nothing to take back, and it's gone once the moon sleeps. A new web starts with nothing to take back.
+- **A hint isn't taken back, but follows the game.** It treats a thread that's restored as tied back, one that's cut again as snipped, and a bead that goes back as let go there. That bead never settles on a spot.
+- **While the pointer holds a bead,** arrows on that bead are part of the drag. Any other move that's made meanwhile counts as later than the drag, and taking it back puts the held bead where it was at that moment. So such a drag stays a move even if it ends where it began.
 
 ## Hints
 
