@@ -109,6 +109,24 @@ pub fn Game.tie_back(edit self) {
   @snipped = none
 }
 
+// Where every bead is, and which thread is cut: all that a move can change.
+pub data Standing { layout: Layout, snipped: Thread? }
+
+pub spec fn Standing.suits(self, web: Web) -> Bool {
+  (if @snipped is some(thread) { web.threads.has(thread) })
+    and every spot in @layout { forehead.has(spot) }
+}
+
+pub fn Game.standing(self) -> Standing { Standing { layout: @layout, snipped: @snipped } }
+
+pub fn Game.go_back_to(edit self, earlier: Standing) {
+  proved require earlier.suits(@web)
+  claim @layout == earlier.layout and @snipped == earlier.snipped and identical(@web, old @web)
+
+  @layout = earlier.layout
+  @snipped = earlier.snipped
+}
+
 // The rule for winning, in terms that share no geometry with the code.
 pub proof fn won_just_when_nothing_touches(game: Game) {
   claim game.is_won() == every one: Thread {
