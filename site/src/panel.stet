@@ -5,10 +5,13 @@ import ./play
 
 pub view Panel() {
   <section>
-    <h2 id="count" tabindex="-1" aria-live="polite" aria-atomic="true">
-      <b>"{play.crossings.size}"</b>
-      if play.crossings.size == 1 { " crossing" } else { " crossings" }
-    </h2>
+    <header>
+      <h2 id="count" tabindex="-1" aria-live="polite" aria-atomic="true">
+        <b>"{play.crossings.size}"</b>
+        if play.crossings.size == 1 { " crossing" } else { " crossings" }
+      </h2>
+      <TakeBackButton/>
+    </header>
     <p id="advice" role="status" tabindex="-1"><Advice/></p>
     <div class="tools"><ScissorsButton/><HintButton/></div>
     <footer>
@@ -41,6 +44,18 @@ pub view Panel() {
 pub fn focus_in_game(id: Str) {
   Window.scroll_to("page")
   Window.focus(id)
+}
+
+// Above the advice, it holds still from one press to the next, and long advice can't push it away.
+view TakeBackButton() {
+  <button id="take-back" disabled={not play.can_take_back} on.click={take_back()}>
+    <Icon name={icons.rotate_ccw}/>"Take back"
+  </button>
+}
+
+fn take_back() {
+  play.take_back()
+  if not play.can_take_back { Window.focus("advice") }
 }
 
 // This is one button throughout, so that it keeps the focus.

@@ -4,9 +4,9 @@ import widgets/toasts
 import ./crossings { Bead, Thread }
 import ./deal { deal }
 import ./forehead
-import ./game { Game }
 import ./geometry { Point }
 import ./hints { Hint }
+import ./history { History }
 import ./position { Position }
 import ./web { BeadCount }
 import ./worries
@@ -19,17 +19,19 @@ pub type Scissors = away | open | closing(pointer: Int)
 
 const snapping_distance = 30.0
 
-pub var game = deal(8, first_seed())
+var history = History(deal(8, first_seed()))
 pub var is_writing = true
 pub var scissors = Scissors.away
 pub var hint = Hint.hidden
 pub var hold: Hold? = none
-var as_dealt = @game
 var times_undone = 0
 
 // This stays true if the move or the snip is taken back.
 var is_begun = false
 
+live as_dealt = @history.dealt
+pub live game = @history.game
+pub live can_take_back = @history.can_take_back()
 pub live crossings = @game.crossings()
 pub live crossings_as_dealt = @as_dealt.crossings().size
 pub live has_scissors = @scissors != :away
@@ -54,16 +56,15 @@ fn random_seed() -> Int { Random.below(1_000_000_000) }
 
 pub fn deal_again(bead_count: BeadCount) {
   put_down()
-  if @game != @as_dealt and not @game.is_won() { offer_back(@as_dealt, @game, @hint) }
-  dealt = deal(bead_count, random_seed())
-  set_out(dealt, dealt, :hidden)
+  if @can_take_back and not @game.is_won() { offer_back(@history, @hint) }
+  set_out(History(deal(bead_count, random_seed())), :hidden)
 }
 
-action offer_back(dealt: Game, played: Game, shown: Hint) {
+action offer_back(played: History, shown: Hint) {
   restart if running
 
   if await toasts.show_with_button("Here’s a new web.", "Undo") {
-    set_out(dealt, played, shown)
+    set_out(played, shown)
     @times_undone += 1
   }
 }
@@ -78,10 +79,9 @@ task focus_after_undo {
   }
 }
 
-fn set_out(dealt: Game, played: Game, shown: Hint) {
-  @as_dealt = dealt
-  @game = played
-  @is_begun = played != dealt
+fn set_out(played: History, shown: Hint) {
+  @history = played
+  @is_begun = played.can_take_back()
   @hint = shown
   @hold = none
   @scissors = :away
@@ -116,6 +116,7 @@ pub fn drag(pointer: Int, to: Position) {
 
 pub fn put_down() {
   @hold = none
+  @history.let_go()
   let_go()
 }
 
@@ -136,7 +137,9 @@ pub fn nudge(bead: Bead, across: F64, down: F64) {
 fn move(bead: Bead, to: Point) {
   if @is_asleep { return }
   begin()
-  @game.move(bead, to)
+
+  // Arrows on the bead that's held are part of its drag.
+  if @hold?.bead == bead { @history.drag(bead, to) } else { @history.nudge(bead, to) }
   if @game.layout != @as_dealt.layout { @is_begun = true }
 }
 
@@ -167,15 +170,24 @@ pub fn open_scissors() {
 
 pub fn snip(thread: Thread) {
   if not @has_scissors { return }
-  @game.snip(thread)
+  @history.snip(thread)
   @hint = @hint.after_scissors(@game)
   @is_begun = true
   put_scissors_away()
 }
 
 pub fn tie_back() {
-  @game.tie_back()
+  @history.tie_back()
   @hint = @hint.after_scissors(@game)
+}
+
+// To the hint, this is like any other snip, tying back, or bead that's let go.
+pub fn take_back() {
+  if @hold is not none or @is_asleep { return }
+  put_scissors_away()
+  was_snipped = @game.snipped
+  @history.take_back()
+  if @game.snipped == was_snipped { let_go() } else { @hint = @hint.after_scissors(@game) }
 }
 
 pub fn show_next_hint() { @hint = @hint.next(@game) }
