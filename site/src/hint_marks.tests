@@ -261,3 +261,53 @@ test "a press on a pile takes the bead that the hint names, and a press beside i
   carry_bead(tab, 7, Point { x: 300, y: 200 })
   expect drawn_spot(tab, taken).y == 200
 }
+
+test "a snip or a tying back that's taken back is judged like any other" {
+  set_time_limit(120s)
+  tab = open_game()
+  for thread in [between(4, 6), between(4, 5)] {
+    snip(tab, thread)
+    tab.click("Tie it back")
+  }
+
+  take_both_hints(tab)
+  for start in ["The rest can’t lie flat. Tie yours back", "The golden thread"] {
+    tab.click("Take back")
+    expect advice(tab).starts_with(start) and golden_thread(tab) == between(5, 8)
+  }
+
+  tab.click("Take back")
+  expect advice(tab) == good_advice and tab.count(css(".place, .culprit")) == 0
+  tab.click("Another hint")
+  expect tab.count(css(".place")) == 1
+  tab.click("Take back")
+  expect tab.count(css(".place, .culprit")) == 0 and advice(tab).starts_with("This is a knot")
+}
+
+test "a spot holds still as its own bead goes back, and is worked out afresh when another does" {
+  set_time_limit(120s)
+  tab = open_with_a_stray()
+  spot = golden_spot(tab)
+  drag_bead(tab, 2, Point { x: 250, y: 200 })
+  tab.click("Take back")
+  expect golden_spot(tab) == spot and named_bead(tab) == 2
+
+  drag_bead(tab, 1, Point { x: 700, y: 420 })
+  drag_bead(tab, named_bead(tab), golden_spot(tab))
+  for _ in 0..2 { tab.click("Take back") }
+  expect shown_count(tab) == 10 and follow_spots(tab) == [2]
+}
+
+test "a bead that goes back to just beside its spot doesn't settle on it" {
+  set_time_limit(120s)
+  tab = open_game()
+  snip(tab, between(4, 6))
+  take_both_hints(tab)
+  (bead, place) = (named_bead(tab), golden_spot(tab))
+  carry_bead(tab, bead, place)
+  tab.press_in(css("#bead-{bead}"), "shift+up")
+  tab.pointer_up()
+  drag_bead(tab, bead, dealt.layout[bead])
+  tab.click("Take back")
+  expect drawn_spot(tab, bead) == Point { x: place.x, y: place.y - 1 } and golden_spot(tab) == place
+}

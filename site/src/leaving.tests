@@ -32,6 +32,20 @@ test "a reload asks nothing until a worry is typed, a bead is dragged or a threa
   expect not asks_at_reload(tab)
 }
 
+test "the browser still asks once every move has been taken back" {
+  tab = open_game()
+  tab.press_in(css("#bead-0"), "down")
+  if each(false, true) {
+    tab.press_in(css("#bead-2"), "down")
+    tab.press_in(css("#bead-0"), "up")
+    tab.press_in(css("#bead-2"), "up")
+    for label in ["New web", "Undo"] { tab.click(label) }
+  }
+
+  while tab.is_enabled("Take back") { tab.click("Take back") }
+  expect asks_at_reload(tab)
+}
+
 test "a typed worry is no reason to ask while the moon is asleep, but is once it wakes" {
   set_time_limit(120s)
   tab = open_tab("/?web=7")

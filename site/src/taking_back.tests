@@ -2,8 +2,8 @@ import test_tabs { BrowserTab, css, wait }
 import ./crossings { Thread }
 import ./geometry { Point }
 import ./helpers {
-  between, dealt, drag_bead, drawn_layout, drawn_spot, drawn_threads, expect_true_count, open_game,
-  shown_count, snip,
+  arrange, carry_bead, point_to, stage, ends_of, between, dealt, drag_bead, drawn_layout,
+  drawn_spot, drawn_threads, expect_true_count, open_game, shown_count, snip,
 }
 import ./web { without }
 
@@ -123,4 +123,100 @@ test "Undo is offered for a game that looks as it was dealt, just if it has move
     tab.click("Undo")
     take_back(tab, 34, cut: between(4, 5))
   }
+}
+
+test "a run goes on through all that isn't a move" {
+  set_time_limit(120s)
+  tab = open_game()
+  tab.press_in(css("#bead-2"), "right")
+  drag_bead(tab, 0, dealt.layout[0])
+  for key in ["down", "up"] { tab.press_in(css("#bead-5"), key) }
+  for label in ["Hint", "Snip a thread", "Change worries", "Start untangling", "New web", "Undo"] {
+    tab.click(label)
+  }
+
+  tab.press_in(css("#bead-2"), "right")
+  take_back(tab, 37)
+  expect_as_dealt(tab)
+}
+
+test "the button does nothing while a bead is held, and leaves the scissors out" {
+  set_time_limit(120s)
+  tab = open_game()
+  drag_bead(tab, 0, here)
+  tab.click("Snip a thread")
+  carry_bead(tab, 1, each(there, dealt.layout[1]))
+  held = drawn_layout(tab)
+  tab.press_in("Take back", "enter")
+  expect drawn_layout(tab) == held and tab.is_visible("Not yet")
+  point_to(tab, there)
+  tab.pointer_up()
+  take_back(tab, 30)
+  expect drawn_spot(tab, 0) == here and drawn_spot(tab, 1) == dealt.layout[1]
+}
+
+type Ending = lifted | canceled | window_left | web_replaced
+
+test "however a drag ends, it's a move of its own" {
+  set_time_limit(120s)
+  (tab, start) = (open_game(), dealt.layout[0])
+  tab.finger_down(stage(), F64(start.x), F64(start.y))
+  tab.finger_move(stage(), F64(here.x), F64(here.y))
+  ending = each(Ending.all)
+  match ending {
+    :lifted => tab.finger_up()
+    :canceled => tab.cancel_touch()
+    :window_left => {
+      tab.hide()
+      tab.show()
+    }
+    :web_replaced => for label in ["New web", "Undo"] { tab.press_in(label, "enter") }
+  }
+
+  drag_bead(tab, 0, there)
+  take_back(tab, 30)
+  expect drawn_spot(tab, 0) == here
+  take_back(tab, 37)
+  expect_as_dealt(tab)
+}
+
+type Meanwhile = arrow_on_it | arrow_on_another | snip
+
+test "the keys can act during a drag, and each move is still taken back by one press" {
+  set_time_limit(120s)
+  (tab, meanwhile) = (open_game(), each(Meanwhile.all))
+  carry_bead(tab, 0, here)
+  midway = drawn_layout(tab)
+  match meanwhile {
+    :arrow_on_it => tab.press_in(css("#bead-0"), "down")
+    :arrow_on_another => tab.press_in(css("#bead-2"), "down")
+    :snip => {
+      tab.press_in("Snip a thread", "enter")
+      tab.press_in("Snip between {ends_of(tab, between(4, 5))}", "enter")
+    }
+  }
+
+  point_to(tab, there)
+  tab.pointer_up()
+  if meanwhile != :arrow_on_it {
+    take_back(tab, 30)
+    expect drawn_layout(tab) == midway
+  }
+
+  take_back(tab, 37)
+  expect_as_dealt(tab)
+}
+
+test "going back to a moment when a held bead had won sends the moon to sleep" {
+  set_time_limit(120s)
+  (tab, solution) = (open_game(), dealt.web.solution)
+  tab.set_frame_rate(4)
+  arrange(tab, solution)
+  drag_bead(tab, 7, dealt.layout[7])
+  snip(tab, dealt.web.culprit)
+  carry_bead(tab, 7, solution[7])
+  tab.press_in("Tie it back", "enter")
+  tab.pointer_up()
+  tab.click("Take back")
+  expect tab.is_focused(css("h2", text: "All quiet."))
 }
