@@ -1,7 +1,8 @@
 import test_tabs { BrowserTab, css, open_tab, wait }
+import ./geometry { Point }
 import ./helpers {
-  advice, arrange, between, dealt, drag_bead, golden_spot, named_bead, clear_point, click_thread,
-  drawn_threads, golden_thread, lit_threads, point_to, snip,
+  advice, arrange, arrangement_a, layout_of, shown_count, between, dealt, drag_bead, golden_spot,
+  named_bead, clear_point, click_thread, drawn_threads, golden_thread, lit_threads, point_to, snip,
 }
 
 with test_tabs
@@ -40,6 +41,7 @@ fn expect_whole_game(tab: BrowserTab, phone: Phone, beads: Int = 12) {
     ("#count", 1),
     ("#advice", 1),
     (".tools button", 2),
+    ("#take-back", 1),
   ] {
     expect_on_screen(tab, phone, css(selector), count: count)
   }
@@ -202,6 +204,57 @@ test "on the smallest phone, a game of long worries is helped from a hopeless sn
   }
 
   for at, worry in made_up { expect tab.texts(css(".label"))[6 + at] != worry }
+}
+
+test "on the smallest phone, a slip and a snip are taken back, and the game is won" {
+  set_time_limit(300s)
+  tab = open_on(:small)
+  tab.click("Start untangling")
+  arrange(tab, layout_of(arrangement_a))
+  expect_count_in_sight(tab, 2)
+  drag_bead(tab, 2, Point { x: 200, y: 200 })
+  expect_count_in_sight(tab, 12)
+  snip(tab, between(4, 6))
+  expect_count_in_sight(tab, 10)
+  for count in [12, 2] {
+    tab.tap("Take back")
+    expect_count_in_sight(tab, count)
+    expect drawn_threads(tab) == dealt.web.threads
+  }
+
+  snip(tab, between(4, 6))
+  expect tab.is_visible("All quiet.") and not tab.is_visible("Take back")
+}
+
+fn expect_count_in_sight(tab: BrowserTab, count: Int) {
+  expect shown_count(tab) == count
+  expect_whole_game(tab, :small, beads: 8)
+}
+
+test "Take back suits a thumb, and holds still and in sight under the longest advice" {
+  set_time_limit(120s)
+  phone = each(Phone.all)
+  tab = open_on(phone)
+  for bead in 0..8 { tab.paste("Worry {bead + 1}", "W".repeat(60)) }
+  tab.click("Start untangling")
+  button = tab.bounding_box("Take back")
+  expect button.height >= 44.0 and not button.overlaps(tab.bounding_box(css("#count")))
+  snip(tab, between(4, 5))
+  for label in ["Hint", "Another hint"] { tab.click(label) }
+  expect tab.bounding_box("Take back") == button
+
+  // This scrolls the page as far as it goes, which is to the nearest whole pixel.
+  tab.scroll_by(css("#advice"), 0.0, 1000.0)
+  wait(1s)
+  page = tab.bounding_box(css("main"))
+  expect (page.y + page.height).round() == F64(phone.height)
+  expect_on_screen(tab, phone, "Take back")
+
+  // The picture's edge lies over the top of the panel, and mustn't take this press.
+  tab.point_at("Take back", button.width / 2.0, 2.0)
+  tab.pointer_down()
+  tab.pointer_up()
+  expect drawn_threads(tab) == dealt.web.threads
 }
 
 fn expect_in_sight_and_thickened(tab: BrowserTab) {
