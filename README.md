@@ -74,6 +74,8 @@ The files are in site/src, and the longer proofs are in its proofs/.
 | **Any snip that leads to no crossings wins,** and nothing else does. | game.stet |
 | **At most one thread is cut,** none is at the deal, and a second snip does nothing. | game.stet, deal.stet |
 | **A move changes only what it should.** A drag moves one bead, a snip or tying back moves none, and no move changes the web. | game.stet |
+| **Taking back a move leaves every bead and thread as they were before it,** with the earlier moves still to take back. A whole drag, a whole run of arrows, a snip and tying back are each one move, or none if they change nothing. Which presses make up a run, and a drag with another move in the middle of it, are only tested. | history.stet |
+| **Taking back every move gives the web as it was dealt,** however many moves there were and however they overlapped. Each one that's taken back changes something. | history.stet |
 | **Beads stay on the forehead,** wholly on the head and above the eyebrows. | forehead.stet, game.stet |
 | **A step never goes backward,** even at the forehead's edge, and one that ends on the forehead is taken in full. Turning an arrow key into a step is only tested. | forehead.stet |
 | **The count is exact.** `Game.crossings`, the list that the page counts, has two whole threads just when they have a point in common other than a shared bead, and has each such pair once. Nothing is rounded. | geometry.stet, crossings.stet, game.stet |
@@ -88,7 +90,7 @@ The files are in site/src, and the longer proofs are in its proofs/.
 
 ### Where the proofs stop
 
-- **They're about a `Game`, and not the page.** Turning a gesture into a move, and drawing the result, are only tested.
+- **They're about a `Game` and its `History`, and not the page.** Turning a gesture into a move, and drawing the result, are only tested.
 - **The code that weaves webs isn't proved.** It proposes a web along with its knot, its solution, and a flat layout or a knot for every snip. A check on every deal is proved to accept it just when it's fair, and no web can be made in any other way.
 - **Nor is the search for several carries.** Its answer is checked each time, and if it has none, every bead is carried to the layout that came with the web.
 - **They're about calls that return.** Counting and deciding a win are proved to end without a panic, but that dealing, naming and working out the spots end is only tested.
@@ -111,14 +113,15 @@ That doesn't cover index.html, the style sheets, or what a browser does by itsel
 - The marks as they're drawn cover the crossings' true places. No mark covers a number, and none reaches farther than 31 units, where a bead is 36 across.
 - A worry keeps its first 60 characters, and its label is shortened as above.
 - A bead that's dragged off the forehead stops at its edge.
-- The hint hears of every snip, of tying back, and of each bead that's let go. Without a hint, the advice is the same for a good snip and a hopeless one.
+- The hint hears of every snip, of tying back, of each bead that's let go, and of each move that's taken back. Without a hint, the advice is the same for a good snip and a hopeless one.
 - The spots leave beads alone: two to four that have strayed from a solved web take no more carries than that, in the games that are tried. If one carry becomes enough partway through, it's the next spot. A game that's won before the last spot has no carried bead overlapping another.
 - The named bead comes out of a pile, and the keys' focus thickens a bead's threads.
 - The browser is told to ask before leaving just when it should. A phone's browser may not ask.
-- Undo brings a game back as it was, and every way of winning takes the focus to the farewell.
+- "Take back" puts the scissors away, does nothing while a bead is held, and is disabled or gone when it should be. Changing the worries loses no move.
+- Undo brings a game back as it was, with its moves, and every way of winning takes the focus to the farewell.
 - After any button on any screen, something visible has the focus.
 - The pointer, touch and the keys make the moves that they should, even when a gesture is interrupted, or a second finger lands during a drag or a snip.
-- Windows of 375 by 553, 390 by 664, 360 by 720, 412 by 790 and 844 by 390 show "Start untangling" on the first screen, for every size of web. They show the web, the eyes and mouth, the count, the advice and both buttons together, even with the widest worries. On a short phone the clouds flatten and then the title goes, and long advice can push "New web" and its neighbors off the screen. "Untangle another" stands beside the farewell's heading, so it's in sight whatever the worries.
+- Windows of 375 by 553, 390 by 664, 360 by 720, 412 by 790 and 844 by 390 show "Start untangling" on the first screen, for every size of web. They show the web, the eyes and mouth, the count, the advice, the scissors' and the hint's buttons and "Take back" together, even with the widest worries. "Take back" stands beside the count, so it holds still as the advice changes. On a short phone the clouds flatten and then the title goes, and long advice can push "New web" and its neighbors off the screen. "Untangle another" stands beside the farewell's heading, so it's in sight whatever the worries.
 - No label runs off a phone's edge, but long ones can overlap each other.
 
 Working out the spots for twelve beads took 0.1 to 0.2 seconds in Chromium on a computer, which was measured by hand. It's never done during a drag. The tests play a game with the chimes on, but nothing checks how they sound. The page hasn't been tried with a screen reader.
@@ -127,7 +130,7 @@ Working out the spots for twelve beads took 0.1 to 0.2 seconds in Chromium on a 
 
 | Part | Files |
 |-|-|
-| The rules | geometry, crossings, knot, forehead, web, game, piles |
+| The rules | geometry, crossings, knot, forehead, web, game, history, piles |
 | Dealing | weave, knot_search, flat_search, deal |
 | Help | hints, plan, landing, goal_search |
 | Other plain functions | marks, names, labels, position |
@@ -135,4 +138,4 @@ Working out the spots for twelve beads took 0.1 to 0.2 seconds in Chromium on a 
 | The picture | stage, sky, face, threads, beads, hint_marks, dream |
 | Words and buttons | app, worry_form, panel, advice, quotes, farewell, sound |
 
-It uses Stet's look, icons, toasts and tooltips. It leaves out extra/sortable and extra/gestures, which reorder lists and pan whole pictures, where here one bead moves freely. It leaves out widgets/shortcuts too, since Escape is the only key that isn't meant for the focused bead, thread or field.
+It uses Stet's look, icons, toasts and tooltips. It leaves out extra/sortable and extra/gestures, which reorder lists and pan whole pictures, where here one bead moves freely. It leaves out widgets/shortcuts too, since Escape is the only key that isn't meant for the focused bead, thread or field. And it leaves out extra/undo, whose steps can't be read or added to once they're recorded. Here a run of arrows grows, or stops being a move, and the claims have to see every step.
