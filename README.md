@@ -74,26 +74,27 @@ The files are in site/src, and the longer proofs are in its proofs/.
 | **Any snip that leads to no crossings wins,** and nothing else does. | game.stet |
 | **At most one thread is cut,** none is at the deal, and a second snip does nothing. | game.stet, deal.stet |
 | **A move changes only what it should.** A drag moves one bead, a snip or tying back moves none, and no move changes the web. | game.stet |
-| **Taking back a move leaves every bead and thread as they were before it,** with the earlier moves still to take back. A whole drag, a whole run of arrows, a snip and tying back are each one move, or none if they change nothing. Which presses make up a run, and a drag with another move in the middle of it, are only tested. | history.stet |
+| **Taking back a move leaves every bead and thread as they were before it,** with the earlier moves still to take back. A whole drag, a whole run of arrows, a snip and tying back are each one move, or none if they change nothing. Which presses make up a run is only tested, and so are moves that are made during a drag. | history.stet |
 | **Taking back every move gives the web as it was dealt,** however many moves there were and however they overlapped. Each one that's taken back changes something. | history.stet |
 | **Beads stay on the forehead,** wholly on the head and above the eyebrows. | forehead.stet, game.stet |
-| **A step never goes backward,** even at the forehead's edge, and one that ends on the forehead is taken in full. Turning an arrow key into a step is only tested. | forehead.stet |
-| **The count is exact.** `Game.crossings`, the list that the page counts, has two whole threads just when they have a point in common other than a shared bead, and has each such pair once. Nothing is rounded. | geometry.stet, crossings.stet, game.stet |
+| **A bead's step by an arrow key never goes the opposite way,** even at the forehead's edge. A step that ends on the forehead is taken in full. Working out the step from the key is only tested. | forehead.stet |
+| **The count is exact.** Two uncut threads count as one crossing just when they touch anywhere but at a bead that they share. Nothing is rounded. | geometry.stet, crossings.stet, game.stet |
 | **Every bead has threads:** at least three as it's dealt, and two after any snip. | web.stet, piles.stet |
-| **Piling hides nothing.** If a bead is on another bead, or on a thread that it isn't tied to, each of its threads counts as crossing every other that's beneath, and the game isn't won. | piles.stet |
+| **Piling hides nothing.** If a bead's middle is exactly on another's, or on a thread that it isn't tied to, each of its threads counts as crossing those beneath, and the game isn't won. Overlapping isn't itself a crossing, so a game can be won with a bead partly over another, or over a thread. | piles.stet |
 | **Every crossing lies under a mark,** and the marks add up to the count. Working out a crossing's place, and drawing the marks, are only tested. | marks.stet |
 | **No two beads have the same label, or the same whole name.** That names which merely read alike are told apart too, and that the page shows these names, are only tested. | names.stet |
-| **No hint calls a hopeless snip good, or a good one hopeless.** A knot that's shown is made of whole threads, and a snip outside the first knot can never win. Each hint comes in turn, and a snip brings no spots and no new golden thread. The hints' words and shapes are only tested. | web.stet, game.stet, hints.stet |
-| **A golden thread is always good,** and when it's chosen it's the good one with the most crossings, or the first in a tie. | hints.stet |
-| **After any good snip, from any arrangement, following the spots wins with that snip.** No bead is carried twice, and after the last spot no carried bead overlaps another. Moving the named bead leaves its spot as it is. | plan.stet, hints.stet |
-| **If one carry can win when the spots are worked out,** landing clear of the other beads in a patch as wide as a bead, then there's just one spot. | landing.stet, plan.stet |
+| **No hint calls a hopeless snip good, or a good one hopeless.** A knot that's shown is made of uncut threads, and a snip outside the first knot can never win. The second hint comes only after the first, and a snip alone never brings spots or a new golden thread. The hints' words and shapes are only tested. | web.stet, game.stet, hints.stet |
+| **A golden thread is always good,** and when it's chosen it's the good one with the most crossings, or the first in a tie. Counting one thread's crossings is only tested. | hints.stet |
+| **After any good snip, from any arrangement, following the spots wins with that snip.** If you make no other move, no bead is carried twice, and after the last spot no carried bead overlaps another. Moving the named bead leaves its spot as it is. | plan.stet, hints.stet |
+| **If one carry can win when the spots are worked out, there's just one spot.** That carry needs a free place to land, in a winning patch as wide as a bead. Telling which places are free is only tested. | landing.stet, plan.stet |
 
 ### Where the proofs stop
 
-- **They're about a `Game` and its `History`, and not the page.** Turning a gesture into a move, and drawing the result, are only tested.
-- **The code that weaves webs isn't proved.** It proposes a web along with its knot, its solution, and a flat layout or a knot for every snip. A check on every deal is proved to accept it just when it's fair, and no web can be made in any other way.
-- **Nor is the search for several carries.** Its answer is checked each time, and if it has none, every bead is carried to the layout that came with the web.
-- **They're about calls that return.** Counting and deciding a win are proved to end without a panic, but that dealing, naming and working out the spots end is only tested.
+- **They're about the game's rules, and not the page.** Turning a gesture into a move, telling the hint about it, and drawing the result are only tested.
+- **Every move also passes through the history that "Take back" uses.** That the history never moves a second bead, or swaps one snip for another, is only tested.
+- **The code that weaves webs isn't proved.** It proposes a web along with its knot, its solution, and a flat layout or a knot for every snip. Every deal checks that evidence. The check is proved to pass just when the evidence is right, and no web can be made without it.
+- **Nor is the search for several carries.** Its answer is checked each time. If it finds none that passes, the spots lead to the flat layout that came with the web.
+- **The proofs don't rule out every hang or crash.** Counting and deciding a win are proved to finish. That dealing, naming the beads and working out the spots finish is only tested.
 
 ## Worries aren't saved or sent
 
