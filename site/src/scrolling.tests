@@ -1,18 +1,20 @@
 // A finger here slides across the screen, and not across the picture, which might move under it.
 import test_tabs { BoundingBox, BrowserTab, css, open_tab, wait }
 import ./geometry { Point }
-import ./helpers { between, dealt, drawn_layout, drawn_spot, drawn_threads, shown_count, stage }
+import ./helpers {
+  between, dealt, drawn_beads, drawn_layout, drawn_spot, drawn_threads, shown_count, stage,
+}
 import ./position { Position }
 import ./web { without }
 
 with test_tabs
 
-fn open_scrolled(width: Int, height: Int, buttons: [Text]) -> BrowserTab {
+fn open_scrolled(width: Int, height: Int, buttons: [Text], pixels: F64 = 1000.0) -> BrowserTab {
   tab = open_tab("/?web=7")
   tab.resize(width, height)
   tab.set_frame_rate(4)
   for button in buttons { tab.click(button) }
-  tab.scroll_by(css(".panel"), 0.0, 1000.0)
+  tab.scroll_by(css(".panel"), 0.0, pixels)
   wait(1s)
   expect tab.bounding_box(css("main")).y < 0.0
   tab
@@ -27,9 +29,9 @@ fn on_page(tab: BrowserTab, picture: BoundingBox, at: Point) -> Position {
   Position { x: picture.x + F64(at.x) * scale - page.x, y: picture.y + F64(at.y) * scale - page.y }
 }
 
-fn touch(tab: BrowserTab, at: Point) {
+fn touch(tab: BrowserTab, at: Point, finger: Int = 1) {
   place = on_page(tab, tab.bounding_box(stage()), at)
-  tab.finger_down(whole_page(), place.x, place.y)
+  tab.finger_down(whole_page(), place.x, place.y, finger: finger)
 }
 
 // Puts a finger on the picture, slides it to the right, and lifts it.
@@ -70,4 +72,86 @@ test "on a scrolled page, a finger that slips cuts the thread that it pressed" {
   tab = open_scrolled(each(320, 280), 454, ["Start untangling", "Hint", "Snip a thread"])
   slide(tab, Point { x: 398, y: 343 }, 1.0)
   expect drawn_threads(tab) == without(dealt.web.threads, between(4, 6)) and shown_count(tab) == 31
+}
+
+table Screen | buttons: List<Text> {
+  form       | ["Everything"]
+  scissors   | ["Start untangling", "Hint", "Snip a thread"]
+}
+
+// All that can scroll the page, or change its length.
+type Upset = wander | wheel_up | end_key | focus_moves | buttons | turn_phone
+
+fn move_to(tab: BrowserTab, at: Point, is_finger: Bool) {
+  to = on_page(tab, tab.bounding_box(stage()), at)
+  if is_finger {
+    tab.finger_move(whole_page(), to.x, to.y)
+  } else {
+    tab.point_at(whole_page(), to.x, to.y)
+  }
+}
+
+fn upset(tab: BrowserTab, by: Upset, is_finger: Bool) {
+  match by {
+    :wander => for y in [700, 420] { move_to(tab, Point { x: 400, y }, is_finger) }
+    :wheel_up => tab.scroll_by(whole_page(), 0.0, -1000.0)
+    :end_key => tab.press("end")
+    :focus_moves => for target in [css("#bead-0"), "Chimes"] { tab.focus(target) }
+    :buttons => for button in [
+      "Start untangling", "Hide the hint", "Hint", "New web", "Change worries",
+    ] {
+      if tab.is_visible(button) { tab.press_in(button, "enter") }
+    }
+    :turn_phone => tab.resize(664, 390)
+  }
+}
+
+test "whatever is pressed and whatever happens meanwhile, the picture holds still until the lift" {
+  set_time_limit(120s)
+  (width, height) = each((320, 454), (844, 340))
+  tab = open_scrolled(width, height, each(Screen.all).buttons, pixels: 120.0)
+  picture = tab.bounding_box(stage())
+  lowest = drawn_beads(tab).map(bead => drawn_spot(tab, bead)).max_by(spot => spot.y)
+  at = each(lowest else panic("there are no beads"), Point { x: 400, y: 600 })
+  is_finger = each(true, false)
+  if is_finger {
+    touch(tab, at)
+  } else {
+    move_to(tab, at, false)
+    tab.pointer_down()
+  }
+
+  for by in Upset.all {
+    upset(tab, by, is_finger)
+    wait(1s)
+    expect (by, tab.bounding_box(stage())) == (by, picture)
+  }
+}
+
+type Ending = lifted | canceled | window_left
+
+test "the picture holds still for the last of two fingers, and then scrolls with the page again" {
+  set_time_limit(120s)
+  tab = open_scrolled(390, 664, [])
+  picture = tab.bounding_box(stage())
+  touch(tab, Point { x: 500, y: 450 })
+  touch(tab, Point { x: 400, y: 600 }, finger: 2)
+  move_to(tab, Point { x: 400, y: 300 }, true)
+  (first, last) = each((1, 2), (2, 1))
+  tab.finger_up(finger: first)
+  wait(1s)
+  expect tab.bounding_box(stage()) == picture
+  match each(Ending.all) {
+    :lifted => tab.finger_up(finger: last)
+    :canceled => tab.cancel_touch()
+    :window_left => {
+      tab.hide()
+      tab.show()
+    }
+  }
+
+  // The game is shorter than the form, so there's nowhere left to scroll.
+  wait(1s)
+  expect tab.bounding_box(css("main")).y == 0.0
+  expect tab.bounding_box(stage()) == tab.bounding_box(css(".picture"))
 }
