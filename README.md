@@ -16,6 +16,7 @@ It's written in Stet, whose pages are experimental. It has only been tried in Ch
 - **A worry** can have 60 characters, and the form says so when one reaches that. An emoji or an accented letter is one character, and is never split. A label shows up to 24 whole. A longer worry shows as many whole words as fit in 23, or else its first 23, and then "…". The advice quotes the label, and the farewell and a screen reader give the whole worry.
 - **Where two beads would read the same,** typed or made up, the later one gets " (2)", and so on. The fields keep what was typed.
 - **Drag the beads.** Threads that cross are dark red, and each crossing lies under a mark. Crossings that are too close to tell apart share a numbered mark, which bulges to cover them all.
+- **The picture holds still** on the screen from a press on it until that pointer lifts, however the page was scrolled. The page may scroll afterwards. A drag from the form starts the game.
 - **Snip a thread** by taking the scissors and then choosing one. If it was the wrong one, tie it back: "only one thread" means one at a time.
 - **"Take back"** takes back the latest move that still stands, all the way to the deal. There's no redo.
 - **Hints** start from your own game, as their section says.
@@ -61,6 +62,7 @@ A snip is *good* if the rest of the web can lie flat, and *hopeless* otherwise. 
 - No bead has the same made-up worry after "Untangle another" as before it.
 - A game that's won by a drag ends when the bead is let go.
 - While one finger holds a bead or aims the scissors at a thread, a second does nothing on the picture.
+- The picture holds still until the last finger on it lifts, or you leave the window. Once the moon is asleep, a swipe on it scrolls the page.
 - A press cuts only if it began with the scissors out. Putting them away, or leaving the window, calls it off.
 
 ## The rules, and what's proved
@@ -122,6 +124,7 @@ That doesn't cover index.html, the style sheets, or what a browser does by itsel
 - Undo brings a game back as it was, with its moves, and every way of winning takes the focus to the farewell.
 - After any button on any screen, something visible has the focus.
 - The pointer, touch and the keys make the moves that they should, even when a gesture is interrupted, or a second finger lands during a drag or a snip.
+- A pressed picture holds still, whatever scrolls the page or changes its length. That includes a snip with larger text (test/larger_text.py).
 - Windows of 375 by 553, 390 by 664, 360 by 720, 412 by 790 and 844 by 390 show "Start untangling" on the first screen, for every size of web. They show the web, the eyes and mouth, the count, the advice, the scissors' and the hint's buttons and "Take back" together, even with the widest worries. "Take back" stands beside the count, so it holds still as the advice changes. On a short phone the clouds flatten and then the title goes, and long advice can push "New web" and its neighbors off the screen. "Untangle another" stands beside the farewell's heading, so it's in sight whatever the worries.
 - No label runs off a phone's edge, but long ones can overlap each other.
 
@@ -135,7 +138,7 @@ Working out the spots for twelve beads took 0.1 to 0.2 seconds in Chromium on a 
 | Dealing | weave, knot_search, flat_search, deal |
 | Help | hints, plan, landing, goal_search |
 | Other plain functions | marks, names, labels, position |
-| State | play, pointer, worries, mood |
+| State | play, pointer, pin, worries, mood |
 | The picture | stage, sky, face, threads, beads, hint_marks, dream |
 | Words and buttons | app, worry_form, panel, advice, quotes, farewell, sound |
 

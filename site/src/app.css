@@ -12,6 +12,9 @@ main {
   padding: 1rem 0 1.5rem;
 }
 
+/* If shorter words made the page shorter, it would scroll along behind the pinned picture. */
+main.pinned { min-height: var(--pinned-height) }
+
 h1 {
   grid-area: title;
   margin: 0;

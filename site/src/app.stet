@@ -3,6 +3,7 @@ import widgets/tooltips { Tooltips }
 import ./farewell { Farewell }
 import ./mood
 import ./panel { Panel }
+import ./pin
 import ./play
 import ./pointer
 import ./sky { Sky }
@@ -19,7 +20,7 @@ view Page() uses Intl, Media, Random, Window {
     on.keydown.escape={play.put_scissors_away()}
   >
     <Sky tension={mood.tension}/>
-    <main id="page">
+    <main id="page" class.pinned={pin.is_pinned} style.--pinned-height="{pin.page_height}px">
       <h1>"Let One " <em>"Worry"</em> " Go"</h1>
       <div class="panel">
         if play.is_asleep and play.game.snipped is some(cut) {

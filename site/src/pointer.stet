@@ -1,6 +1,7 @@
 // Turns the pointer's events into moves. It always acts on whatever is nearest, so targets can be
 // as large as a finger without one stealing a press that's meant for another.
 import ./crossings { Bead, Thread, bead_width }
+import ./pin
 import ./play
 import ./position { Position }
 
@@ -61,6 +62,7 @@ fn or_named(nearest: Bead) -> Bead {
 fn is_stray(id: Int) -> Bool { @cutter is not none and @cutter != id }
 
 pub fn press(id: Int, at: Position) {
+  pin.press(id)
   @is_using_keys = false
 
   // A finger that isn't aiming at a thread may only be resting, so a new one takes over from it.
@@ -83,6 +85,7 @@ pub fn lift(id: Int) {
 pub fn cancel(id: Int) {
   if @cutter == id { play.open_scissors() }
   if play.hold?.pointer == id { play.put_down() }
+  pin.lift(id)
 }
 
 pub fn leave(id: Int) {

@@ -8,6 +8,10 @@
   -webkit-tap-highlight-color: transparent;
 }
 
+/* Nothing that scrolls the page can move a pinned picture. Its place is kept for it meanwhile. */
+.pinned { height: var(--pinned-height) }
+.pinned #stage { position: fixed; left: var(--pinned-x); top: var(--pinned-y); width: var(--pinned-width) }
+
 .snipping { cursor: url(/scissors.svg) 16 16, crosshair }
 .over-bead { cursor: grab }
 .holding { cursor: grabbing }

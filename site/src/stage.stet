@@ -5,6 +5,7 @@ import ./face { Face }
 import ./hint_marks { HintMarks }
 import ./marks { Mark, mark_crossings }
 import ./mood
+import ./pin
 import ./play
 import ./pointer
 import ./position { Position }
@@ -23,7 +24,16 @@ fn place_of(event: PointerEvent) -> Position {
 // Only HTML can be marked as not to be translated, so the whole picture is, for its worries' sake.
 // The words that a screen reader gets for it are kept outside.
 pub view Stage() {
-  <div translate="no"><Picture/></div>
+  <div
+    translate="no"
+    class.pinned={pin.is_pinned}
+    style.--pinned-x="{pin.picture.x}px"
+    style.--pinned-y="{pin.picture.y}px"
+    style.--pinned-width="{pin.picture.width}px"
+    style.--pinned-height="{pin.picture.height}px"
+  >
+    <Picture/>
+  </div>
   <div hidden>
     <span id="stage-name">
       if play.is_asleep {
