@@ -1,8 +1,9 @@
 import test_tabs { css, wait }
+import ./crossings { Bead }
 import ./geometry { Point }
 import ./helpers {
-  carry_bead, dealt, drag_bead, drawn_layout, drawn_spot, expect_true_count, open_game, point_to,
-  shown_count, stage,
+  carry_bead, dealt, drag_bead, drag_from, drawn_layout, drawn_spot, expect_true_count, open_game,
+  point_to, shown_count, stage,
 }
 
 with test_tabs
@@ -35,6 +36,21 @@ test "piling every bead on one spot makes every pair of threads cross" {
   // The pile comes apart from the top.
   drag_bead(tab, 0, Point { x: 200, y: 300 })
   expect drawn_spot(tab, 7) == Point { x: 200, y: 300 }
+}
+
+test "a press on a pile takes the bead that shows there" {
+  set_time_limit(120s)
+  tab = open_game()
+  (top, pressed, moved) = each((404, 401, 7), (412, 388, 0))
+  var expected = dealt.layout
+  for (bead, x) in [(0, 400), (7, top)] {
+    expected[bead] = Point { x, y: 200 }
+    drag_bead(tab, Bead(bead), expected[bead])
+  }
+
+  drag_from(tab, Point { x: pressed, y: 200 }, Point { x: pressed, y: 400 })
+  expected[moved].y = 400
+  expect drawn_layout(tab) == expected
 }
 
 test "two piles side by side don't hide each other's number" {

@@ -127,6 +127,13 @@ pub fn drag_bead(tab: BrowserTab, bead: Bead, to: Point) {
   tab.pointer_up()
 }
 
+pub fn drag_from(tab: BrowserTab, from: Point, to: Point) {
+  point_to(tab, from)
+  tab.pointer_down()
+  point_to(tab, to)
+  tab.pointer_up()
+}
+
 // The point of a thread that's farthest from all the others, and isn't under a bead.
 pub fn clear_point(tab: BrowserTab, thread: Thread) -> Point {
   spots = drawn_beads(tab).map(bead => Position.of(drawn_spot(tab, bead)))
