@@ -1,9 +1,10 @@
 // Turns the pointer's events into moves. It always acts on whatever is nearest, so targets can be
 // as large as a finger without one stealing a press that's meant for another.
-import ./crossings { Bead, Thread, bead_width }
+import ./crossings { Bead, Thread }
 import ./pin
 import ./play
 import ./position { Position }
+import ./reach { bead_at }
 
 const thread_reach = 26.0
 
@@ -43,19 +44,7 @@ fn distance(from: Position, to: Thread) -> F64 {
 
 fn bead_near(place: Position?) -> Bead? {
   if play.is_asleep { return none }
-  at = try place
-
-  // Of beads in a pile, the last is on top.
-  nearest =
-    try play.game.web.beads().reversed().min_by(other => at.distance_to(play.spot_of(other)))
-  if at.distance_to(play.spot_of(nearest)) <= @bead_reach { or_named(nearest) } else { none }
-}
-
-// The bead that a hint names has to come out of a pile, however deep it lies.
-fn or_named(nearest: Bead) -> Bead {
-  named = play.hint.carry()?.bead else return nearest
-  is_piled = play.spot_of(named).distance_to(play.spot_of(nearest)) < F64(bead_width) / 2.0
-  if is_piled { named } else { nearest }
+  bead_at(try place, play.game, @bead_reach, play.hint.carry()?.bead)
 }
 
 // While one pointer is closing the scissors, no other moves their aim.
