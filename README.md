@@ -58,7 +58,7 @@ A snip is *good* if the rest of the web can lie flat, and *hopeless* otherwise. 
 - A full field drops the excess from what was just typed or pasted, and keeps what it had. Spaces in a row count as one on a label.
 - Names read the same if they differ only in capitals, spacing, invisible characters, the style of an apostrophe or the way that a letter is encoded. Two long worries that share a label are numbered too, both on the label and in full.
 - The browser still asks before leaving if a move or a snip has been taken back, until there's a new web. A typed worry still counts when a smaller web has no bead for it, and a blank one doesn't.
-- A press on a pile takes the top bead, unless the bead that the hint names is in it.
+- A press on a bead's glass, outline included, takes the topmost bead there. A press on no glass takes the nearest bead, if one is in reach. But the bead that a hint names comes out of a pile: it's taken if its middle is less than 18 units from that of the topmost bead, or of the nearest.
 - No bead has the same made-up worry after "Untangle another" as before it.
 - A game that's won by a drag ends when the bead is let go.
 - While one finger holds a bead or aims the scissors at a thread, a second does nothing on the picture.
@@ -80,6 +80,7 @@ The files are in site/src, and the longer proofs are in its proofs/.
 | **Taking back every move gives the web as it was dealt,** however many moves there were and however they overlapped. Each one that's taken back changes something. | history.stet |
 | **Beads stay on the forehead,** wholly on the head and above the eyebrows. | forehead.stet, game.stet |
 | **A bead's step by an arrow key never goes the opposite way,** even at the forehead's edge. A step that ends on the forehead is taken in full. Working out the step from the key is only tested. | forehead.stet |
+| **A press on a bead's glass takes the topmost bead there,** unless it takes the bead that a hint names. Telling whether a press is on a glass, when the named bead is taken, and what a press on no glass takes are only tested. | reach.stet |
 | **The count is exact.** Two uncut threads count as one crossing just when they touch anywhere but at a bead that they share. Nothing is rounded. | geometry.stet, crossings.stet, game.stet |
 | **Every bead has threads:** at least three as it's dealt, and two after any snip. | web.stet, piles.stet |
 | **Piling hides nothing.** If a bead's middle is exactly on another's, or on a thread that it isn't tied to, each of its threads counts as crossing those beneath, and the game isn't won. Overlapping isn't itself a crossing, so a game can be won with a bead partly over another, or over a thread. | piles.stet |
@@ -137,7 +138,7 @@ Working out the spots for twelve beads took 0.1 to 0.2 seconds in Chromium on a 
 | The rules | geometry, crossings, knot, forehead, web, game, history, piles |
 | Dealing | weave, knot_search, flat_search, deal |
 | Help | hints, plan, landing, goal_search |
-| Other plain functions | marks, names, labels, position |
+| Other plain functions | marks, names, labels, position, reach |
 | State | play, pointer, pin, worries, mood |
 | The picture | stage, sky, face, threads, beads, hint_marks, dream |
 | Words and buttons | app, worry_form, panel, advice, quotes, farewell, sound |

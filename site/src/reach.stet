@@ -16,11 +16,16 @@ pub fn bead_at(at: Position, game: Game, reach: F64, named: Bead?) -> Bead? {
     }
   }
 
-  nearest = try game.web.beads().reversed().min_by(bead => at.distance_to(spot_of(bead, game)))
-  if at.distance_to(spot_of(nearest, game)) > reach { return none }
+  beads = game.web.beads()
+  nearest = try beads.reversed().min_by(bead => at.distance_to(spot_of(bead, game)))
+  top = beads.last_where(bead => is_on_glass(at, bead, game))
+  if top is none and at.distance_to(spot_of(nearest, game)) > reach { return none }
+  chosen = top else nearest
 
-  // The bead that a hint names has to come out of a pile, however deep it lies.
-  if named is some(bead) and are_piled(bead, nearest, game) { bead } else { nearest }
+  // The bead that a hint names has to come out of a pile, however deep it lies. Others can hide it
+  // all from around its edge, but it's still the nearest to a press on its middle.
+  buried = named else return chosen
+  if are_piled(buried, chosen, game) or are_piled(buried, nearest, game) { buried } else { chosen }
 }
 
 fn is_on_glass(at: Position, bead: Bead, game: Game) -> Bool {
