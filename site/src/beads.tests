@@ -2,8 +2,8 @@ import test_tabs { BrowserTab, css }
 import ./crossings { Bead, Thread }
 import ./geometry { Point }
 import ./helpers {
-  carry_bead, dealt, drag_bead, drawn_spot, golden_spot, named_bead, open_game, point_to, snip,
-  thick_threads, take_both_hints,
+  carry_bead, dealt, drag_bead, drag_from, drawn_spot, golden_spot, named_bead, open_game, point_to,
+  snip, thick_threads, take_both_hints,
 }
 
 with test_tabs
@@ -76,4 +76,27 @@ test "a bead that the mouse has left isn't thickened by its focus, until a key i
   expect tab.is_focused(css("#bead-3")) and thick_threads(tab) == []
   tab.press("up")
   expect thick_threads(tab) == threads_of(3)
+}
+
+test "the arrows move the bead that was dragged, and not its neighbor" {
+  set_time_limit(120s)
+  tab = open_game()
+  drag_bead(tab, 0, Point { x: 400, y: 200 })
+  drag_bead(tab, 7, Point { x: 440, y: 200 })
+  drag_from(tab, Point { x: 413, y: 200 }, Point { x: 413, y: 300 })
+  tab.press("down")
+  expect drawn_spot(tab, 0) == Point { x: 400, y: 312 }
+  expect drawn_spot(tab, 7) == Point { x: 440, y: 200 }
+}
+
+test "the arrows move a bead that was taken from a little way outside it" {
+  set_time_limit(120s)
+  tab = open_game()
+  drag_from(tab, Point { x: 324, y: 94 }, Point { x: 324, y: 120 })
+  tab.press("down")
+  expect drawn_spot(tab, 0) == Point { x: 324, y: 167 }
+  for y in [155, 129] {
+    tab.click("Take back")
+    expect drawn_spot(tab, 0) == Point { x: 324, y }
+  }
 }
