@@ -1,9 +1,9 @@
-import test_tabs { BrowserTab, css }
+import test_tabs { BrowserTab, css, open_tab }
 import ./crossings { Bead, Thread }
 import ./geometry { Point }
 import ./helpers {
-  carry_bead, dealt, drag_bead, drag_from, drawn_spot, golden_spot, named_bead, open_game, point_to,
-  snip, thick_threads, take_both_hints,
+  carry_bead, dealt, drag_bead, drag_from, drawn_layout, stage, drawn_spot, golden_spot, named_bead,
+  open_game, point_to, snip, thick_threads, take_both_hints,
 }
 
 with test_tabs
@@ -99,4 +99,60 @@ test "the arrows move a bead that was taken from a little way outside it" {
     tab.click("Take back")
     expect drawn_spot(tab, 0) == Point { x: 324, y }
   }
+}
+
+type Origin = nowhere | field | other_bead
+
+test "whichever bead a press takes, it has the focus, and the keys' marks wait for a key" {
+  set_time_limit(120s)
+  (is_finger, slide, origin) = (each(false, true), each(0, 40), each(Origin.all))
+  tab = open_tab("/?web=7")
+  tab.set_frame_rate(4)
+
+  // These are a bead's middle, its glass under a neighbor's halo, and a place beyond any halo.
+  for (x, y) in [(0, 0), (13, 0), (0, -35)] {
+    start = drawn_spot(tab, 4)
+    drag_bead(tab, 7, Point { x: start.x + 40, y: start.y })
+    if origin == :field {
+      tab.click("Change worries")
+      tab.press_in("Worry 1", "a")
+    } else if origin == :other_bead {
+      tab.press_in(css("#bead-2"), "shift+up")
+    } else {
+      point_to(tab, Point { x: 400, y: 700 })
+      tab.pointer_down()
+      tab.pointer_up()
+    }
+
+    var expected = drawn_layout(tab)
+    (from, to) =
+      (Point { x: start.x + x, y: start.y + y }, Point { x: start.x + x, y: start.y + y + slide })
+    if is_finger {
+      tab.finger_down(stage(), F64(from.x), F64(from.y))
+      if slide > 0 { tab.finger_move(stage(), F64(to.x), F64(to.y)) }
+      tab.finger_up()
+    } else {
+      drag_from(tab, from, to)
+    }
+
+    expect tab.is_focused(css("#bead-4")) and not tab.is_visible(css(".arrows"))
+    tab.press("down")
+    expected[4].y += slide + 12
+    expect drawn_layout(tab) == expected and tab.is_visible(css("#bead-4 .arrows"))
+  }
+}
+
+test "a second pointer doesn't take the focus from the bead that's held" {
+  set_time_limit(120s)
+  (tab, held, other) = (open_game(), dealt.layout[0], dealt.layout[1])
+  tab.finger_down(stage(), F64(held.x), F64(held.y))
+  if each(true, false) {
+    tab.finger_down(stage(), F64(other.x), F64(other.y), finger: 2)
+    tab.finger_up(finger: 2)
+  } else {
+    drag_from(tab, other, other)
+  }
+
+  tab.finger_up()
+  expect tab.is_focused(css("#bead-0"))
 }
