@@ -16,6 +16,7 @@ It's written in Stet, whose pages are experimental. It has only been tried in Ch
 - **A worry** can have 60 characters, and the form says so when one reaches that. An emoji or an accented letter is one character, and is never split. A label shows up to 24 whole. A longer worry shows as many whole words as fit in 23, or else its first 23, and then "…". The advice quotes the label, and the farewell and a screen reader give the whole worry.
 - **Where two beads would read the same,** typed or made up, the later one gets " (2)", and so on. The fields keep what was typed.
 - **Drag the beads.** Threads that cross are dark red, and each crossing lies under a mark. Crossings that are too close to tell apart share a numbered mark, which bulges to cover them all.
+- **Whichever bead a press takes gets the focus,** with or without a drag, so the arrows then move it. It shows the keys' marks only once a key is used.
 - **The picture holds still** on the screen from a press on it until that pointer lifts, however the page was scrolled. The page may scroll afterwards. A drag from the form starts the game.
 - **Snip a thread** by taking the scissors and then choosing one. If it was the wrong one, tie it back: "only one thread" means one at a time.
 - **"Take back"** takes back the latest move that still stands, all the way to the deal. There's no redo.
@@ -119,7 +120,7 @@ That doesn't cover index.html, the style sheets, or what a browser does by itsel
 - A bead that's dragged off the forehead stops at its edge.
 - The hint hears of every snip, of tying back, of each bead that's let go, and of each move that's taken back. Without a hint, the advice is the same for a good snip and a hopeless one.
 - The spots leave beads alone: two to four that have strayed from a solved web take no more carries than that, in the games that are tried. If one carry becomes enough partway through, it's the next spot. A game that's won before the last spot has no carried bead overlapping another.
-- The named bead comes out of a pile, and the keys' focus thickens a bead's threads.
+- The named bead comes out of a pile. The bead that a press takes is the one that's dragged and gets the focus, and the keys' focus thickens a bead's threads.
 - The browser is told to ask before leaving just when it should. A phone's browser may not ask.
 - "Take back" puts the scissors away, does nothing while a bead is held, and is disabled or gone when it should be. Changing the worries loses no move.
 - Undo brings a game back as it was, with its moves, and every way of winning takes the focus to the farewell.

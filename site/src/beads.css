@@ -12,7 +12,7 @@
 
 /* A ring would be mistaken for one of the first hint's circles. */
 .arrows { display: none; fill: var(--ink); stroke: #fff; stroke-width: 3; paint-order: stroke }
-.bead:focus-visible .arrows { display: inline }
+.keyed:focus-visible .arrows { display: inline }
 
 .label {
   --size: 27px;

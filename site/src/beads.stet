@@ -42,6 +42,7 @@ view OneBead(bead: Bead) {
     id="bead-{bead}"
     class="bead"
     class.touched={pointer.bead == bead}
+    class.keyed={pointer.keyed == bead}
     style.--hue={hue(bead)}
     transform="translate({spot.x} {spot.y})"
     tabindex="0"

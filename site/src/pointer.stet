@@ -14,17 +14,17 @@ live bead_reach = if play.has_scissors { 22.0 } else { 44.0 }
 // This is in the stage's coordinates.
 pub var spot: Position? = none
 
-// A press can focus a bead too, but then it isn't the keys' bead until a key is used.
+// A press focuses a bead too, but then it isn't the keys' bead until a key is used.
 var focused: Bead? = none
 var is_using_keys = true
+pub live keyed: Bead? = if @is_using_keys { @focused } else { none }
 
 live cutter: Int? = if play.scissors is :closing(id) { id } else { none }
 
 pub live bead: Bead? = if play.hold is some(hold) { hold.bead } else { bead_near(@spot) }
 
 // The beads whose threads are thickened.
-pub live tugged: List<Bead> =
-  [@bead, if @is_using_keys { @focused } else { none }].filter_map(one => one)
+pub live tugged: List<Bead> = [@bead, @keyed].filter_map(one => one)
 
 pub live thread: Thread? = if play.has_scissors and @bead is none {
   thread_near(@spot)

@@ -21,6 +21,16 @@ fn place_of(event: PointerEvent) -> Position {
   Position { x: event.x * width / event.width, y: event.y * width / event.width }
 }
 
+fn press(event: PointerEvent) {
+  if event.button != 0 { return }
+  pointer.press(event.id, place_of(event))
+  hold = play.hold else return
+
+  // The browser would focus whatever is drawn under the pointer, which may not be the held bead.
+  event.prevent_default()
+  if hold.pointer == event.id { Window.focus("bead-{hold.bead}") }
+}
+
 // Only HTML can be marked as not to be translated, so the whole picture is, for its worries' sake.
 // The words that a screen reader gets for it are kept outside.
 pub view Stage() {
@@ -60,7 +70,7 @@ view Picture() {
     viewBox="0 0 {width} {height}"
     role="group"
     aria-labelledby="stage-name"
-    on.pointerdown={if event.button == 0 { pointer.press(event.id, place_of(event)) }}
+    on.pointerdown={press(event)}
     on.pointermove={pointer.move(event.id, place_of(event))}
     on.pointerup={pointer.lift(event.id)}
     on.pointercancel={pointer.cancel(event.id)}
