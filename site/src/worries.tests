@@ -1,4 +1,4 @@
-import test_tabs { css, open_tab }
+import test_tabs { css, open_tab, wait }
 import ./helpers { arrange, dealt, snip }
 
 with test_tabs
@@ -40,6 +40,35 @@ test "24 characters are shown whole, and the form says when a worry reaches 60" 
     "M".repeat(23) + "…",
     "W".repeat(23) + "…",
   ]
+}
+
+test "a long word after a short one is cut, and not dropped" {
+  set_time_limit(120s)
+  tab = open_tab("/?web=7")
+  tab.resize(375, 553)
+  for bead, worry in [
+    "die Einkommensteuererklärung",
+    "die Nebenkostenabrechnung",
+    "my knee and gastroenterologist",
+    "my knees and gastroenterologist",
+    "I 不知道明天的考试能不能通过也不知道该怎么跟家里人说这件事",
+  ] {
+    tab.paste("Worry {bead + 1}", worry)
+  }
+
+  expect tab.texts(css(".label"))[..5] == [
+    "die Einkommensteuererkl…",
+    "die Nebenkostenabrechnu…",
+    "my knee and gastroenter…",
+    "my knees and…",
+    "I 不知道明天的考试能不能通过也不知道该怎么跟…",
+  ]
+
+  tab.click("Start untangling")
+  wait(1s)
+  for box in tab.bounding_boxes(css(".label")) {
+    expect box.x >= 0.0 and box.x + box.width <= 375.0 and box.y >= 0.0
+  }
 }
 
 // Each of these is one character to a reader, however many code points it takes.
