@@ -85,3 +85,15 @@ test "only a worry that reads like an earlier one is numbered, and the numbers c
   expect name_beads(worries).map(name => name.label)
     == ["rent", "résumé", "rent (2)", "resume", "rent (3)", "rents", "rent (4)"]
 }
+
+type WordSize = Int where 1 <= it <= 30
+
+test "a label keeps at least the first 12 characters of its worry, and shows at most 24" (
+  sizes: List<WordSize>,
+) {
+  letter = each("w", "e\u{301}", "越", "🇳🇿")
+  worry = sizes.map(size => letter.repeat(size)).join(" ")
+  label = name_beads([worry])[0].label
+  expect label.starts_with(unicode.first_graphemes(worry, 12))
+  expect worry.starts_with(label.replace("…", "")) and unicode.grapheme_count(label) <= 24
+}
