@@ -13,7 +13,7 @@ It's written in Stet, whose pages are experimental. It has only been tried in Ch
 ## How to play
 
 - **Type over** a few of the made-up worries, or keep them, and choose a web of 8, 10 or 12 beads. Nothing is ever saved or sent, so a reload starts afresh. The browser asks before you leave or reload, if you've typed a worry or begun the game by a move or a snip, unless the moon is asleep.
-- **A worry** can have 60 characters, and the form says so when one reaches that. An emoji or an accented letter is one character, and is never split. A label shows up to 24 whole. A longer worry shows as many whole words as fit in 23, or else its first 23, and then "…". The advice quotes the label, and the farewell and a screen reader give the whole worry.
+- **A worry** can have 60 characters, and the form says so when one reaches that. An emoji or an accented letter is one character, and is never split. A label shows up to 24 whole. A longer worry shows as many whole words as fit in 23, and then "…". Where those would keep fewer than 12 characters, it shows its first 23 instead. The advice quotes the label, and the farewell and a screen reader give the whole worry.
 - **Where two beads would read the same,** typed or made up, the later one gets " (2)", and so on. The fields keep what was typed.
 - **Drag the beads.** Threads that cross are dark red, and each crossing lies under a mark. Crossings that are too close to tell apart share a numbered mark, which bulges to cover them all.
 - **Whichever bead a press takes gets the focus,** with or without a drag, so the arrows then move it. It shows the keys' marks only once a key is used.

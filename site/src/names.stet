@@ -4,6 +4,10 @@ import unicode
 
 const longest_label = 24
 
+// Whole words that are shorter than this say too little of a worry, so the next word is cut
+// instead.
+const shortest_words = 12
+
 // The picture and the advice use `label`, and the farewell and a screen reader use `whole`.
 pub data Name { label: Text, whole: Text }
 
@@ -49,6 +53,7 @@ fn shorten(worry: Str) -> Text {
 
   // The ellipsis takes the last place, so a word fits if the space after it comes no later.
   (words, cut_word) = unicode.first_graphemes(worry, longest_label).cut_last(' ')
-  kept = if cut_word is none { unicode.first_graphemes(worry, longest_label - 1) } else { words }
+  are_words_enough = cut_word is not none and unicode.grapheme_count(words) >= shortest_words
+  kept = if are_words_enough { words } else { unicode.first_graphemes(worry, longest_label - 1) }
   "{kept}…"
 }

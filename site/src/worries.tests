@@ -94,7 +94,7 @@ fn label_of(worry: [Character]) -> Text {
     if worry[at] == :space { end = at }
   }
 
-  spell(worry[..end]) + "…"
+  spell(worry[..if end < 12 { 23 } else { end }]) + "…"
 }
 
 fn expect_kept(characters: [Character]) {
@@ -121,6 +121,14 @@ test "a label ends with the last word that fits" {
     expect_kept(
       List.filled(first_word, Character.letter) + [:space, :letter, :space, :emoji, :flag]
     )
+  }
+}
+
+test "whole words have to keep 12 characters, however many bytes those take" {
+  set_time_limit(120s)
+  character = each(Character.letter, Character.family)
+  for first_word in 11..=12 {
+    expect_kept(List.filled(first_word, character) + [:space] + List.filled(20, character))
   }
 }
 
