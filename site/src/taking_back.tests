@@ -180,6 +180,34 @@ test "however a drag ends, it's a move of its own" {
   expect_as_dealt(tab)
 }
 
+test "an arrow on another bead does nothing while one is held, even before that has moved" {
+  set_time_limit(120s)
+  tab = open_game()
+  carry_bead(tab, 0, dealt.layout[0])
+  tab.press_in(css("#bead-2"), "down")
+  expect drawn_spot(tab, 2) == Point { x: 160, y: 232 }
+  point_to(tab, here)
+  tab.pointer_up()
+  expect shown_count(tab) == 30
+  take_back(tab, 37)
+  expect_as_dealt(tab)
+}
+
+test "tying back does nothing while a bead is held, so a drag there and back is no move" {
+  set_time_limit(120s)
+  tab = open_game()
+  snip(tab, between(4, 5))
+  expect shown_count(tab) == 34
+  carry_bead(tab, 0, here)
+  expect shown_count(tab) == 27
+  tab.press_in("Tie it back", "enter")
+  expect drawn_threads(tab) == without(dealt.web.threads, between(4, 5))
+  point_to(tab, Point { x: 324, y: 129 })
+  tab.pointer_up()
+  take_back(tab, 37)
+  expect_as_dealt(tab)
+}
+
 type Meanwhile = arrow_on_it | arrow_on_another | snip
 
 test "the keys can act during a drag, and each move is still taken back by one press" {
