@@ -9,8 +9,16 @@ type Gesture = drag | run(Bead) | finished
 
 data Move { before: Standing, gesture: Gesture }
 
+// `before` is how the game stood when the bead was picked up.
+pub data Held { bead: Bead, before: Standing }
+
 // Other files can only change `game` by the moves here, so none goes unrecorded.
-pub type History { pub readonly dealt: Game, pub readonly game: Game, moves: List<Move> }
+pub type History {
+  pub readonly dealt: Game,
+  pub readonly game: Game,
+  moves: List<Move>,
+  pub readonly held: Held?,
+}
   claim identical(@game.web, @dealt.web)
   claim every move in @moves { move.before.suits(@game.web) }
   // Taking back every move gives the web as it was dealt.
@@ -18,12 +26,18 @@ pub type History { pub readonly dealt: Game, pub readonly game: Game, moves: Lis
   // No press is wasted on a move that changed nothing.
   claim every at in 1..@moves.size { @moves[at - 1].before != @moves[at].before }
   claim @moves.last()?.before != @game.standing()
+  // While a bead is held, no other bead moves, and no thread is cut or tied back.
+  claim if @held is some(held) {
+    @game.snipped == held.before.snipped and every other: Bead {
+      other == held.bead or @game.layout[other] == held.before.layout[other]
+    }
+  }
 
 pub fn History.new(dealt: Game) -> History {
   claim identical(result.game, dealt) and identical(result.dealt, dealt)
   claim not result.can_take_back()
 
-  History { dealt, game: dealt, moves: [] }
+  History { dealt, game: dealt, moves: [], held: none }
 }
 
 // A drag doesn't count until its bead is let go.
@@ -43,6 +57,10 @@ spec fn History.is_one_move_after(self, earlier: History) -> Bool {
     }
 }
 
+pub fn History.pick_up(edit self, bead: Bead) {
+  if @held is none { @held = Held { bead, before: @game.standing() } }
+}
+
 // All the steps until `let_go` are one move, even if others are made meanwhile.
 pub fn History.drag(edit self, bead: Bead, to: Point) {
   claim if forehead.has(to) { @game.layout[bead] == to }
@@ -57,6 +75,7 @@ pub fn History.let_go(edit self) {
   claim identical(@game, old @game) and identical(@dealt, old @dealt)
   claim @way_back() == old @way_back() and not goes_on(:drag, @moves)
 
+  @held = none
   for edit move in @moves {
     if move.gesture == :drag { move.gesture = :finished }
   }

@@ -49,6 +49,9 @@ tested claim match @hint {
 
 tested claim if @has_scissors { @game.snipped is none }
 
+// The history has to hear of every bead that's picked up or put down.
+tested claim @history.held?.bead == @hold?.bead
+
 // An address such as /?web=7 always opens with the same web.
 fn first_seed() -> Int { router.query("web")?.to_int() else random_seed() }
 
@@ -106,6 +109,7 @@ pub fn spot_of(bead: Bead) -> Position { Position.of(@game.layout[bead]) }
 pub fn pick_up(bead: Bead, pointer: Int, at: Position) {
   if @hold is not none or @is_asleep { return }
   @hold = Hold { bead, pointer, grip: spot_of(bead).shifted(-at.x, -at.y) }
+  @history.pick_up(bead)
 }
 
 pub fn drag(pointer: Int, to: Position) {

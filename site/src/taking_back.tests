@@ -3,7 +3,8 @@ import ./crossings { Thread }
 import ./geometry { Point }
 import ./helpers {
   arrange, carry_bead, point_to, stage, ends_of, between, dealt, drag_bead, drawn_layout,
-  drawn_spot, drawn_threads, expect_true_count, open_game, shown_count, snip,
+  drawn_spot, drawn_threads, expect_true_count, open_game, shown_count, snip, drawn_beads,
+  take_both_hints,
 }
 import ./web { without }
 
@@ -206,6 +207,38 @@ test "tying back does nothing while a bead is held, so a drag there and back is 
   tab.pointer_up()
   take_back(tab, 37)
   expect_as_dealt(tab)
+}
+
+type Screen = form | scissors | spots
+
+test "while a bead is held, an arrow elsewhere, a snip or tying back changes nothing on the page" {
+  set_time_limit(120s)
+  (tab, screen) = (open_game(), each(Screen.all))
+  match screen {
+    :form => tab.click("Change worries")
+    :scissors => for label in ["Hint", "Snip a thread"] { tab.click(label) }
+    :spots => {
+      snip(tab, dealt.web.culprit)
+      take_both_hints(tab)
+    }
+  }
+
+  point_to(tab, dealt.layout[0])
+  tab.pointer_down()
+  if each(false, true) { point_to(tab, here) }
+  var tries = drawn_beads(tab)[1..].map(bead => (css("#bead-{bead}"), Text("down")))
+  if screen == :scissors {
+    tries.push(("Snip between {ends_of(tab, between(4, 5))}", "enter"))
+  }
+
+  if screen == :spots { tries.push(("Tie it back", "enter")) }
+  before = (drawn_layout(tab), drawn_threads(tab), tab.texts(css(".panel")))
+  for (target, key) in tries {
+    tab.press_in(target, key)
+    expect tab.is_focused(target)
+  }
+
+  expect (drawn_layout(tab), drawn_threads(tab), tab.texts(css(".panel"))) == before
 }
 
 type Meanwhile = arrow_on_it | arrow_on_another | snip
