@@ -35,7 +35,7 @@ Two rules must always hold. Taking back a move leaves every bead and thread exac
 - **A drag or a run that leaves its bead where it began isn't a move,** so it doesn't end a run either. Nor does a hint, changing the worries, or a new web that's undone.
 - **The button** puts the scissors away, and does nothing at all while a bead is held. It's disabled when there's nothing to take back, and it's gone once the moon sleeps. A new web starts with nothing to take back.
 - **A hint isn't taken back, but follows the game.** It treats a thread that's restored as tied back, one that's cut again as snipped, and a bead that goes back as let go there. That bead never settles on a spot.
-- **While the pointer holds a bead,** arrows on that bead are part of the drag. Any other move that's made meanwhile counts as later than the drag, and taking it back puts the held bead where it was at that moment. So such a drag stays a move even if it ends where it began.
+- **While the pointer holds a bead,** arrows on any other bead, snipping and tying back do nothing. Arrows on the held bead are part of its drag. So a drag that ends where it began is never a move.
 
 ## Hints
 
@@ -77,8 +77,9 @@ The files are in site/src, and the longer proofs are in its proofs/.
 | **Any snip that leads to no crossings wins,** and nothing else does. | game.stet |
 | **At most one thread is cut,** none is at the deal, and a second snip does nothing. | game.stet, deal.stet |
 | **A move changes only what it should.** A drag moves one bead, a snip or tying back moves none, and no move changes the web. | game.stet |
-| **Taking back a move leaves every bead and thread as they were before it,** with the earlier moves still to take back. A whole drag, a whole run of arrows, a snip and tying back are each one move, or none if they change nothing. Which presses make up a run is only tested, and so are moves that are made during a drag. | history.stet |
-| **Taking back every move gives the web as it was dealt,** however many moves there were and however they overlapped. Each one that's taken back changes something. | history.stet |
+| **Taking back a move leaves every bead and thread as they were before it,** with the earlier moves still to take back. A whole drag, a whole run of arrows, a snip and tying back are each one move, or none if they change nothing. Which presses make up a run is only tested. | history.stet |
+| **While a bead is held, no other bead of its web moves, and no thread is cut or tied back.** That the page tells the history when a bead is picked up and put down is only tested. | history.stet |
+| **Taking back every move gives the web as it was dealt,** however many moves there were. Each one that's taken back changes something. | history.stet |
 | **Beads stay on the forehead,** wholly on the head and above the eyebrows. | forehead.stet, game.stet |
 | **A bead's step by an arrow key never goes the opposite way,** even at the forehead's edge. A step that ends on the forehead is taken in full. Working out the step from the key is only tested. | forehead.stet |
 | **A press on a bead's glass takes the topmost bead there,** unless it takes the bead that a hint names. Telling whether a press is on a glass, when the named bead is taken, and what a press on no glass takes are only tested. | reach.stet |

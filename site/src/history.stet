@@ -4,15 +4,14 @@ import ./forehead
 import ./game { Game, Standing }
 import ./geometry { Point }
 
-// A drag or a run of arrow presses can still grow, until it's finished.
-type Gesture = drag | run(Bead) | finished
-
-data Move { before: Standing, gesture: Gesture }
+// `run` is the bead of a run of arrow presses that can still grow.
+data Move { before: Standing, run: Bead? = none }
 
 // `before` is how the game stood when the bead was picked up.
 pub data Held { bead: Bead, before: Standing }
 
-// Other files can only change `game` by the moves here, so none goes unrecorded.
+// Other files can only change `game` by the moves here, so none goes unrecorded. A drag isn't one
+// of `moves` until its bead is let go.
 pub type History {
   pub readonly dealt: Game,
   pub readonly game: Game,
@@ -21,11 +20,12 @@ pub type History {
 }
   claim identical(@game.web, @dealt.web)
   claim every move in @moves { move.before.suits(@game.web) }
+  claim at_rest(@game, @held).suits(@game.web)
   // Taking back every move gives the web as it was dealt.
-  claim (@moves.first()?.before else @game.standing()) == @dealt.standing()
+  claim (@moves.first()?.before else at_rest(@game, @held)) == @dealt.standing()
   // No press is wasted on a move that changed nothing.
   claim every at in 1..@moves.size { @moves[at - 1].before != @moves[at].before }
-  claim @moves.last()?.before != @game.standing()
+  claim @moves.last()?.before != at_rest(@game, @held)
   // While a bead is held, no other bead moves, and no thread is cut or tied back.
   claim if @held is some(held) {
     @game.snipped == held.before.snipped and every other: Bead {
@@ -33,15 +33,17 @@ pub type History {
     }
   }
 
+// How the game stands, but for a drag that isn't over.
+spec fn at_rest(game: Game, held: Held?) -> Standing { held?.before else game.standing() }
+
 pub fn History.new(dealt: Game) -> History {
   claim identical(result.game, dealt) and identical(result.dealt, dealt)
-  claim not result.can_take_back()
+  claim not result.can_take_back() and result.held is none
 
   History { dealt, game: dealt, moves: [], held: none }
 }
 
-// A drag doesn't count until its bead is let go.
-pub fn History.can_take_back(self) -> Bool { @moves.any(move => move.gesture != :drag) }
+pub fn History.can_take_back(self) -> Bool { not @moves.is_empty() }
 
 // Where the presses lead, with the next one last.
 spec fn History.way_back(self) -> List<Standing> { @moves.map(move => move.before) }
@@ -58,123 +60,121 @@ spec fn History.is_one_move_after(self, earlier: History) -> Bool {
 }
 
 pub fn History.pick_up(edit self, bead: Bead) {
+  claim @held?.bead == ((old @held)?.bead else bead)
+  claim identical(self, History { ..old self, held: @held })
+
   if @held is none { @held = Held { bead, before: @game.standing() } }
 }
 
-// All the steps until `let_go` are one move, even if others are made meanwhile.
-pub fn History.drag(edit self, bead: Bead, to: Point) {
-  claim if forehead.has(to) { @game.layout[bead] == to }
-  claim identical(@dealt, old @dealt)
+// Only the held bead can be moved while there is one.
+pub fn History.can_move(self, bead: Bead) -> Bool { @held is none or @held?.bead == bead }
 
+// This is a step of the held bead's drag, or else of a run of arrow presses.
+pub fn History.move(edit self, bead: Bead, to: Point) {
+  claim if forehead.has(to) and (@held is none or @held?.bead == bead) { @game.layout[bead] == to }
+  claim identical(@dealt, old @dealt) and @held == old @held
+
+  if not @can_move(bead) { return }
   before = @game.standing()
   @game.move(bead, to)
-  record(edit @moves, Move { before, gesture: :drag }, @game.standing())
+  if @held is none {
+    record(edit @moves, Move { before, run: bead }, @game.standing())
+  }
 }
 
 pub fn History.let_go(edit self) {
-  claim identical(@game, old @game) and identical(@dealt, old @dealt)
-  claim @way_back() == old @way_back() and not goes_on(:drag, @moves)
+  claim identical(@game, old @game) and identical(@dealt, old @dealt) and @held is none
+  claim if old @held is none { identical(self, old self) }
 
-  @held = none
-  for edit move in @moves {
-    if move.gesture == :drag { move.gesture = :finished }
-  }
-}
-
-pub fn History.nudge(edit self, bead: Bead, to: Point) {
-  claim if forehead.has(to) { @game.layout[bead] == to }
-  claim identical(@dealt, old @dealt)
-
-  before = @game.standing()
-  @game.move(bead, to)
-  record(edit @moves, Move { before, gesture: :run(bead) }, @game.standing())
+  held = @held.take() else return
+  record(edit @moves, Move { before: held.before }, @game.standing())
 }
 
 pub fn History.snip(edit self, thread: Thread) {
-  claim @is_one_move_after(old self)
-  claim if old @game.snipped is none and @game.web.threads.has(thread) { @game.snipped == thread }
+  claim @is_one_move_after(old self) and @held == old @held
+  claim if @held is none and old @game.snipped is none and @game.web.threads.has(thread) {
+    @game.snipped == thread
+  }
 
+  if @held is not none { return }
   before = @game.standing()
   @game.snip(thread)
-  record(edit @moves, Move { before, gesture: :finished }, @game.standing())
+  record(edit @moves, Move { before }, @game.standing())
 }
 
 pub fn History.tie_back(edit self) {
-  claim @is_one_move_after(old self) and @game.snipped is none
+  claim @is_one_move_after(old self) and @held == old @held
+  claim if @held is none { @game.snipped is none }
 
+  if @held is not none { return }
   before = @game.standing()
   @game.tie_back()
-  record(edit @moves, Move { before, gesture: :finished }, @game.standing())
+  record(edit @moves, Move { before }, @game.standing())
 }
 
 pub fn History.take_back(edit self) {
-  claim if old @moves.is_empty() {
+  claim if old @moves.is_empty() or old @held is not none {
     identical(self, old self)
   } else {
-    @way_back() + [@game.standing()] == old @way_back() and identical(@dealt, old @dealt)
+    @way_back() + [@game.standing()] == old @way_back()
+      and identical(@dealt, old @dealt)
+      and @held is none
+      and @moves.last()?.run is none
   }
 
-  claim every bead: Bead { not goes_on(:run(bead), @moves) }
-
+  if @held is not none { return }
   latest = @moves.pop() else return
   @game.go_back_to(latest.before)
-  if not @moves.is_empty() { @moves[@moves.size - 1].gesture = :finished }
+  if not @moves.is_empty() { @moves[@moves.size - 1].run = none }
 }
 
 // What changed nothing isn't a move, so a run that came before it can go on.
 fn record(edit moves: List<Move>, step: Move, after: Standing) {
-  if not goes_on(step.gesture, moves) { moves.push(step) }
+  if step.run is none or step.run != moves.last()?.run { moves.push(step) }
   if moves.last()?.before == after { _ = moves.pop() }
-}
-
-// Whether a step of this gesture would be part of a move that has begun.
-fn goes_on(gesture: Gesture, moves: [Move]) -> Bool {
-  match gesture {
-    :drag => moves.any(move => move.gesture == :drag)
-    :run(_) => moves.last()?.gesture == gesture
-    :finished => false
-  }
-}
-
-// Whether the moves are those of `start`, and one of this gesture if anything has changed.
-spec fn History.is_partway(self, gesture: Gesture, start: History) -> Bool {
-  before = start.game.standing()
-  identical(@dealt, start.dealt)
-    and if @game.standing() == before {
-      @moves == start.moves
-    } else {
-      @moves == start.moves + [Move { before, gesture }]
-    }
 }
 
 // The rest are here for their claims, which are about whole moves and not single steps.
 pub fn drag_along(edit history: History, bead: Bead, path: [Point]) {
-  proved require not goes_on(:drag, history.moves)
-  claim history.is_one_move_after(old history)
+  proved require history.held is none
+  claim history.is_one_move_after(old history) and history.held is none
 
+  history.pick_up(bead)
   for to in path {
-    invariant history.is_partway(:drag, old history)
+    invariant history.held?.before == old history.game.standing()
+    invariant history.moves == old history.moves and identical(history.dealt, old history.dealt)
 
-    history.drag(bead, to)
+    history.move(bead, to)
   }
 
   history.let_go()
 }
 
 pub fn nudge_along(edit history: History, bead: Bead, path: [Point]) {
-  proved require not goes_on(:run(bead), history.moves)
-  claim history.is_one_move_after(old history)
+  proved require history.held is none and history.moves.last()?.run != bead
+  claim history.is_one_move_after(old history) and history.held is none
 
   for to in path {
-    invariant history.is_partway(:run(bead), old history)
+    invariant history.held is none and history.is_partway_through_run(bead, old history)
 
-    history.nudge(bead, to)
+    history.move(bead, to)
   }
+}
+
+// Whether the moves are those of `start`, and a run of this bead if anything has changed.
+spec fn History.is_partway_through_run(self, bead: Bead, start: History) -> Bool {
+  before = start.game.standing()
+  identical(@dealt, start.dealt)
+    and if @game.standing() == before {
+      @moves == start.moves
+    } else {
+      @moves == start.moves + [Move { before, run: bead }]
+    }
 }
 
 // The moves before it are still there to take back, so this holds for the next press too.
 pub fn take_back_one(edit history: History, earlier: History) {
-  proved require history.is_one_move_after(earlier)
+  proved require history.is_one_move_after(earlier) and history.held is none
   proved require history.game.standing() != earlier.game.standing()
   claim history.game.layout == earlier.game.layout and history.game.snipped == earlier.game.snipped
   claim identical(history.game.web, earlier.game.web) and history.way_back() == earlier.way_back()
@@ -188,7 +188,7 @@ pub fn take_back_all(edit history: History) {
 
   history.let_go()
   while history.can_take_back() {
-    invariant identical(history.dealt, old history.dealt) and not goes_on(:drag, history.moves)
+    invariant identical(history.dealt, old history.dealt) and history.held is none
 
     history.take_back()
   }

@@ -4,7 +4,8 @@ const here = Point { x: 400, y: 300 }
 const there = Point { x: 300, y: 200 }
 
 fn drag_through(edit history: History, bead: Bead, path: [Point]) {
-  for place in path { history.drag(bead, place) }
+  history.pick_up(bead)
+  for place in path { history.move(bead, place) }
   history.let_go()
 }
 
@@ -31,27 +32,31 @@ test "a drag is one move however far it wanders, and none if it ends where it be
 
 test "a run ends when a move is made or taken back, and not at what isn't a move" {
   var history = History(dealt)
-  history.nudge(2, here)
+  history.move(2, here)
   drag_through(edit history, 0, [there, dealt.layout[0]])
-  for place in [there, dealt.layout[5]] { history.nudge(5, place) }
+  for place in [there, dealt.layout[5]] { history.move(5, place) }
   history.tie_back()
-  history.nudge(2, there)
+  history.move(2, there)
   expect taken_back(history) == [dealt]
 
   first = history.game
   history.snip(between(4, 5))
   history.take_back()
-  history.nudge(2, here)
+  history.move(2, here)
   expect taken_back(history) == [first, dealt]
 }
 
-test "a move that's made during a drag is taken back to that moment, and then the drag" {
+test "no other move is made during a drag, so one that ends where it began is none" {
   var history = History(dealt)
-  history.drag(0, here)
+  history.pick_up(0)
+  history.move(0, here)
   midway = history.game
-  if each(true, false) { history.snip(between(4, 5)) } else { history.nudge(2, there) }
-  drag_through(edit history, 0, [each(here, there, dealt.layout[0])])
-  expect taken_back(history) == [midway, dealt]
+  if each(true, false) { history.snip(between(4, 5)) } else { history.move(2, there) }
+  expect history.game == midway
+  end = each(here, there, dealt.layout[0])
+  history.move(0, end)
+  history.let_go()
+  expect taken_back(history) == if end == dealt.layout[0] { [] } else { [dealt] }
 }
 
 test "no move is forgotten, however many there are" {
@@ -65,7 +70,10 @@ test "no move is forgotten, however many there are" {
 type FewBead = Int where 0 <= it < 3
 type Place = home | middle | off_the_edge
 
-type Step = drag(FewBead, List<Place>) | arrow(FewBead, Place) | snip(Bool) | tie_back | take_back
+type Key = arrow(FewBead, Place) | snip(Bool) | tie_back | take_back
+
+// A drag has the pointer's places, each with any keys that are pressed on the way to it.
+type Step = drag(FewBead, List<(List<Key>, Place)>) | key(Key)
 
 fn point_of(place: Place, bead: Bead) -> Point {
   match place {
@@ -75,34 +83,49 @@ fn point_of(place: Place, bead: Bead) -> Point {
   }
 }
 
+fn thread_of(is_good: Bool) -> Thread {
+  between(4, if is_good { 6 } else { 5 })
+}
+
+fn press(edit history: History, key: Key) {
+  match key {
+    :arrow(bead, place) => history.move(bead, point_of(place, bead))
+    :snip(is_good) => history.snip(thread_of(is_good))
+    :tie_back => history.tie_back()
+    :take_back => history.take_back()
+  }
+}
+
 // The model keeps each whole game that a move led to, with the bead whose run may go on.
 test "any steps agree with a plain list of games" (steps: List<Step>) {
   var history = History(dealt), model: List<(Game, Bead?)> = [(dealt, none)]
   for step in steps {
     var game = model[model.size - 1].0, running: Bead? = none
+    if step is :key(key) { press(edit history, key) }
     match step {
-      :drag(bead, places) => {
-        path = places.map(place => point_of(place, bead))
-        drag_through(edit history, bead, path)
-        if path.last() is some(end) { game.move(bead, end) }
+      :drag(bead, path) => {
+        history.pick_up(bead)
+        for (keys, place) in path {
+          for key in keys {
+            press(edit history, key)
+            if key is :arrow(other, to) and other == bead { game.move(bead, point_of(to, bead)) }
+            expect history.game == game
+          }
+
+          history.move(bead, point_of(place, bead))
+          game.move(bead, point_of(place, bead))
+        }
+
+        history.let_go()
       }
-      :arrow(bead, place) => {
-        history.nudge(bead, point_of(place, bead))
+      :key(:arrow(bead, place)) => {
         game.move(bead, point_of(place, bead))
         running = bead
         if model[model.size - 1].1 == running { _ = model.pop() }
       }
-      :snip(is_good) => {
-        thread = between(4, if is_good { 6 } else { 5 })
-        history.snip(thread)
-        game.snip(thread)
-      }
-      :tie_back => {
-        history.tie_back()
-        game.tie_back()
-      }
-      :take_back => {
-        history.take_back()
+      :key(:snip(is_good)) => game.snip(thread_of(is_good))
+      :key(:tie_back) => game.tie_back()
+      :key(:take_back) => {
         if model.size > 1 { _ = model.pop() }
         game = model[model.size - 1].0
         model[model.size - 1].1 = none

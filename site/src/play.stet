@@ -139,11 +139,9 @@ pub fn nudge(bead: Bead, across: F64, down: F64) {
 }
 
 fn move(bead: Bead, to: Point) {
-  if @is_asleep { return }
+  if @is_asleep or not @history.can_move(bead) { return }
   begin()
-
-  // Arrows on the bead that's held are part of its drag.
-  if @hold?.bead == bead { @history.drag(bead, to) } else { @history.nudge(bead, to) }
+  @history.move(bead, to)
   if @game.layout != @as_dealt.layout { @is_begun = true }
 }
 
@@ -173,7 +171,7 @@ pub fn open_scissors() {
 }
 
 pub fn snip(thread: Thread) {
-  if not @has_scissors { return }
+  if @hold is not none or not @has_scissors { return }
   @history.snip(thread)
   @hint = @hint.after_scissors(@game)
   @is_begun = true
@@ -181,6 +179,7 @@ pub fn snip(thread: Thread) {
 }
 
 pub fn tie_back() {
+  if @hold is not none { return }
   @history.tie_back()
   @hint = @hint.after_scissors(@game)
 }

@@ -243,13 +243,15 @@ test "while a bead is held, an arrow elsewhere, a snip or tying back changes not
 
 type Meanwhile = arrow_on_it | arrow_on_another | snip
 
-test "the keys can act during a drag, and each move is still taken back by one press" {
+test "whatever the keys do during a drag, it's all one move, or none if it ends where it began" {
   set_time_limit(120s)
-  (tab, meanwhile) = (open_game(), each(Meanwhile.all))
+  tab = open_game()
   carry_bead(tab, 0, here)
-  midway = drawn_layout(tab)
-  match meanwhile {
-    :arrow_on_it => tab.press_in(css("#bead-0"), "down")
+  match each(Meanwhile.all) {
+    :arrow_on_it => {
+      tab.press("down")
+      expect drawn_spot(tab, 0) == Point { x: 400, y: 312 }
+    }
     :arrow_on_another => tab.press_in(css("#bead-2"), "down")
     :snip => {
       tab.press_in("Snip a thread", "enter")
@@ -257,18 +259,14 @@ test "the keys can act during a drag, and each move is still taken back by one p
     }
   }
 
-  point_to(tab, there)
+  end = each(there, dealt.layout[0])
+  point_to(tab, end)
   tab.pointer_up()
-  if meanwhile != :arrow_on_it {
-    take_back(tab, 30)
-    expect drawn_layout(tab) == midway
-  }
-
-  take_back(tab, 37)
+  if end == there { take_back(tab, 37) }
   expect_as_dealt(tab)
 }
 
-test "going back to a moment when a held bead had won sends the moon to sleep" {
+test "a held bead that has won can't be robbed of it by tying back" {
   set_time_limit(120s)
   (tab, solution) = (open_game(), dealt.web.solution)
   tab.set_frame_rate(4)
@@ -278,6 +276,5 @@ test "going back to a moment when a held bead had won sends the moon to sleep" {
   carry_bead(tab, 7, solution[7])
   tab.press_in("Tie it back", "enter")
   tab.pointer_up()
-  tab.click("Take back")
   expect tab.is_focused(css("h2", text: "All quiet."))
 }

@@ -62,7 +62,7 @@ fn snip_by_key(thread: Thread, event: KeyEvent) {
 // The thread's button goes with it, so a bead takes the focus, unless the farewell is about to.
 fn snip_focused(thread: Thread) {
   play.snip(thread)
-  if not play.is_asleep { Window.focus("bead-{thread.from}") }
+  if play.game.snipped == thread and not play.is_asleep { Window.focus("bead-{thread.from}") }
 }
 
 // What's left of the snipped thread at one bead, curling toward the bead that it lost.
