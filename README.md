@@ -4,7 +4,7 @@ A quiet five-minute puzzle. The moon can't sleep, because its forehead is a web 
 
     stet run --watch    # serves it, with Node 22.15 or later
     stet test           # runs the tests, many of which need Chromium
-    stet test --scripts # also checks the built site
+    stet test --scripts # also checks the built site, with Python 3
     stet prove          # proves the claims
     stet release        # writes the site to site/dist
 

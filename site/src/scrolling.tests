@@ -155,3 +155,18 @@ test "the picture holds still for the last of two fingers, and then scrolls with
   expect tab.bounding_box(css("main")).y == 0.0
   expect tab.bounding_box(stage()) == tab.bounding_box(css(".picture"))
 }
+
+test "once the moon is asleep, a swipe on the picture scrolls the page" {
+  set_time_limit(120s)
+  tab = helpers.open_game()
+  tab.set_frame_rate(4)
+  helpers.arrange(tab, dealt.web.solution)
+  helpers.snip(tab, dealt.web.culprit)
+  tab.resize(320, 400)
+  touch(tab, Point { x: 400, y: 600 })
+  move_to(tab, Point { x: 400, y: 300 }, true)
+  tab.finger_up()
+  wait(1s)
+  expect tab.bounding_box(whole_page()).y < 0.0
+  expect tab.bounding_box(stage()) == tab.bounding_box(css(".picture"))
+}
