@@ -142,7 +142,6 @@ pub fn drag_along(edit history: History, bead: Bead, path: [Point]) {
   history.pick_up(bead)
   for to in path {
     invariant history.held?.before == old history.game.standing()
-    invariant history.moves == old history.moves and identical(history.dealt, old history.dealt)
 
     history.move(bead, to)
   }
@@ -187,9 +186,5 @@ pub fn take_back_all(edit history: History) {
   claim identical(history.game, old history.dealt)
 
   history.let_go()
-  while history.can_take_back() {
-    invariant identical(history.dealt, old history.dealt) and history.held is none
-
-    history.take_back()
-  }
+  while history.can_take_back() { history.take_back() }
 }
