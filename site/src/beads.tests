@@ -53,6 +53,12 @@ test "nor does a hinted place pull it back, even while the pointer holds another
   expect golden_spot(tab) == place and press_arrow(tab, bead, arrow, is_fine) >= 0
 }
 
+test "an arrow with Ctrl, Alt or Meta moves nothing" {
+  (tab, modifier) = (open_game(), each("ctrl", "alt", "meta"))
+  tab.press_in(css("#bead-0"), "{modifier}+down")
+  expect drawn_spot(tab, 0) == Point { x: 324, y: 129 } and tab.is_disabled("Take back")
+}
+
 fn threads_of(bead: Bead) -> List<Thread> { dealt.web.threads.filter(thread => thread.holds(bead)) }
 
 test "a bead's threads are thickened for as long as the keys' focus is on it" {

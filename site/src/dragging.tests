@@ -21,6 +21,16 @@ test "a bead follows the pointer without jumping to it, and stays where it's let
   expect_true_count(tab)
 }
 
+test "a press takes a bead from 43 units away, and not from 45" {
+  set_time_limit(120s)
+  tab = open_game()
+  expect drawn_spot(tab, 0) == Point { x: 324, y: 129 }
+  drag_from(tab, Point { x: 324, y: 84 }, Point { x: 324, y: 64 })
+  expect drawn_layout(tab) == dealt.layout
+  drag_from(tab, Point { x: 324, y: 86 }, Point { x: 324, y: 66 })
+  expect drawn_spot(tab, 0) == Point { x: 324, y: 109 }
+}
+
 test "a bead can't be dragged over the eyes" {
   tab = open_game()
   drag_bead(tab, 2, Point { x: 380, y: 700 })

@@ -153,11 +153,13 @@ pub fn clear_point(tab: BrowserTab, thread: Thread) -> Point {
   best.rounded()
 }
 
-pub fn click_thread(tab: BrowserTab, thread: Thread) {
-  point_to(tab, clear_point(tab, thread))
+pub fn click_at(tab: BrowserTab, at: Point) {
+  point_to(tab, at)
   tab.pointer_down()
   tab.pointer_up()
 }
+
+pub fn click_thread(tab: BrowserTab, thread: Thread) { click_at(tab, clear_point(tab, thread)) }
 
 pub fn snip(tab: BrowserTab, thread: Thread) {
   tab.click("Snip a thread")

@@ -211,6 +211,19 @@ test "a new web starts with no hint" {
   expect tab.is_visible("Hint") and tab.count(css(".house")) == 0
 }
 
+test "a dragged bead settles on its spot from 29 units away, and not from 31" {
+  set_time_limit(120s)
+  (tab, spot) = (open_game(), Point { x: 382, y: 344 })
+  snip(tab, between(4, 6))
+  take_both_hints(tab)
+  expect named_bead(tab) == 5 and golden_spot(tab) == spot
+  drag_bead(tab, 5, Point { x: 351, y: 344 })
+  expect drawn_spot(tab, 5) == Point { x: 351, y: 344 } and named_bead(tab) == 5
+  drag_bead(tab, 5, Point { x: 353, y: 344 })
+  expect drawn_spot(tab, 5) == spot
+  expect named_bead(tab) == 4 and golden_spot(tab) == Point { x: 589, y: 470 }
+}
+
 test "the keys settle a bead on its hinted place, and can walk it off again" {
   tab = open_game()
   snip(tab, between(4, 6))

@@ -58,6 +58,19 @@ test "a typed worry is no reason to ask while the moon is asleep, but is once it
   expect asks_at_reload(tab) == is_awake
 }
 
+test "a typed worry that a smaller web has no bead for is kept, and is still a reason to ask" {
+  tab = open_tab("/?web=7")
+  tab.click("Everything")
+  tab.type("Worry 12", "the move")
+  tab.click("A little")
+  if each(true, false) {
+    expect asks_at_reload(tab)
+  } else {
+    tab.click("Everything")
+    expect tab.value("Worry 12") == "the move" and tab.texts(css(".label"))[11] == "the move"
+  }
+}
+
 type Step =
   | write
   | blank

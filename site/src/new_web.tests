@@ -57,6 +57,18 @@ test "whatever replaces a game that's been played, it can be brought back just a
   expect hinted_line(tab) == hinted
 }
 
+test "Undo is still offered after nine seconds, and is gone after eleven" {
+  set_time_limit(120s)
+  tab = open_game()
+  tab.set_frame_rate(4)
+  drag_bead(tab, 0, Point { x: 400, y: 300 })
+  tab.click("New web")
+  wait(9s)
+  expect tab.is_visible("Undo")
+  wait(2s)
+  expect not tab.is_visible("Undo")
+}
+
 test "there's nothing to bring back of a game that's untouched, or won" {
   set_time_limit(120s)
   tab = open_game()

@@ -1,8 +1,9 @@
 import test_tabs { css, role }
 import ./geometry { Point }
 import ./helpers {
-  clear_point, click_thread, dealt, drag_bead, drawn_layout, drawn_threads, ends_of,
-  expect_true_count, open_game, point_to, snip, stage,
+  between, clear_point, click_at, click_thread, dealt, drag_bead, drag_from, drawn_layout,
+  drawn_spot, drawn_threads, ends_of, expect_true_count, open_game, point_to, shown_count, snip,
+  stage,
 }
 import ./web { without }
 
@@ -61,6 +62,28 @@ test "a miss, a drag and an interrupted touch cut nothing, but a tap does" {
   tab.finger_down(stage(), F64(spot.x), F64(spot.y))
   tab.finger_up()
   expect drawn_threads(tab) == without(threads, threads[12])
+}
+
+test "with the scissors out, a press takes a bead from 21 units away, and not from 23" {
+  set_time_limit(120s)
+  (pressed, ends_at) = each((108, 109), (106, 129))
+  tab = open_game()
+  tab.click("Snip a thread")
+  drag_from(tab, Point { x: 324, y: pressed }, Point { x: 324, y: pressed - 20 })
+  expect drawn_spot(tab, 0) == Point { x: 324, y: ends_at }
+  expect drawn_layout(tab)[1..] == dealt.layout[1..]
+  expect drawn_threads(tab) == threads and tab.is_visible("Not yet")
+}
+
+test "the scissors reach a thread from 25 units away, and not from 27" {
+  set_time_limit(120s)
+  tab = open_game()
+  drag_bead(tab, 7, Point { x: 277, y: 450 })
+  tab.click("Snip a thread")
+  click_at(tab, Point { x: 388, y: 477 })
+  expect drawn_threads(tab) == threads and tab.is_visible("Not yet")
+  click_at(tab, Point { x: 388, y: 475 })
+  expect drawn_threads(tab) == without(threads, between(7, 8)) and shown_count(tab) == 37
 }
 
 test "a second finger neither cuts nor spoils the first one's aim" {
