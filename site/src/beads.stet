@@ -51,11 +51,11 @@ view OneBead(bead: Bead) {
     aria-describedby="bead-help"
     aria-label={worries.names[bead].whole}
     on.keydown={nudge(bead, event)}
-    on.keyup={play.let_go()}
+    on.keyup={play.update_spots()}
     on.focus={pointer.focus_on(bead)}
     on.blur={
       pointer.focus_on(none)
-      play.let_go()
+      play.update_spots()
     }
   >
     <circle class="halo" r="29"/>

@@ -82,7 +82,7 @@ pub fn History.move(edit self, bead: Bead, to: Point) {
   }
 }
 
-pub fn History.let_go(edit self) {
+pub fn History.put_down(edit self) {
   claim identical(@game, old @game) and identical(@dealt, old @dealt) and @held is none
   claim if old @held is none { identical(self, old self) }
 
@@ -146,7 +146,7 @@ pub fn drag_along(edit history: History, bead: Bead, path: [Point]) {
     history.move(bead, to)
   }
 
-  history.let_go()
+  history.put_down()
 }
 
 pub fn nudge_along(edit history: History, bead: Bead, path: [Point]) {
@@ -185,6 +185,6 @@ pub fn take_back_all(edit history: History) {
   claim terminates
   claim identical(history.game, old history.dealt)
 
-  history.let_go()
+  history.put_down()
   while history.can_take_back() { history.take_back() }
 }

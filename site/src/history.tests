@@ -6,7 +6,7 @@ const there = Point { x: 300, y: 200 }
 fn drag_through(edit history: History, bead: Bead, path: [Point]) {
   history.pick_up(bead)
   for place in path { history.move(bead, place) }
-  history.let_go()
+  history.put_down()
 }
 
 // The game after each press, until there's nothing to take back.
@@ -55,7 +55,7 @@ test "no other move is made during a drag, so one that ends where it began is no
   expect history.game == midway
   end = each(here, there, dealt.layout[0])
   history.move(0, end)
-  history.let_go()
+  history.put_down()
   expect taken_back(history) == if end == dealt.layout[0] { [] } else { [dealt] }
 }
 
@@ -116,7 +116,7 @@ test "any steps agree with a plain list of games" (steps: List<Step>) {
           game.move(bead, point_of(place, bead))
         }
 
-        history.let_go()
+        history.put_down()
       }
       :key(:arrow(bead, place)) => {
         game.move(bead, point_of(place, bead))

@@ -120,12 +120,12 @@ pub fn drag(pointer: Int, to: Position) {
 
 pub fn put_down() {
   @hold = none
-  @history.let_go()
-  let_go()
+  @history.put_down()
+  update_spots()
 }
 
-// The spots wait for this, so that they hold still and never slow a move down.
-pub fn let_go() {
+// The spots wait until a bead is let go, so that they hold still and never slow a move down.
+pub fn update_spots() {
   if @hold is none and not @is_asleep { @hint = @hint.after_letting_go(@game) }
 }
 
@@ -190,7 +190,7 @@ pub fn take_back() {
   put_scissors_away()
   was_snipped = @game.snipped
   @history.take_back()
-  if @game.snipped == was_snipped { let_go() } else { @hint = @hint.after_scissors(@game) }
+  if @game.snipped == was_snipped { update_spots() } else { @hint = @hint.after_scissors(@game) }
 }
 
 pub fn show_next_hint() { @hint = @hint.next(@game) }
