@@ -11,7 +11,7 @@ data Move { before: Standing, run: Bead? = none }
 pub data Held { bead: Bead, before: Standing }
 
 // Other files can only change `game` by the moves here, so none goes unrecorded. A drag isn't one
-// of `moves` until its bead is let go.
+// of `moves` until its bead is put down. Meanwhile every other move is refused, and returns false.
 pub type History {
   pub readonly dealt: Game,
   pub readonly game: Game,
@@ -59,27 +59,30 @@ spec fn History.is_one_move_after(self, earlier: History) -> Bool {
     }
 }
 
-pub fn History.pick_up(edit self, bead: Bead) {
+pub fn History.pick_up(edit self, bead: Bead) -> ignorable Bool {
+  claim result == (old @held is none)
   claim @held?.bead == ((old @held)?.bead else bead)
   claim identical(self, History { ..old self, held: @held })
 
-  if @held is none { @held = Held { bead, before: @game.standing() } }
+  if @held is not none { return false }
+  @held = Held { bead, before: @game.standing() }
+  true
 }
 
-// Only the held bead can be moved while there is one.
-pub fn History.can_move(self, bead: Bead) -> Bool { @held is none or @held?.bead == bead }
-
 // This is a step of the held bead's drag, or else of a run of arrow presses.
-pub fn History.move(edit self, bead: Bead, to: Point) {
+pub fn History.move(edit self, bead: Bead, to: Point) -> ignorable Bool {
+  claim result == (@held is none or @held?.bead == bead)
   claim if forehead.has(to) and (@held is none or @held?.bead == bead) { @game.layout[bead] == to }
   claim identical(@dealt, old @dealt) and @held == old @held
 
-  if not @can_move(bead) { return }
+  if @held is some(held) and held.bead != bead { return false }
   before = @game.standing()
   @game.move(bead, to)
   if @held is none {
     record(edit @moves, Move { before, run: bead }, @game.standing())
   }
+
+  true
 }
 
 pub fn History.put_down(edit self) {
@@ -90,29 +93,34 @@ pub fn History.put_down(edit self) {
   record(edit @moves, Move { before: held.before }, @game.standing())
 }
 
-pub fn History.snip(edit self, thread: Thread) {
+pub fn History.snip(edit self, thread: Thread) -> ignorable Bool {
+  claim result == (@held is none)
   claim @is_one_move_after(old self) and @held == old @held
   claim if @held is none and old @game.snipped is none and @game.web.threads.has(thread) {
     @game.snipped == thread
   }
 
-  if @held is not none { return }
+  if @held is not none { return false }
   before = @game.standing()
   @game.snip(thread)
   record(edit @moves, Move { before }, @game.standing())
+  true
 }
 
-pub fn History.tie_back(edit self) {
+pub fn History.tie_back(edit self) -> ignorable Bool {
+  claim result == (@held is none)
   claim @is_one_move_after(old self) and @held == old @held
   claim if @held is none { @game.snipped is none }
 
-  if @held is not none { return }
+  if @held is not none { return false }
   before = @game.standing()
   @game.tie_back()
   record(edit @moves, Move { before }, @game.standing())
+  true
 }
 
-pub fn History.take_back(edit self) {
+pub fn History.take_back(edit self) -> ignorable Bool {
+  claim result == (old @held is none and not old @moves.is_empty())
   claim if old @moves.is_empty() or old @held is not none {
     identical(self, old self)
   } else {
@@ -122,10 +130,11 @@ pub fn History.take_back(edit self) {
       and @moves.last()?.run is none
   }
 
-  if @held is not none { return }
-  latest = @moves.pop() else return
+  if @held is not none { return false }
+  latest = @moves.pop() else return false
   @game.go_back_to(latest.before)
   if not @moves.is_empty() { @moves[@moves.size - 1].run = none }
+  true
 }
 
 // What changed nothing isn't a move, so a run that came before it can go on.

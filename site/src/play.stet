@@ -107,9 +107,8 @@ pub fn spot_of(bead: Bead) -> Position { Position.of(@game.layout[bead]) }
 
 // One bead is held at a time, so a stray second finger does nothing.
 pub fn pick_up(bead: Bead, pointer: Int, at: Position) {
-  if @hold is not none or @is_asleep { return }
+  if @is_asleep or not @history.pick_up(bead) { return }
   @hold = Hold { bead, pointer, grip: spot_of(bead).shifted(-at.x, -at.y) }
-  @history.pick_up(bead)
 }
 
 pub fn drag(pointer: Int, to: Position) {
@@ -139,9 +138,8 @@ pub fn nudge(bead: Bead, across: F64, down: F64) {
 }
 
 fn move(bead: Bead, to: Point) {
-  if @is_asleep or not @history.can_move(bead) { return }
+  if @is_asleep or not @history.move(bead, to) { return }
   begin()
-  @history.move(bead, to)
   if @game.layout != @as_dealt.layout { @is_begun = true }
 }
 
@@ -171,25 +169,21 @@ pub fn open_scissors() {
 }
 
 pub fn snip(thread: Thread) {
-  if @hold is not none or not @has_scissors { return }
-  @history.snip(thread)
+  if not @has_scissors or not @history.snip(thread) { return }
   @hint = @hint.after_scissors(@game)
   @is_begun = true
   put_scissors_away()
 }
 
 pub fn tie_back() {
-  if @hold is not none { return }
-  @history.tie_back()
-  @hint = @hint.after_scissors(@game)
+  if @history.tie_back() { @hint = @hint.after_scissors(@game) }
 }
 
 // To the hint, this is like any other snip, tying back, or bead that's let go.
 pub fn take_back() {
-  if @hold is not none or @is_asleep { return }
-  put_scissors_away()
   was_snipped = @game.snipped
-  @history.take_back()
+  if @is_asleep or not @history.take_back() { return }
+  put_scissors_away()
   if @game.snipped == was_snipped { update_spots() } else { @hint = @hint.after_scissors(@game) }
 }
 
