@@ -20,7 +20,7 @@ view Page() uses Intl, Media, Random, Window {
     on.keydown.escape={play.put_scissors_away()}
   >
     <Sky tension={mood.tension}/>
-    <main id="page" class.pinned={pin.is_pinned} style.--pinned-height="{pin.page_height}px">
+    <main id="page" class.pinned={pointer.is_pressed} style.--pinned-height="{pin.page_height}px">
       <h1>"Let One " <em>"Worry"</em> " Go"</h1>
       <div class="panel">
         if play.is_asleep and play.game.snipped is some(cut) {

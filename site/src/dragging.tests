@@ -103,6 +103,22 @@ test "a second finger neither takes a bead nor drops the first one's" {
   expect drawn_spot(tab, 0) == Point { x: 400, y: 300 }
 }
 
+test "a finger that lost its bead to a new web neither moves nor drops the next one's" {
+  set_time_limit(120s)
+  (tab, first, second) = (open_game(), dealt.layout[0], dealt.layout[1])
+  tab.finger_down(stage(), F64(first.x), F64(first.y))
+  tab.finger_move(stage(), 400.0, 300.0)
+  for button in ["New web", "Undo"] { tab.press_in(button, "enter") }
+  left = drawn_layout(tab)
+  tab.finger_move(stage(), 420.0, 320.0)
+  tab.finger_down(stage(), F64(second.x), F64(second.y), finger: 2)
+  tab.finger_move(stage(), 440.0, 340.0)
+  tab.finger_up()
+  expect drawn_layout(tab) == left
+  tab.finger_move(stage(), 300.0, 250.0, finger: 2)
+  expect drawn_spot(tab, 1) == Point { x: 300, y: 250 }
+}
+
 test "an interrupted touch puts its bead down" {
   (tab, start) = (open_game(), dealt.layout[0])
   tab.finger_down(stage(), F64(start.x), F64(start.y))

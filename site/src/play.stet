@@ -11,9 +11,6 @@ import ./position { Position }
 import ./web { BeadCount }
 import ./worries
 
-// `grip` is how far the bead's middle is from the pointer, so that it doesn't jump when it's taken.
-pub data Hold { bead: Bead, pointer: Int, grip: Position }
-
 // They cut when the pointer that's closing them lifts, so a finger can slide to aim.
 pub type Scissors = away | open | closing(pointer: Int)
 
@@ -23,7 +20,6 @@ var history = History(deal(8, first_seed()))
 pub var is_writing = true
 pub var scissors = Scissors.away
 pub var hint = Hint.hidden
-pub var hold: Hold? = none
 var times_undone = 0
 
 // This stays true if the move or the snip is taken back.
@@ -31,13 +27,14 @@ var is_begun = false
 
 live as_dealt = @history.dealt
 pub live game = @history.game
+pub live held: Bead? = @history.held?.bead
 pub live can_take_back = @history.can_take_back()
 pub live crossings = @game.crossings()
 pub live crossings_as_dealt = @as_dealt.crossings().size
 pub live has_scissors = @scissors != :away
 
 // A bead that's only passing through a winning spot doesn't end the game.
-pub live is_asleep = @hold is none and @game.is_won()
+pub live is_asleep = @held is none and @game.is_won()
 
 // The hint has to hear of every snip, and of every thread that's tied back.
 tested claim match @hint {
@@ -48,9 +45,6 @@ tested claim match @hint {
 }
 
 tested claim if @has_scissors { @game.snipped is none }
-
-// The history has to hear of every bead that's picked up or put down.
-tested claim @history.held?.bead == @hold?.bead
 
 // An address such as /?web=7 always opens with the same web.
 fn first_seed() -> Int { router.query("web")?.to_int() else random_seed() }
@@ -86,7 +80,6 @@ fn set_out(played: History, shown: Hint) {
   @history = played
   @is_begun = played.can_take_back()
   @hint = shown
-  @hold = none
   @scissors = :away
 }
 
@@ -105,27 +98,20 @@ pub fn edit_worries() {
 
 pub fn spot_of(bead: Bead) -> Position { Position.of(@game.layout[bead]) }
 
-// One bead is held at a time, so a stray second finger does nothing.
-pub fn pick_up(bead: Bead, pointer: Int, at: Position) {
-  if @is_asleep or not @history.pick_up(bead) { return }
-  @hold = Hold { bead, pointer, grip: spot_of(bead).shifted(-at.x, -at.y) }
-}
+pub fn pick_up(bead: Bead) -> Bool { not @is_asleep and @history.pick_up(bead) }
 
-pub fn drag(pointer: Int, to: Position) {
-  if @hold is some(hold) and hold.pointer == pointer {
-    move(hold.bead, settled(hold.bead, to.shifted(hold.grip.x, hold.grip.y)))
-  }
+pub fn drag(to: Position) {
+  if @held is some(bead) { move(bead, settled(bead, to)) }
 }
 
 pub fn put_down() {
-  @hold = none
   @history.put_down()
   update_spots()
 }
 
 // The spots wait until a bead is let go, so that they hold still and never slow a move down.
 pub fn update_spots() {
-  if @hold is none and not @is_asleep { @hint = @hint.after_letting_go(@game) }
+  if @held is none and not @is_asleep { @hint = @hint.after_letting_go(@game) }
 }
 
 // The keys can walk a bead away from its hinted place.
@@ -195,13 +181,4 @@ task ask_before_leaving {
   run while (@is_begun or worries.has_typed) and not @is_asleep
 
   await router.ask_before_leaving("Leave? Nothing is saved.")
-}
-
-// A button that's let go in another window is never reported.
-task let_go_on_leaving {
-  loop {
-    await Window.wait_for(["blur"])
-    put_down()
-    open_scissors()
-  }
 }

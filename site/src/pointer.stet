@@ -6,10 +6,27 @@ import ./play
 import ./position { Position }
 import ./reach { bead_at }
 
+// A pointer that's down on the picture. If it took a bead, `grip` is how far that bead's middle was
+// from it, so that the bead doesn't jump.
+pub data Press { id: Int, grip: Position? = none }
+
 const thread_reach = 26.0
 
 // With the scissors out, a bead leaves room to reach a short thread.
 live bead_reach = if play.has_scissors { 22.0 } else { 44.0 }
+
+var presses: List<Press> = []
+pub live is_pressed = not @presses.is_empty()
+
+// The press that holds the held bead. An earlier one may have lost its own to a new web.
+pub live holder: Press? = if play.held is none {
+  none
+} else {
+  @presses.last_where(one => one.grip is not none)
+}
+
+// The history has to hear of every bead that's put down.
+tested claim (@holder is none) == (play.held is none)
 
 // This is in the stage's coordinates.
 pub var spot: Position? = none
@@ -21,7 +38,7 @@ pub live keyed: Bead? = if @is_using_keys { @focused } else { none }
 
 live cutter: Int? = if play.scissors is :closing(id) { id } else { none }
 
-pub live bead: Bead? = if play.hold is some(hold) { hold.bead } else { bead_near(@spot) }
+pub live bead: Bead? = if play.held is some(held) { held } else { bead_near(@spot) }
 
 // The beads whose threads are thickened.
 pub live tugged: List<Bead> = [@bead, @keyed].filter_map(one => one)
@@ -51,19 +68,26 @@ fn bead_near(place: Position?) -> Bead? {
 fn is_stray(id: Int) -> Bool { @cutter is not none and @cutter != id }
 
 pub fn press(id: Int, at: Position) {
-  pin.press(id)
+  if not @is_pressed { pin.measure() }
+  @presses.push(Press { id })
   @is_using_keys = false
 
   // A finger that isn't aiming at a thread may only be resting, so a new one takes over from it.
   if is_stray(id) and @thread is not none { return }
   @spot = at
   play.open_scissors()
-  if @bead is some(bead) { play.pick_up(bead, id, at) } else { play.close_scissors(id) }
+  if @bead is some(bead) { take_hold(bead, at) } else { play.close_scissors(id) }
+}
+
+// One bead is held at a time, so a stray second finger gets no grip.
+fn take_hold(bead: Bead, at: Position) {
+  if not play.pick_up(bead) { return }
+  @presses[@presses.size - 1].grip = play.spot_of(bead).shifted(-at.x, -at.y)
 }
 
 pub fn move(id: Int, to: Position) {
   if not is_stray(id) { @spot = to }
-  play.drag(id, to)
+  if @holder?.id == id and @holder?.grip is some(grip) { play.drag(to.shifted(grip.x, grip.y)) }
 }
 
 pub fn lift(id: Int) {
@@ -73,8 +97,18 @@ pub fn lift(id: Int) {
 
 pub fn cancel(id: Int) {
   if @cutter == id { play.open_scissors() }
-  if play.hold?.pointer == id { play.put_down() }
-  pin.lift(id)
+  if @holder?.id == id { play.put_down() }
+  @presses.retain(one => one.id != id)
+}
+
+// A button that's let go in another window is never reported.
+task cancel_on_leaving_the_window {
+  loop {
+    await Window.wait_for(["blur"])
+    play.open_scissors()
+    play.put_down()
+    @presses.clear()
+  }
 }
 
 pub fn leave(id: Int) {

@@ -24,11 +24,11 @@ fn place_of(event: PointerEvent) -> Position {
 fn press(event: PointerEvent) {
   if event.button != 0 { return }
   pointer.press(event.id, place_of(event))
-  hold = play.hold else return
+  held = play.held else return
 
   // The browser would focus whatever is drawn under the pointer, which may not be the held bead.
   event.prevent_default()
-  if hold.pointer == event.id { Window.focus("bead-{hold.bead}") }
+  if pointer.holder?.id == event.id { Window.focus("bead-{held}") }
 }
 
 // Only HTML can be marked as not to be translated, so the whole picture is, for its worries' sake.
@@ -36,7 +36,7 @@ fn press(event: PointerEvent) {
 pub view Stage() {
   <div
     translate="no"
-    class.pinned={pin.is_pinned}
+    class.pinned={pointer.is_pressed}
     style.--pinned-x="{pin.picture.x}px"
     style.--pinned-y="{pin.picture.y}px"
     style.--pinned-width="{pin.picture.width}px"
@@ -66,7 +66,7 @@ view Picture() {
     class.asleep={play.is_asleep}
     class.snipping={play.has_scissors}
     class.over-bead={pointer.bead is not none}
-    class.holding={play.hold is not none}
+    class.holding={play.held is not none}
     viewBox="0 0 {width} {height}"
     role="group"
     aria-labelledby="stage-name"
