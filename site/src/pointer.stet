@@ -1,19 +1,13 @@
-// Turns the pointer's events into moves. It always acts on whatever is nearest, so targets can be
-// as large as a finger without one stealing a press that's meant for another.
+// Turns the pointer's events into moves. reach.stet says which bead or thread is meant.
 import ./crossings { Bead, Thread }
 import ./pin
 import ./play
 import ./position { Position }
-import ./reach { bead_at }
+import ./reach { bead_at, bead_reach, thread_at }
 
 // A pointer that's down on the picture. If it took a bead, `grip` is how far that bead's middle was
 // from it, so that the bead doesn't jump.
 pub data Press { id: Int, grip: Position? = none }
-
-const thread_reach = 26.0
-
-// With the scissors out, a bead leaves room to reach a short thread.
-live bead_reach = if play.has_scissors { 22.0 } else { 44.0 }
 
 var presses: List<Press> = []
 pub live is_pressed = not @presses.is_empty()
@@ -29,7 +23,7 @@ pub live holder: Press? = if play.held is none {
 tested claim (@holder is none) == (play.held is none)
 
 // This is in the stage's coordinates.
-pub var spot: Position? = none
+var position: Position? = none
 
 // A press focuses a bead too, but then it isn't the keys' bead until a key is used.
 var focused: Bead? = none
@@ -38,30 +32,21 @@ pub live keyed: Bead? = if @is_using_keys { @focused } else { none }
 
 live cutter: Int? = if play.scissors is :closing(id) { id } else { none }
 
-pub live bead: Bead? = if play.held is some(held) { held } else { bead_near(@spot) }
-
-// The beads whose threads are thickened.
-pub live tugged: List<Bead> = [@bead, @keyed].filter_map(one => one)
-
-pub live thread: Thread? = if play.has_scissors and @bead is none {
-  thread_near(@spot)
+pub live bead: Bead? = if play.held is some(held) {
+  held
+} else if not play.is_asleep and @position is some(at) {
+  bead_at(at, play.game, bead_reach(play.has_scissors), play.hint.carry()?.bead)
 } else {
   none
 }
 
-fn thread_near(place: Position?) -> Thread? {
-  at = try place
-  nearest = try play.game.threads().min_by(other => distance(at, other))
-  if distance(at, nearest) <= thread_reach { nearest } else { none }
-}
+// The beads whose threads are thickened.
+pub live tugged: List<Bead> = [@bead, @keyed].filter_map(one => one)
 
-fn distance(from: Position, to: Thread) -> F64 {
-  from.distance_to_segment(play.spot_of(to.from), play.spot_of(to.to))
-}
-
-fn bead_near(place: Position?) -> Bead? {
-  if play.is_asleep { return none }
-  bead_at(try place, play.game, @bead_reach, play.hint.carry()?.bead)
+pub live thread: Thread? = if play.has_scissors and @bead is none and @position is some(at) {
+  thread_at(at, play.game)
+} else {
+  none
 }
 
 // While one pointer is closing the scissors, no other moves their aim.
@@ -74,7 +59,7 @@ pub fn press(id: Int, at: Position) {
 
   // A finger that isn't aiming at a thread may only be resting, so a new one takes over from it.
   if is_stray(id) and @thread is not none { return }
-  @spot = at
+  @position = at
   play.open_scissors()
   if @bead is some(bead) { take_hold(bead, at) } else { play.close_scissors(id) }
 }
@@ -86,7 +71,7 @@ fn take_hold(bead: Bead, at: Position) {
 }
 
 pub fn move(id: Int, to: Position) {
-  if not is_stray(id) { @spot = to }
+  if not is_stray(id) { @position = to }
   if @holder?.id == id and @holder?.grip is some(grip) { play.drag(to.shifted(grip.x, grip.y)) }
 }
 
@@ -112,11 +97,11 @@ task cancel_on_leaving_the_window {
 }
 
 pub fn leave(id: Int) {
-  if not is_stray(id) { @spot = none }
+  if not is_stray(id) { @position = none }
 }
 
 // When the keys take aim, a mouse that was left over the web points at nothing until it moves.
-pub fn give_way() { @spot = none }
+pub fn give_way() { @position = none }
 
 pub fn use_keys() { @is_using_keys = true }
 

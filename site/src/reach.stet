@@ -1,10 +1,18 @@
-// Which bead a press takes.
-import ./crossings { Bead, bead_width }
+// Which bead or thread a press takes. That goes by distance and not by what the browser finds under
+// the pointer, so a target can be as large as a finger without stealing its neighbor's presses.
+import ./crossings { Bead, Thread, bead_width }
 import ./game { Game }
 import ./position { Position }
 
 // This is the glass as it's drawn, with the outer half of its outline in beads.css.
 const glass_radius = 18.0 + 1.25
+
+const thread_reach = 26.0
+
+// With the scissors out, a bead leaves room to reach a short thread.
+pub fn bead_reach(has_scissors: Bool) -> F64 {
+  if has_scissors { 22.0 } else { 44.0 }
+}
 
 // `named` is the bead that a hint names. The later a bead is, the higher it lies in a pile.
 pub fn bead_at(at: Position, game: Game, reach: F64, named: Bead?) -> Bead? {
@@ -34,6 +42,15 @@ fn is_on_glass(at: Position, bead: Bead, game: Game) -> Bool {
 
 fn are_piled(one: Bead, other: Bead, game: Game) -> Bool {
   spot_of(one, game).distance_to(spot_of(other, game)) < F64(bead_width) / 2.0
+}
+
+pub fn thread_at(at: Position, game: Game) -> Thread? {
+  nearest = try game.threads().min_by(thread => distance(at, thread, game))
+  if distance(at, nearest, game) <= thread_reach { nearest } else { none }
+}
+
+fn distance(from: Position, to: Thread, game: Game) -> F64 {
+  from.distance_to_segment(spot_of(to.from, game), spot_of(to.to, game))
 }
 
 fn spot_of(bead: Bead, game: Game) -> Position { Position.of(game.layout[bead]) }
