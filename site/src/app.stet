@@ -1,6 +1,7 @@
 import widgets/toasts { ToastList }
 import widgets/tooltips { Tooltips }
 import ./farewell { Farewell }
+import ./keys
 import ./mood
 import ./panel { Panel }
 import ./pin
@@ -16,7 +17,7 @@ import ./worry_form { WorryForm }
 view Page() uses Intl, Media, Random, Window {
   <div
     class="night dark"
-    on.keydown={pointer.use_keys()}
+    on.keydown={keys.take_over()}
     on.keydown.escape={play.put_scissors_away()}
   >
     <Sky tension={mood.tension}/>

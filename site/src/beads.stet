@@ -1,5 +1,6 @@
 import unicode
 import ./crossings { Bead }
+import ./keys
 import ./labels { place_labels }
 import ./play
 import ./pointer
@@ -42,7 +43,7 @@ view OneBead(bead: Bead) {
     id="bead-{bead}"
     class="bead"
     class.touched={pointer.bead == bead}
-    class.keyed={pointer.keyed == bead}
+    class.keyed={keys.bead == bead}
     style.--hue={hue(bead)}
     transform="translate({spot.x} {spot.y})"
     tabindex="0"
@@ -52,9 +53,9 @@ view OneBead(bead: Bead) {
     aria-label={worries.names[bead].whole}
     on.keydown={nudge(bead, event)}
     on.keyup={play.update_spots()}
-    on.focus={pointer.focus_on(bead)}
+    on.focus={keys.focus_on(bead)}
     on.blur={
-      pointer.focus_on(none)
+      keys.focus_on(none)
       play.update_spots()
     }
   >

@@ -1,5 +1,6 @@
 // Turns the pointer's events into moves. reach.stet says which bead or thread is meant.
 import ./crossings { Bead, Thread }
+import ./keys
 import ./pin
 import ./play
 import ./position { Position }
@@ -25,11 +26,6 @@ tested claim (@holder is none) == (play.held is none)
 // This is in the stage's coordinates.
 var position: Position? = none
 
-// A press focuses a bead too, but then it isn't the keys' bead until a key is used.
-var focused: Bead? = none
-var is_using_keys = true
-pub live keyed: Bead? = if @is_using_keys { @focused } else { none }
-
 live cutter: Int? = if play.scissors is :closing(id) { id } else { none }
 
 pub live bead: Bead? = if play.held is some(held) {
@@ -39,9 +35,6 @@ pub live bead: Bead? = if play.held is some(held) {
 } else {
   none
 }
-
-// The beads whose threads are thickened.
-pub live tugged: List<Bead> = [@bead, @keyed].filter_map(one => one)
 
 pub live thread: Thread? = if play.has_scissors and @bead is none and @position is some(at) {
   thread_at(at, play.game)
@@ -55,7 +48,7 @@ fn is_stray(id: Int) -> Bool { @cutter is not none and @cutter != id }
 pub fn press(id: Int, at: Position) {
   if not @is_pressed { pin.measure() }
   @presses.push(Press { id })
-  @is_using_keys = false
+  keys.give_way()
 
   // A finger that isn't aiming at a thread may only be resting, so a new one takes over from it.
   if is_stray(id) and @thread is not none { return }
@@ -102,7 +95,3 @@ pub fn leave(id: Int) {
 
 // When the keys take aim, a mouse that was left over the web points at nothing until it moves.
 pub fn give_way() { @position = none }
-
-pub fn use_keys() { @is_using_keys = true }
-
-pub fn focus_on(bead: Bead?) { @focused = bead }

@@ -1,8 +1,12 @@
 import math { tau }
 import ./crossings { Bead, Thread }
+import ./keys
 import ./play
 import ./pointer
 import ./quotes { Ends }
+
+// The beads whose threads are thickened.
+live tugged: List<Bead> = [pointer.bead, keys.bead].filter_map(bead => bead)
 
 pub view Threads() {
   if play.game.snipped is some(cut) {
@@ -48,7 +52,7 @@ view OneThread(thread: Thread) {
     class="thread"
     class.crossed={play.crossings.any(pair => pair.first == thread or pair.second == thread)}
     class.outside-knot={play.hint is :knot(knot) and not knot.has(thread)}
-    class.tugged={pointer.tugged.any(bead => thread.holds(bead))}
+    class.tugged={@tugged.any(bead => thread.holds(bead))}
     d={line}
   />
 }
