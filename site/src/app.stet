@@ -2,6 +2,7 @@ import widgets/toasts { ToastList }
 import widgets/tooltips { Tooltips }
 import ./farewell { Farewell }
 import ./keys
+import ./leaving
 import ./mood
 import ./panel { Panel }
 import ./pin

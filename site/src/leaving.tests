@@ -81,11 +81,11 @@ type Step =
   | new_web
   | undo
 
-test "after any two steps, the browser asks just if a worry is typed or this game was begun" {
+test "after any two steps, the browser asks just if a worry is typed or this web was played" {
   set_time_limit(120s)
   tab = open_game()
   tab.set_frame_rate(4)
-  var is_typed = false, is_begun = false
+  var is_typed = false, has_played = false
   for step in [each(Step.all), each(Step.all)] {
     match step {
       :write | :blank => {
@@ -96,27 +96,27 @@ test "after any two steps, the browser asks just if a worry is typed or this gam
       }
       :nudge_and_back => {
         for key in ["shift+up", "shift+down"] { tab.press_in(css("#bead-0"), key) }
-        is_begun = true
+        has_played = true
       }
       :snip_and_tie_back => {
         tab.click("Snip a thread")
         tab.press_in("Snip between {ends_of(tab, drawn_threads(tab)[0])}", "enter")
         tab.click("Tie it back")
-        is_begun = true
+        has_played = true
       }
       :take_scissors => for label in ["Snip a thread", "Not yet"] { tab.click(label) }
       :hint => for label in ["Hint", "Hide the hint"] { tab.click(label) }
       :new_web => {
         tab.click("New web")
-        is_begun = false
+        has_played = false
       }
       :undo => {
         tab.press_in(css("#bead-0"), "shift+up")
         for label in ["New web", "Undo"] { tab.click(label) }
-        is_begun = true
+        has_played = true
       }
     }
   }
 
-  expect asks_at_reload(tab) == (is_typed or is_begun)
+  expect asks_at_reload(tab) == (is_typed or has_played)
 }

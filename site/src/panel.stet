@@ -19,7 +19,7 @@ pub view Panel() {
       <button
         class="ghost"
         on.click={
-          play.edit_worries()
+          play.open_form()
           Window.focus("question")
         }
       >

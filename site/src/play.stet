@@ -22,8 +22,8 @@ pub var scissors = Scissors.away
 pub var hint = Hint.hidden
 var times_undone = 0
 
-// This stays true if the move or the snip is taken back.
-var is_begun = false
+// Whether a bead of this web has been moved or a thread cut, even if that has been taken back.
+pub var has_played = false
 
 live as_dealt = @history.dealt
 pub live game = @history.game
@@ -78,7 +78,7 @@ task focus_after_undo {
 
 fn set_out(played: History, shown: Hint) {
   @history = played
-  @is_begun = played.can_take_back()
+  @has_played = played.can_take_back()
   @hint = shown
   @scissors = :away
 }
@@ -86,12 +86,12 @@ fn set_out(played: History, shown: Hint) {
 pub fn start_over() {
   deal_again(@game.web.bead_count)
   worries.make_up_afresh()
-  edit_worries()
+  open_form()
 }
 
-pub fn begin() { @is_writing = false }
+pub fn close_form() { @is_writing = false }
 
-pub fn edit_worries() {
+pub fn open_form() {
   @is_writing = true
   @scissors = :away
 }
@@ -125,8 +125,8 @@ pub fn nudge(bead: Bead, across: F64, down: F64) {
 
 fn move(bead: Bead, to: Point) {
   if @is_asleep or not @history.move(bead, to) { return }
-  begin()
-  if @game.layout != @as_dealt.layout { @is_begun = true }
+  close_form()
+  if @game.layout != @as_dealt.layout { @has_played = true }
 }
 
 // A bead that comes near its hinted place settles there.
@@ -157,7 +157,7 @@ pub fn open_scissors() {
 pub fn snip(thread: Thread) {
   if not @has_scissors or not @history.snip(thread) { return }
   @hint = @hint.after_scissors(@game)
-  @is_begun = true
+  @has_played = true
   put_scissors_away()
 }
 
@@ -176,9 +176,3 @@ pub fn take_back() {
 pub fn show_next_hint() { @hint = @hint.next(@game) }
 
 pub fn hide_hint() { @hint = :hidden }
-
-task ask_before_leaving {
-  run while (@is_begun or worries.has_typed) and not @is_asleep
-
-  await router.ask_before_leaving("Leave? Nothing is saved.")
-}

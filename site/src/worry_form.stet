@@ -32,7 +32,7 @@ pub view WorryForm() {
 }
 
 fn start() {
-  play.begin()
+  play.close_form()
   focus_in_game("count")
 }
 
