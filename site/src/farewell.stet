@@ -1,6 +1,6 @@
 // The last panel, once the moon is asleep.
 import ./crossings { Thread }
-import ./play
+import ./new_web
 import ./quotes { Ends }
 
 pub view Farewell(snipped: Thread) {
@@ -10,7 +10,7 @@ pub view Farewell(snipped: Thread) {
     <p>"The rest will keep until morning. Stay a while, and breathe with the moon."</p>
     <button
       on.click={
-        play.start_over()
+        new_web.start_over()
         Window.focus("question")
       }
     >

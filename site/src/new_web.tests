@@ -69,6 +69,21 @@ test "Undo is still offered after nine seconds, and is gone after eleven" {
   expect not tab.is_visible("Undo")
 }
 
+test "replacing a second game starts the offer afresh, and Undo brings that one back" {
+  tab = open_game()
+  tab.set_frame_rate(4)
+  var latest = dealt.layout
+  for _ in 0..2 {
+    tab.press_in(css("#bead-0"), "up")
+    latest = drawn_layout(tab)
+    tab.click("New web")
+    wait(8s)
+  }
+
+  tab.click("Undo")
+  expect drawn_layout(tab) == latest and not tab.is_visible("Undo")
+}
+
 test "there's nothing to bring back of a game that's untouched, or won" {
   set_time_limit(120s)
   tab = open_game()

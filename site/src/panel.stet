@@ -1,6 +1,7 @@
 // The words and buttons beside the picture, during a game.
 import icons { Icon }
 import ./advice { Advice }
+import ./new_web
 import ./play
 
 pub view Panel() {
@@ -15,7 +16,9 @@ pub view Panel() {
     <p id="advice" role="status" tabindex="-1"><Advice/></p>
     <div class="tools"><ScissorsButton/><HintButton/></div>
     <footer>
-      <button class="ghost" on.click={play.deal_again(play.game.web.bead_count)}>"New web"</button>
+      <button class="ghost" on.click={new_web.deal_again(play.game.web.bead_count)}>
+        "New web"
+      </button>
       <button
         class="ghost"
         on.click={

@@ -1,6 +1,5 @@
-// The game that's being played, and all that the player can do to it.
+// The game that's being played, with its moves, its scissors and its hint.
 import router
-import widgets/toasts
 import ./crossings { Bead, Thread }
 import ./deal { deal }
 import ./forehead
@@ -8,19 +7,16 @@ import ./geometry { Point }
 import ./hints { Hint }
 import ./history { History }
 import ./position { Position }
-import ./web { BeadCount }
-import ./worries
 
 // They cut when the pointer that's closing them lifts, so a finger can slide to aim.
 pub type Scissors = away | open | closing(pointer: Int)
 
 const snapping_distance = 30.0
 
-var history = History(deal(8, first_seed()))
+pub var history = History(deal(8, first_seed()))
 pub var is_writing = true
 pub var scissors = Scissors.away
 pub var hint = Hint.hidden
-var times_undone = 0
 
 // Whether a bead of this web has been moved or a thread cut, even if that has been taken back.
 pub var has_played = false
@@ -49,44 +45,14 @@ tested claim if @has_scissors { @game.snipped is none }
 // An address such as /?web=7 always opens with the same web.
 fn first_seed() -> Int { router.query("web")?.to_int() else random_seed() }
 
-fn random_seed() -> Int { Random.below(1_000_000_000) }
+pub fn random_seed() -> Int { Random.below(1_000_000_000) }
 
-pub fn deal_again(bead_count: BeadCount) {
-  put_down()
-  if @can_take_back and not @game.is_won() { offer_back(@history, @hint) }
-  set_out(History(deal(bead_count, random_seed())), :hidden)
-}
-
-action offer_back(played: History, shown: Hint) {
-  restart if running
-
-  if await toasts.show_with_button("Here’s a new web.", "Undo") {
-    set_out(played, shown)
-    @times_undone += 1
-  }
-}
-
-// The toast hands the focus back, perhaps to a field or to a button that's now disabled. The action
-// can't be relied on to move it, since the button that started it may have gone.
-task focus_after_undo {
-  restart on @times_undone
-
-  if @times_undone > 0 {
-    Window.focus(if @is_writing { "question" } else { "count" })
-  }
-}
-
-fn set_out(played: History, shown: Hint) {
+// Puts another game in place of this one.
+pub fn set_out(played: History, shown: Hint) {
   @history = played
   @has_played = played.can_take_back()
   @hint = shown
   @scissors = :away
-}
-
-pub fn start_over() {
-  deal_again(@game.web.bead_count)
-  worries.make_up_afresh()
-  open_form()
 }
 
 pub fn close_form() { @is_writing = false }

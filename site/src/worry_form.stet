@@ -1,6 +1,7 @@
 // The first panel, where the player types over as many made-up worries as they like.
 import ./beads { hue }
 import ./crossings { Bead }
+import ./new_web
 import ./panel { focus_in_game }
 import ./play
 import ./web { BeadCount }
@@ -72,7 +73,7 @@ view LoadButton(load: Load) {
   <button
     type="button"
     aria-pressed={is_chosen}
-    on.click={if not is_chosen { play.deal_again(load.bead_count) }}
+    on.click={if not is_chosen { new_web.deal_again(load.bead_count) }}
   >
     {load.label}
   </button>
