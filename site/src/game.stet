@@ -6,6 +6,8 @@ import ./forehead
 import ./geometry { Along, Point }
 import ./web { Web, without }
 
+part proofs/game
+
 // `snipped` has room for one thread, so there's no way to hold a game in which two are cut.
 pub type Game { pub readonly web: Web, pub readonly layout: Layout, pub readonly snipped: Thread? }
   claim if @snipped is some(thread) { @web.threads.has(thread) }
@@ -148,22 +150,4 @@ pub proof fn nobody_wins_without_snipping_the_knot(game: Game) {
   } else {
     web.no_web_lies_flat_as_dealt(game.web, game.layout)
   }
-}
-
-// The places that a smaller web leaves unused don't matter, which is as well, since the player
-// can't move those.
-pub proof fn planned_solution_wins(game: Game) {
-  require game.snipped == game.web.culprit
-  require every bead in 0..game.web.bead_count { game.layout[bead] == game.web.solution[bead] }
-  claim game.is_won()
-}
-
-// Wins by the player's own moves, which shows that no game is ever stuck.
-pub fn Game.solve(edit self) {
-  claim @is_won() and identical(@web, old @web)
-
-  @tie_back()
-  @snip(@web.culprit)
-  for bead in 0..@web.bead_count { @move(bead, @web.solution[bead]) }
-  proof planned_solution_wins(self)
 }

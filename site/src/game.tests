@@ -1,4 +1,5 @@
 import ./deal { deal }
+import ./helpers { solved }
 
 test "a second snip is refused until the first is tied back" {
   var game = deal(8, 1)
@@ -12,8 +13,7 @@ test "a second snip is refused until the first is tied back" {
 }
 
 test "a win is lost by tying the thread back, or by piling up two beads" {
-  var game = deal(10, 2)
-  game.solve()
+  var game = solved(deal(10, 2))
   expect game.is_won()
   if each(true, false) { game.tie_back() } else { game.move(0, game.layout[1]) }
   expect not game.is_won()

@@ -35,6 +35,9 @@ pub fn played(game: Game, snipped: Thread?, layout: Layout) -> Game {
   moved
 }
 
+// Wins a game that has no thread cut yet.
+pub fn solved(game: Game) -> Game { played(game, game.web.culprit, game.web.solution) }
+
 pub fn stage() -> Text { css("#stage") }
 
 pub fn open_game() -> BrowserTab {

@@ -4,6 +4,8 @@ import ./forehead
 import ./game { Game, Standing }
 import ./geometry { Point }
 
+part proofs/history
+
 // `run` is the bead of a run of arrow presses that can still grow.
 data Move { before: Standing, run: Bead? = none }
 
@@ -141,59 +143,4 @@ pub fn History.take_back(edit self) -> ignorable Bool {
 fn record(edit moves: List<Move>, step: Move, after: Standing) {
   if step.run is none or step.run != moves.last()?.run { moves.push(step) }
   if moves.last()?.before == after { _ = moves.pop() }
-}
-
-// The rest are here for their claims, which are about whole moves and not single steps.
-pub fn drag_along(edit history: History, bead: Bead, path: [Point]) {
-  proved require history.held is none
-  claim history.is_one_move_after(old history) and history.held is none
-
-  history.pick_up(bead)
-  for to in path {
-    invariant history.held?.before == old history.game.standing()
-
-    history.move(bead, to)
-  }
-
-  history.put_down()
-}
-
-pub fn nudge_along(edit history: History, bead: Bead, path: [Point]) {
-  proved require history.held is none and history.moves.last()?.run != bead
-  claim history.is_one_move_after(old history) and history.held is none
-
-  for to in path {
-    invariant history.held is none and history.is_partway_through_run(bead, old history)
-
-    history.move(bead, to)
-  }
-}
-
-// Whether the moves are those of `start`, and a run of this bead if anything has changed.
-spec fn History.is_partway_through_run(self, bead: Bead, start: History) -> Bool {
-  before = start.game.standing()
-  identical(@dealt, start.dealt)
-    and if @game.standing() == before {
-      @moves == start.moves
-    } else {
-      @moves == start.moves + [Move { before, run: bead }]
-    }
-}
-
-// The moves before it are still there to take back, so this holds for the next press too.
-pub fn take_back_one(edit history: History, earlier: History) {
-  proved require history.is_one_move_after(earlier) and history.held is none
-  proved require history.game.standing() != earlier.game.standing()
-  claim history.game.layout == earlier.game.layout and history.game.snipped == earlier.game.snipped
-  claim identical(history.game.web, earlier.game.web) and history.way_back() == earlier.way_back()
-
-  history.take_back()
-}
-
-pub fn take_back_all(edit history: History) {
-  claim terminates
-  claim identical(history.game, old history.dealt)
-
-  history.put_down()
-  while history.can_take_back() { history.take_back() }
 }

@@ -1,5 +1,5 @@
 import ./deal { deal }
-import ./helpers { arrangement_a, between, dealt, layout_of, one_from_winning, played }
+import ./helpers { arrangement_a, between, dealt, layout_of, one_from_winning, played, solved }
 import ./web { BeadCount }
 
 fn expect_win(game: Game, carry: Carry) {
@@ -33,8 +33,7 @@ test "wherever one bead of a solved web is put, one carry wins" (
   to: Point,
 ) {
   set_time_limit(120s)
-  var game = deal(bead_count, seed)
-  game.solve()
+  var game = solved(deal(bead_count, seed))
   game.move(stray % bead_count, to)
   expect_win(game, find_winning_carry(game) else panic("no carry was found"))
 }

@@ -2,7 +2,7 @@ import random
 import ./crossings { Thread, max_beads }
 import ./deal { deal }
 import ./geometry { Point, distance_squared }
-import ./helpers { arrangement_a, between, dealt, layout_of, one_from_winning, played }
+import ./helpers { arrangement_a, between, dealt, layout_of, one_from_winning, played, solved }
 import ./web { BeadCount }
 
 const pile: Layout = [Point { x: 400, y: 300 }; max_beads]
@@ -68,8 +68,7 @@ test "the spots win after any good snip, from any arrangement" (
 test "a few beads that have strayed from a solved web take no more carries than that" {
   set_time_limit(120s)
   (seed, strays) = (each(0..8), each(2, 3, 4))
-  var game = deal(each(8, 12), seed), rng = random.new(seed)
-  game.solve()
+  var game = solved(deal(each(8, 12), seed)), rng = random.new(seed)
   for bead in rng.sample(game.web.beads(), strays) {
     game.move(bead, Point { x: rng.between(60, 740), y: rng.between(80, 470) })
   }
