@@ -39,7 +39,7 @@ test "nor does a hinted place pull it back, even while the pointer holds another
   set_time_limit(120s)
   (arrow, is_fine) = (each(Arrow.all), each(true, false))
   tab = open_game()
-  snip(tab, dealt.web.culprit)
+  snip(tab, dealt.web.added_thread)
   take_both_hints(tab)
   (bead, place) = (named_bead(tab), golden_spot(tab))
 

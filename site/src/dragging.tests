@@ -148,7 +148,7 @@ test "on a phone, a bead ends up under the finger" {
 test "the crossed threads and their marks are where a pencil and paper put them" {
   set_time_limit(120s)
   tab = open_game()
-  helpers.arrange(tab, dealt.web.solution)
+  helpers.arrange(tab, dealt.web.woven_layout)
   expect tab.count(css(".crossed")) == 3
   expect tab.count(css("#thread-0-2.crossed, #thread-4-6.crossed, #thread-6-7.crossed")) == 3
 

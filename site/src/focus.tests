@@ -47,7 +47,7 @@ fn open_screen(screen: Screen) -> BrowserTab {
   tab.set_frame_rate(4)
   snipped: Thread? = match screen {
     :hopeless_knot | :hopeless_thread => between(4, 5)
-    :good_snip | :last_hint | :new_web | :farewell => dealt.web.culprit
+    :good_snip | :last_hint | :new_web | :farewell => dealt.web.added_thread
     else => none
   }
 
@@ -65,7 +65,7 @@ fn open_screen(screen: Screen) -> BrowserTab {
   }
 
   for button in buttons { tab.press_in(button, "enter") }
-  if screen == :farewell { arrange(tab, dealt.web.solution) }
+  if screen == :farewell { arrange(tab, dealt.web.woven_layout) }
   tab
 }
 
@@ -90,7 +90,7 @@ test "after any button on any screen, something visible has the focus, and it is
 
 test "Escape on a thread hands the focus to the scissors' button" {
   tab = open_screen(:scissors)
-  tab.press_in("Snip between {ends_of(tab, dealt.web.culprit)}", "escape")
+  tab.press_in("Snip between {ends_of(tab, dealt.web.added_thread)}", "escape")
   expect tab.is_focused("Snip a thread")
 }
 

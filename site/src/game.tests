@@ -21,7 +21,7 @@ test "a win is lost by tying the thread back, or by piling up two beads" {
 
 test "in a heap of any size of web, every pair of whole threads is counted" {
   var game = deal(each(8, 10, 12), 3)
-  if each(false, true) { game.snip(game.web.culprit) }
+  if each(false, true) { game.snip(game.web.added_thread) }
   for bead in game.web.beads() { game.move(bead, forehead.middle) }
   whole = game.threads().size
   expect game.crossings().size == whole * (whole - 1) / 2

@@ -36,7 +36,7 @@ pub fn played(game: Game, snipped: Thread?, layout: Layout) -> Game {
 }
 
 // Wins a game that has no thread cut yet.
-pub fn solved(game: Game) -> Game { played(game, game.web.culprit, game.web.solution) }
+pub fn solved(game: Game) -> Game { played(game, game.web.added_thread, game.web.woven_layout) }
 
 pub fn stage() -> Text { css("#stage") }
 
@@ -185,8 +185,8 @@ pub fn take_both_hints(tab: BrowserTab) {
 }
 
 pub fn golden_thread(tab: BrowserTab) -> Thread? {
-  if tab.count(css(".culprit")) == 0 { return none }
-  line = tab.attribute(css(".culprit"), "d")
+  if tab.count(css(".golden-thread")) == 0 { return none }
+  line = tab.attribute(css(".golden-thread"), "d")
   drawn_threads(tab).first_where(thread => tab.attribute(thread_target(thread), "d") == line)
 }
 

@@ -23,7 +23,7 @@ pub view HintMarks() {
     }
     :golden(thread) => {
       (from, to) = (layout[thread.from], layout[thread.to])
-      <path class="culprit" d="M{from.x} {from.y}L{to.x} {to.y}"/>
+      <path class="golden-thread" d="M{from.x} {from.y}L{to.x} {to.y}"/>
     }
     :spots(plan) => {
       carry = plan.next() else return

@@ -93,7 +93,7 @@ test "a hopeless snip is called so only when asked, and the golden thread outlas
   tab.click("Tie it back")
   expect golden_thread(tab) == between(5, 8)
   snip(tab, between(5, 8))
-  expect advice(tab) == good_advice and tab.count(css(".place, .culprit, .house")) == 0
+  expect advice(tab) == good_advice and tab.count(css(".place, .golden-thread, .house")) == 0
   tab.click("Another hint")
   expect tab.count(css(".place")) == 1
 }
@@ -109,10 +109,11 @@ test "any snip that's made while a hint shows is judged at once, and shows no sp
     tab.click("Snip a thread")
     tab.press_in("Snip between {ends_of(tab, thread)}", "enter")
     if [between(1, 3), between(4, 6), between(5, 8)].has(thread) {
-      expect advice(tab) == good_advice and tab.count(css(".culprit, .house, .outside-knot")) == 0
+      expect advice(tab) == good_advice
+        and tab.count(css(".golden-thread, .house, .outside-knot")) == 0
     } else {
       expect advice(tab).starts_with("The rest can’t lie flat.")
-      expect tab.count(css(".culprit")) == Int(is_golden)
+      expect tab.count(css(".golden-thread")) == Int(is_golden)
     }
 
     expect tab.count(css(".place")) == 0
@@ -199,7 +200,7 @@ test "tying back takes the spots away, and doesn't give a thread away" {
   take_both_hints(tab)
   expect tab.count(css(".place")) == 1
   tab.click("Tie it back")
-  expect tab.count(css(".place, .culprit")) == 0 and advice(tab).starts_with("This is a knot")
+  expect tab.count(css(".place, .golden-thread")) == 0 and advice(tab).starts_with("This is a knot")
   snip(tab, between(4, 6))
   expect tab.count(css(".place")) == 0 and advice(tab) == good_advice
 }
@@ -290,11 +291,11 @@ test "a snip or a tying back that's taken back is judged like any other" {
   }
 
   tab.click("Take back")
-  expect advice(tab) == good_advice and tab.count(css(".place, .culprit")) == 0
+  expect advice(tab) == good_advice and tab.count(css(".place, .golden-thread")) == 0
   tab.click("Another hint")
   expect tab.count(css(".place")) == 1
   tab.click("Take back")
-  expect tab.count(css(".place, .culprit")) == 0 and advice(tab).starts_with("This is a knot")
+  expect tab.count(css(".place, .golden-thread")) == 0 and advice(tab).starts_with("This is a knot")
 }
 
 test "a spot holds still as its own bead goes back, and is worked out afresh when another does" {

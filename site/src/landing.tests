@@ -25,7 +25,7 @@ test "one stray bead can be carried back, and two can't" {
   expect game.crossings().size == 13 and find_winning_carry(game) is none
 }
 
-// The dealer's solution has a clear patch round every bead.
+// The woven layout has a clear patch round every bead.
 test "wherever one bead of a solved web is put, one carry wins" (
   seed: Int,
   bead_count: BeadCount,

@@ -50,8 +50,8 @@ test "a typed worry is no reason to ask while the moon is asleep, but is once it
   set_time_limit(120s)
   tab = open_tab("/?web=7")
   tab.type("Worry 1", "a secret")
-  arrange(tab, dealt.web.solution)
-  snip(tab, dealt.web.culprit)
+  arrange(tab, dealt.web.woven_layout)
+  snip(tab, dealt.web.added_thread)
   expect tab.is_visible("All quiet.")
   is_awake = each(false, true)
   if is_awake { tab.click("Untangle another") }

@@ -75,7 +75,7 @@ test "every crossing lies under a mark, and no mark covers a number, however clo
 ) {
   set_time_limit(120s)
   for step in [1 + Int(spacing) / 2, 90] {
-    var layout = copy largest_web.solution
+    var layout = copy largest_web.woven_layout
     for bead, place in places {
       layout[bead] = geometry.Point { x: step * place.0, y: step * place.1 }
     }

@@ -15,7 +15,7 @@ test "a second bead with the same worry is numbered, from the question to the fa
   expect tab.texts(css(".label"))[..3] == ["Mum's scan results on…", "money", "money (2)"]
   for bead, worry in typed { expect tab.value("Worry {bead + 1}") == worry }
 
-  arrange(tab, dealt.web.solution)
+  arrange(tab, dealt.web.woven_layout)
   tab.click("Snip a thread")
   point_to(tab, clear_point(tab, Thread.between(0, 2)))
   expect tab.is_visible("Snip between “Mum's scan results on…” and “money (2)”?")

@@ -15,7 +15,7 @@ fn press_all(tab: BrowserTab, buttons: [Text]) {
 
 // The golden thread, or the trail from a bead to its spot.
 fn hinted_line(tab: BrowserTab) -> Text? {
-  line = css(".culprit, .trail")
+  line = css(".golden-thread, .trail")
   if tab.count(line) == 0 { none } else { tab.attribute(line, "d") }
 }
 
@@ -27,7 +27,7 @@ test "whatever replaces a game that's been played, it can be brought back just a
     :dragged => drag_bead(tab, 0, Point { x: 400, y: 300 })
     :snipped => snip(tab, dealt.web.threads[3])
     :hinted => {
-      snip(tab, dealt.web.culprit)
+      snip(tab, dealt.web.added_thread)
       take_both_hints(tab)
 
       // Spots that were worked out afresh would be different now.
@@ -90,8 +90,8 @@ test "there's nothing to bring back of a game that's untouched, or won" {
   if each(true, false) {
     tab.click("New web")
   } else {
-    snip(tab, dealt.web.culprit)
-    arrange(tab, dealt.web.solution)
+    snip(tab, dealt.web.added_thread)
+    arrange(tab, dealt.web.woven_layout)
     tab.click("Untangle another")
   }
 

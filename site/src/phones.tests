@@ -110,20 +110,20 @@ test "the whole game stays on the screen whatever the advice says, with the wide
     expect_whole_game(tab, phone)
   }
 
-  culprit = golden_thread(tab) else panic("no thread is golden")
+  golden = golden_thread(tab) else panic("no thread is golden")
 
   // A snip outside the knot is hopeless.
   for label in ["Hide the hint", "Hint"] { tab.click(label) }
   lit = lit_threads(tab)
   wrong = drawn_threads(tab).last_where(thread => not lit.has(thread)) else panic("it's all knot")
   tab.click("Another hint")
-  for thread in [wrong, culprit] {
+  for thread in [wrong, golden] {
     tab.click("Snip a thread")
     point_to(tab, clear_point(tab, thread))
     expect_whole_game(tab, phone)
     click_thread(tab, thread)
     expect_whole_game(tab, phone)
-    if thread == culprit { tab.click("Another hint") }
+    if thread == golden { tab.click("Another hint") }
     expect_whole_game(tab, phone)
     for label in [
       "Hide the hint", "Change worries", "Start untangling", "Hint", "Another hint", "Tie it back",
@@ -158,11 +158,11 @@ test "Untangle another is on the screen and covers no words, whatever the worrie
     (Phone.tall, "😟".repeat(60)),
     (Phone.sideways, "😟".repeat(60)),
   )
-  (tab, culprit) = (open_on(phone), dealt.web.culprit)
-  for bead in [culprit.from, culprit.to] { tab.paste("Worry {bead + 1}", worry) }
+  (tab, added_thread) = (open_on(phone), dealt.web.added_thread)
+  for bead in [added_thread.from, added_thread.to] { tab.paste("Worry {bead + 1}", worry) }
   tab.click("Start untangling")
-  arrange(tab, dealt.web.solution)
-  snip(tab, culprit)
+  arrange(tab, dealt.web.woven_layout)
+  snip(tab, added_thread)
   wait(3s)
   expect tab.bounding_box(css("main")).y == 0.0
   expect_on_screen(tab, phone, "Untangle another")

@@ -37,9 +37,9 @@ test "nothing is saved or sent, from the first worry to closing the tab"
   snip(tab, dealt.web.threads[3])
   expect_nothing_saved(tab)
   tab.click("Tie it back")
-  arrange(tab, dealt.web.solution)
+  arrange(tab, dealt.web.woven_layout)
   expect_nothing_saved(tab)
-  snip(tab, dealt.web.culprit)
+  snip(tab, dealt.web.added_thread)
   expect_nothing_saved(tab)
   expect tab.has_text(css("#released"), "secret")
   for label in ["Untangle another", "Everything", "Start untangling", "New web"] {
@@ -73,8 +73,8 @@ test "the farewell's worries are marked as not to be translated, and its own wor
     tab.paste("Worry {bead + 1}", worry)
   }
 
-  arrange(tab, dealt.web.solution)
-  snip(tab, dealt.web.culprit)
+  arrange(tab, dealt.web.woven_layout)
+  snip(tab, dealt.web.added_thread)
   expect tab.texts(css(".panel [translate='no']"))
     == ["“Mum's scan results on Thursday”", "“money (2)”"]
   expect tab.is_visible("All quiet.") and tab.count(css("[translate='no'] h2")) == 0
@@ -121,11 +121,11 @@ test "wherever a worry appears, it's marked as not to be translated" with test_t
     expect_just_worries_marked(tab)
   }
 
-  snip(tab, dealt.web.culprit)
+  snip(tab, dealt.web.added_thread)
   tab.click("Another hint")
   expect secrets_in(tab, "[role='status']") == 1
   expect_just_worries_marked(tab)
-  arrange(tab, dealt.web.solution)
+  arrange(tab, dealt.web.woven_layout)
   expect secrets_in(tab, "#released") == 2
   expect_just_worries_marked(tab)
 }

@@ -160,8 +160,8 @@ test "once the moon is asleep, a swipe on the picture scrolls the page" {
   set_time_limit(120s)
   tab = helpers.open_game()
   tab.set_frame_rate(4)
-  helpers.arrange(tab, dealt.web.solution)
-  helpers.snip(tab, dealt.web.culprit)
+  helpers.arrange(tab, dealt.web.woven_layout)
+  helpers.snip(tab, dealt.web.added_thread)
   tab.resize(320, 400)
   touch(tab, Point { x: 400, y: 600 })
   move_to(tab, Point { x: 400, y: 300 }, true)

@@ -80,14 +80,14 @@ test "following the hints wins, and the next web is as large" {
   expect lit.size < threads.size and find_knot(lit, size.bead_count)?.is_in(lit) == true
 
   tab.click("Another hint")
-  culprit = golden_thread(tab) else panic("no thread is golden")
-  ends = ends_of(tab, culprit)
-  snip(tab, culprit)
-  expect drawn_threads(tab) == without(threads, culprit)
+  golden = golden_thread(tab) else panic("no thread is golden")
+  ends = ends_of(tab, golden)
+  snip(tab, golden)
+  expect drawn_threads(tab) == without(threads, golden)
 
   tab.click("Another hint")
   expect follow_spots(tab).size < size.bead_count
-  expect find_crossings(without(threads, culprit), drawn_layout(tab)).is_empty()
+  expect find_crossings(without(threads, golden), drawn_layout(tab)).is_empty()
   wait(7s)
   expect tab.is_visible("You let go of the thread between {ends}.")
   expect tab.count(css(".star")) == size.bead_count

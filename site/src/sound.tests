@@ -8,9 +8,9 @@ test "the chimes start off, and a game can be won with them on" with test_tabs {
   expect tab.attribute("Chimes", "aria-pressed") == "false"
   tab.click("Chimes")
   expect tab.attribute("Chimes", "aria-pressed") == "true"
-  arrange(tab, dealt.web.solution)
+  arrange(tab, dealt.web.woven_layout)
   wait(1s)
-  snip(tab, dealt.web.culprit)
+  snip(tab, dealt.web.added_thread)
   wait(5s)
   expect tab.is_visible(css("#released"))
 }

@@ -218,7 +218,7 @@ test "while a bead is held, an arrow elsewhere, a snip or tying back changes not
     :form => tab.click("Change worries")
     :scissors => for label in ["Hint", "Snip a thread"] { tab.click(label) }
     :spots => {
-      snip(tab, dealt.web.culprit)
+      snip(tab, dealt.web.added_thread)
       take_both_hints(tab)
     }
   }
@@ -268,12 +268,12 @@ test "whatever the keys do during a drag, it's all one move, or none if it ends 
 
 test "a held bead that has won can't be robbed of it by tying back" {
   set_time_limit(120s)
-  (tab, solution) = (open_game(), dealt.web.solution)
+  (tab, woven_layout) = (open_game(), dealt.web.woven_layout)
   tab.set_frame_rate(4)
-  arrange(tab, solution)
+  arrange(tab, woven_layout)
   drag_bead(tab, 7, dealt.layout[7])
-  snip(tab, dealt.web.culprit)
-  carry_bead(tab, 7, solution[7])
+  snip(tab, dealt.web.added_thread)
+  carry_bead(tab, 7, woven_layout[7])
   tab.press_in("Tie it back", "enter")
   tab.pointer_up()
   expect tab.is_focused(css("h2", text: "All quiet."))

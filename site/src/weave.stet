@@ -9,7 +9,7 @@ import ./knot_search { find_knot }
 import ./position { Position }
 import ./web { BeadCount, Outcome, Web, has_loose_bead }
 
-// A solution leaves this much room, so that it never takes a steady hand.
+// A woven layout leaves this much room, so that a web can be won without a steady hand.
 const bead_spacing = 115
 const thread_clearance = 30.0
 
@@ -25,18 +25,18 @@ pub fn weave(bead_count: BeadCount, edit rng: Rng) -> Web {
 }
 
 fn try_weaving(bead_count: BeadCount, edit rng: Rng) -> Web? {
-  solution = try scatter(bead_count, edit rng)
-  var threads = join_neighbors(bead_count, solution)
+  woven_layout = try scatter(bead_count, edit rng)
+  var threads = join_neighbors(bead_count, woven_layout)
   if has_loose_bead(bead_count, threads) { return none }
 
-  culprit = try rng.choice(long_ways_across(bead_count, threads, solution))
-  threads.push(culprit)
+  added_thread = try rng.choice(long_ways_across(bead_count, threads, woven_layout))
+  threads.push(added_thread)
 
-  // The threads are drawn and tabbed through in this order, which mustn't give the culprit away.
+  // The threads are drawn and tabbed through in this order, which mustn't give the added one away.
   threads.sort_by(thread => (thread.from, thread.to))
   found = try find_knot(threads, bead_count)
   outcomes = try judge_snips(threads, found, bead_count)
-  Web.checked(bead_count, threads, found, culprit, solution, outcomes)
+  Web.checked(bead_count, threads, found, added_thread, woven_layout, outcomes)
 }
 
 // A thread that crossed just one other would make a knot that half of the web could undo.

@@ -5,10 +5,10 @@ fn woven_from(seed: Int, bead_count: BeadCount) -> Web {
 
 // The distances are written out, so that they don't shrink along with the weaver's own.
 fn expect_good_puzzle(woven: Web) {
-  spots = woven.solution.map(Position.of)
+  spots = woven.woven_layout.map(Position.of)
   for bead in woven.beads() {
     expect spots[..bead].all(other => other.distance_to(spots[bead]) >= 115.0)
-    for thread in web.without(woven.threads, woven.culprit) {
+    for thread in web.without(woven.threads, woven.added_thread) {
       if thread.holds(bead) { continue }
       expect spots[bead].distance_to_segment(spots[thread.from], spots[thread.to]) >= 30.0
     }
@@ -22,7 +22,7 @@ fn expect_good_puzzle(woven: Web) {
   expect 1 <= woven.threads.size - hopeless <= 3
 }
 
-test "a web has a roomy solution, and at most three snips that could work" {
+test "a web is woven with room to spare, and at most three snips that could work" {
   set_time_limit(120s)
   expect_good_puzzle(woven_from(each(0..15), each(8, 10, 12)))
 }
@@ -52,27 +52,35 @@ test "a web is refused if any snip is misjudged, or isn't judged" {
     outcomes[thread] = if woven.is_good(thread) {
       :hopeless(woven.knot)
     } else {
-      :good(woven.solution)
+      :good(woven.woven_layout)
     }
   } else {
     _ = outcomes.swap_remove(thread)
   }
 
-  expect Web.checked(8, woven.threads, woven.knot, woven.culprit, woven.solution, outcomes) is none
+  expect Web.checked(8, woven.threads, woven.knot, woven.added_thread, woven.woven_layout, outcomes)
+    is none
 }
 
 test "a web is refused if its evidence is wrong" {
   good = woven_from(1, 8)
-  (threads, culprit, solution) = (good.threads, good.culprit, good.solution)
-  (rest, outcomes) = (web.without(threads, culprit), outcomes_of(good))
-  expect Web.checked(8, threads, good.knot, culprit, solution, outcomes) == good
-  expect Web.checked(8, threads, good.knot, rest[0], solution, outcomes) is none
-  expect Web.checked(8, rest, good.knot, rest[0], solution, outcomes) is none
-  expect Web.checked(8, threads, good.knot, culprit, [forehead.middle; max_beads], outcomes) is none
+  (threads, added_thread, woven_layout) = (good.threads, good.added_thread, good.woven_layout)
+  (rest, outcomes) = (web.without(threads, added_thread), outcomes_of(good))
+  expect Web.checked(8, threads, good.knot, added_thread, woven_layout, outcomes) == good
+  expect Web.checked(8, threads, good.knot, rest[0], woven_layout, outcomes) is none
+  expect Web.checked(8, rest, good.knot, rest[0], woven_layout, outcomes) is none
+  expect Web.checked(8, threads, good.knot, added_thread, [forehead.middle; max_beads], outcomes)
+    is none
 }
 
 test "a web is refused if a bead has no threads" {
   good = woven_from(1, 8)
-  expect Web.checked(9, good.threads, good.knot, good.culprit, good.solution, outcomes_of(good))
-    is none
+  expect Web.checked(
+    9,
+    good.threads,
+    good.knot,
+    good.added_thread,
+    good.woven_layout,
+    outcomes_of(good),
+  ) is none
 }

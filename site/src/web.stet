@@ -16,14 +16,16 @@ pub type Web {
   pub readonly threads: List<Thread>,
   // This is why it can't lie flat as it is.
   pub readonly knot: Knot,
-  // Without this thread, it lies flat in the layout `solution`. Other snips may work too.
-  pub readonly culprit: Thread,
-  pub readonly solution: Layout,
+  // It was woven flat in this layout, and then this thread was added, which shows that some snip
+  // works. The game doesn't use these two, since any good snip wins.
+  pub readonly added_thread: Thread,
+  pub readonly woven_layout: Layout,
+  // What each snip would leave. The hints go by these.
   outcomes: Map<Thread, Outcome>,
 }
   claim is_tied(@knot, @threads)
-  claim @threads.has(@culprit) and is_flat(without(@threads, @culprit), @solution)
-  claim every spot in @solution { forehead.has(spot) }
+  claim @threads.has(@added_thread) and is_flat(without(@threads, @added_thread), @woven_layout)
+  claim every spot in @woven_layout { forehead.has(spot) }
   claim every thread in @threads {
     thread.to < @bead_count and @threads.count(other => other == thread) == 1
   }
@@ -70,14 +72,14 @@ pub fn Web.checked(
   bead_count: BeadCount,
   threads: [Thread],
   knot: Knot,
-  culprit: Thread,
-  solution: Layout,
+  added_thread: Thread,
+  woven_layout: Layout,
   outcomes: Map<Thread, Outcome>,
 ) -> Web? {
   is_fair = knot.is_in(threads)
-    and threads.has(culprit)
-    and find_crossings(without(threads, culprit), solution).is_empty()
-    and solution.all(forehead.has)
+    and threads.has(added_thread)
+    and find_crossings(without(threads, added_thread), woven_layout).is_empty()
+    and woven_layout.all(forehead.has)
     and not has_loose_bead(bead_count, threads)
     and threads.all(
       thread => thread.to < bead_count and threads.count(other => other == thread) == 1
@@ -87,7 +89,7 @@ pub fn Web.checked(
         and is_borne_out(outcome, without(threads, thread), bead_count)
     )
   if is_fair {
-    Web { bead_count, threads, knot, culprit, solution, outcomes }
+    Web { bead_count, threads, knot, added_thread, woven_layout, outcomes }
   } else {
     none
   }
@@ -95,8 +97,9 @@ pub fn Web.checked(
 
 // A check that refused everything would keep a Web's claims too, and no deal would ever end.
 pub proof fn fair_web_is_accepted(web: Web) {
-  claim Web.checked(web.bead_count, web.threads, web.knot, web.culprit, web.solution, web.outcomes)
-    == web
+  claim Web.checked(
+    web.bead_count, web.threads, web.knot, web.added_thread, web.woven_layout, web.outcomes,
+  ) == web
 }
 
 // The meaning of a good snip: some arrangement, on the forehead or off it, lays the rest flat.

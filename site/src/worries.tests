@@ -7,14 +7,14 @@ const full_notice = "60 characters is the most."
 
 test "a long worry is shortened on its label, and is whole in the farewell" {
   set_time_limit(120s)
-  (tab, culprit) = (open_tab("/?web=7"), dealt.web.culprit)
-  tab.paste("Worry {culprit.from + 1}", "Mum's scan results on Thursday")
-  tab.paste("Worry {culprit.to + 1}", "money")
-  expect tab.value("Worry {culprit.from + 1}") == "Mum's scan results on Thursday"
-  expect tab.texts(css(".label"))[culprit.from] == "Mum's scan results on…"
+  (tab, added_thread) = (open_tab("/?web=7"), dealt.web.added_thread)
+  tab.paste("Worry {added_thread.from + 1}", "Mum's scan results on Thursday")
+  tab.paste("Worry {added_thread.to + 1}", "money")
+  expect tab.value("Worry {added_thread.from + 1}") == "Mum's scan results on Thursday"
+  expect tab.texts(css(".label"))[added_thread.from] == "Mum's scan results on…"
 
-  // In this arrangement, the dealer's thread is the one that turns golden.
-  arrange(tab, dealt.web.solution)
+  // In this arrangement, the added thread is the one that turns golden.
+  arrange(tab, dealt.web.woven_layout)
   for label in ["Hint", "Another hint"] { tab.click(label) }
   expect tab.is_visible(
     "The golden thread, between “Mum's scan results on…” and “money”, is sure to work."
@@ -162,8 +162,8 @@ test "Untangle another draws the made-up worries afresh and keeps the typed, and
   tab.set_frame_rate(4)
   for (field, worry) in [("Worry 2", "the move"), ("Worry 5", "Sam")] { tab.paste(field, worry) }
   before = tab.texts(css(".label"))
-  arrange(tab, dealt.web.solution)
-  snip(tab, dealt.web.culprit)
+  arrange(tab, dealt.web.woven_layout)
+  snip(tab, dealt.web.added_thread)
   tab.click("Untangle another")
   after = tab.texts(css(".label"))
   expect dealt.web.beads().filter(bead => after[bead] == before[bead]) == [1, 4]
