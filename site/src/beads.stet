@@ -1,5 +1,5 @@
 import unicode
-import ./crossings { Bead }
+import ./crossings { Bead, bead_radius }
 import ./keys
 import ./labels { place_labels }
 import ./play
@@ -61,7 +61,7 @@ view OneBead(bead: Bead) {
   >
     <circle class="halo" r="29"/>
     <path class="arrows" d="M-46 -11v22l16 -11zM46 -11v22l-16 -11z"/>
-    <circle class="glass" r="18"/>
+    <circle class="glass" r={bead_radius}/>
     <ellipse class="shine" cx="-5" cy="-7" rx="6" ry="4"/>
   </g>
 }

@@ -4,7 +4,8 @@ import ./geometry { Along, Point, coincide, distance_squared, lies_on, meet, ove
 part proofs/crossings
 
 pub const max_beads = 12
-pub const bead_width = 36
+pub const bead_radius = 18
+const bead_width = 2 * bead_radius
 
 pub type Bead = Int where 0 <= it < max_beads
 
@@ -20,7 +21,7 @@ pub fn beads(count: Int) -> List<Bead> { List.filled_by(count, bead => Bead(bead
 pub fn stands_clear(bead: Bead, layout: Layout, bead_count: Int) -> Bool {
   require bead_count <= max_beads
 
-  // This is the picture's bead, in beads.stet, whose radius is 18.
+  // A bead's radius is written out, so that it doesn't shrink along with the constant.
   claim result == every other in 0..bead_count {
     other == bead or distance_squared(layout[bead], layout[other]) >= (18 + 18) * (18 + 18)
   }

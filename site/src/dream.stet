@@ -1,7 +1,7 @@
 // The ending. The threads smooth into three lines across the brow, and the beads rise as stars.
 import math { tau }
 import ./beads { hue }
-import ./crossings { Bead, Thread }
+import ./crossings { Bead, Thread, bead_radius }
 import ./forehead
 import ./mood
 import ./play
@@ -75,7 +75,7 @@ view RisingStar(bead: Bead, place: Int) {
   shine = mood.dream_between(3.8, 5.2)
 
   <g style.--hue={hue(bead)} transform="translate({spot.x} {spot.y})">
-    <circle r={blend(18.0, 0.0, shine)}/>
+    <circle r={blend(F64(bead_radius), 0.0, shine)}/>
     <g transform="scale({shine})">
       <path class="star" d="M0 -17Q2 -2 17 0Q2 2 0 17Q-2 2 -17 0Q-2 -2 0 -17"/>
     </g>

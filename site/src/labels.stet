@@ -1,19 +1,20 @@
 // Finds each bead's name a place where it covers as little as it can.
-import ./position { Position }
+import ./position { Position, stage_width }
 
 // These suit the largest type that beads.css uses.
 const letter_width = 11.5
 const line_height = 28.0
-const bead_width = 44.0
 
-const stage_width = 800.0
+// A label keeps out of a square of this size round each bead.
+const room_for_bead = 44.0
+
 const middle_height = 290.0
 
 data Area { middle: Position, width: F64, height: F64 }
 
 // Returns the middle of each label.
 pub fn place_labels(spots: [Position], names: [Text]) -> List<Position> {
-  var taken = spots.map(spot => Area { middle: spot, width: bead_width, height: bead_width })
+  var taken = spots.map(spot => Area { middle: spot, width: room_for_bead, height: room_for_bead })
   for bead, spot in spots {
     best =
       choices(spot, width_of(names[bead])).min_by(area => taken.sum(other => shared(area, other)))
@@ -35,8 +36,8 @@ fn width_of(name: Str) -> F64 {
 
 // The first choices face away from the middle of the web, where there are fewer threads.
 fn choices(spot: Position, width: F64) -> List<Area> {
-  outward = (bead_width + line_height) / (if spot.y < middle_height { -2.0 } else { 2.0 })
-  aside = (bead_width + width) / (if spot.x < stage_width / 2.0 { -2.0 } else { 2.0 })
+  outward = (room_for_bead + line_height) / (if spot.y < middle_height { -2.0 } else { 2.0 })
+  aside = (room_for_bead + width) / (if spot.x < stage_width / 2.0 { -2.0 } else { 2.0 })
   shifts = [(0.0, outward), (aside / 2.0, outward), (aside, 0.0), (0.0, -outward), (-aside, 0.0)]
   shifts.map(((across, down)) => {
     x = (spot.x + across).clamp(width / 2.0, stage_width - width / 2.0)

@@ -1,5 +1,5 @@
 // Where one bead can land while the others stay put.
-import ./crossings { Bead, Layout, Thread, bead_width, beads, cross, is_flat, stands_clear }
+import ./crossings { Bead, Layout, Thread, bead_radius, beads, cross, is_flat, stands_clear }
 import ./forehead
 import ./game { Game }
 import ./geometry { Point, distance_squared }
@@ -145,7 +145,7 @@ fn points_of_square(middle: Point) -> List<Point> {
 // The narrowest gap between a bead or its threads and the rest of the web.
 pub fn room_around(bead: Bead, threads: [Thread], layout: Layout, bead_count: Int) -> F64 {
   (spots, others) = (layout.map(Position.of), beads(bead_count).filter(other => other != bead))
-  radius = F64(bead_width) / 2.0
+  radius = F64(bead_radius)
   var room = ample_room
   for other in others {
     room = min(room, spots[bead].distance_to(spots[other]) - 2.0 * radius)

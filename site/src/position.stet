@@ -1,6 +1,10 @@
 // Approximate geometry, for drawing and for the pointer. No crossing is ever decided by it.
 import ./geometry { Point, grid_size }
 
+// The picture's size, in its own units. app.css and beads.css have the width too.
+pub const stage_width = 800.0
+pub const stage_height = 860.0
+
 pub data Position { x: F64, y: F64 }
 
 pub fn Position.of(point: Point) -> Position { Position { x: F64(point.x), y: F64(point.y) } }

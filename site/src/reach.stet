@@ -1,11 +1,11 @@
 // Which bead or thread a press takes. That goes by distance and not by what the browser finds under
 // the pointer, so a target can be as large as a finger without stealing its neighbor's presses.
-import ./crossings { Bead, Thread, bead_width }
+import ./crossings { Bead, Thread, bead_radius }
 import ./game { Game }
 import ./position { Position }
 
 // This is the glass as it's drawn, with the outer half of its outline in beads.css.
-const glass_radius = 18.0 + 1.25
+const glass_radius = F64(bead_radius) + 1.25
 
 const thread_reach = 26.0
 
@@ -41,7 +41,7 @@ fn is_on_glass(at: Position, bead: Bead, game: Game) -> Bool {
 }
 
 fn are_piled(one: Bead, other: Bead, game: Game) -> Bool {
-  spot_of(one, game).distance_to(spot_of(other, game)) < F64(bead_width) / 2.0
+  spot_of(one, game).distance_to(spot_of(other, game)) < F64(bead_radius)
 }
 
 pub fn thread_at(at: Position, game: Game) -> Thread? {

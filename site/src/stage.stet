@@ -8,17 +8,15 @@ import ./mood
 import ./pin
 import ./play
 import ./pointer
-import ./position { Position }
+import ./position { Position, stage_height, stage_width }
 import ./sky { Pillow }
 import ./threads { SnipNames, Threads }
 
-const width = 800.0
-const height = 860.0
 const outline_width = 2.5
 const middle_of_web = Position { x: 400.0, y: 300.0 }
 
 fn place_of(event: PointerEvent) -> Position {
-  Position { x: event.x * width / event.width, y: event.y * width / event.width }
+  Position { x: event.x * stage_width / event.width, y: event.y * stage_width / event.width }
 }
 
 fn press(event: PointerEvent) {
@@ -67,7 +65,7 @@ view Picture() {
     class.snipping={play.has_scissors}
     class.over-bead={pointer.bead is not none}
     class.holding={play.held is not none}
-    viewBox="0 0 {width} {height}"
+    viewBox="0 0 {stage_width} {stage_height}"
     role="group"
     aria-labelledby="stage-name"
     on.pointerdown={press(event)}
