@@ -12,8 +12,10 @@ pub fn hue(bead: Bead) -> Int { (200 + 150 * bead) % 360 }
 
 pub view Beads() {
   all = play.game.web.beads()
-  places =
-    place_labels(all.map(bead => play.spot_of(bead)), all.map(bead => worries.names[bead].label))
+  places = place_labels(
+    all.map(bead => play.game.position_of(bead)),
+    all.map(bead => worries.names[bead].label),
+  )
 
   for bead in all { <Label bead={bead} place={places[bead]}/> }
   for bead in all { <OneBead bead={bead}/> }
@@ -21,15 +23,15 @@ pub view Beads() {
 
 // A label keeps up with its bead, and only glides when it changes sides.
 view Label(bead: Bead, place: Position) {
-  spot = play.spot_of(bead)
+  middle = play.game.position_of(bead)
 
-  <g transform="translate({spot.x} {spot.y})" aria-hidden="true">
+  <g transform="translate({middle.x} {middle.y})" aria-hidden="true">
     <text
       class="label"
-      style.--bead-x="{spot.x}px"
+      style.--bead-x="{middle.x}px"
       style.--columns={unicode.display_width(worries.names[bead].label)}
-      style.--across="{place.x - spot.x}px"
-      style.--down="{place.y - spot.y}px"
+      style.--across="{place.x - middle.x}px"
+      style.--down="{place.y - middle.y}px"
     >
       {worries.names[bead].label}
     </text>
@@ -37,7 +39,7 @@ view Label(bead: Bead, place: Position) {
 }
 
 view OneBead(bead: Bead) {
-  spot = play.spot_of(bead)
+  middle = play.game.position_of(bead)
 
   <g
     id="bead-{bead}"
@@ -45,7 +47,7 @@ view OneBead(bead: Bead) {
     class.touched={pointer.bead == bead}
     class.keyed={keys.bead == bead}
     style.--hue={hue(bead)}
-    transform="translate({spot.x} {spot.y})"
+    transform="translate({middle.x} {middle.y})"
     tabindex="0"
     role="application"
     aria-roledescription="bead"

@@ -2,8 +2,8 @@ import test_tabs { BrowserTab, css, open_tab }
 import ./crossings { Bead, Thread }
 import ./geometry { Point }
 import ./helpers {
-  carry_bead, dealt, drag_bead, drag_from, drawn_layout, stage, drawn_spot, golden_spot, named_bead,
-  open_game, point_to, snip, thick_threads, take_both_hints,
+  carry_bead, dealt, drag_bead, drag_from, drawn_layout, stage, drawn_point, golden_spot,
+  named_bead, open_game, point_to, snip, thick_threads, take_both_hints,
 }
 
 with test_tabs
@@ -17,9 +17,9 @@ table Arrow | x: Int | y: Int {
 
 // Returns how far the bead went the way that the arrow points.
 fn press_arrow(tab: BrowserTab, bead: Bead, arrow: Arrow, is_fine: Bool) -> Int {
-  before = drawn_spot(tab, bead)
+  before = drawn_point(tab, bead)
   tab.press_in(css("#bead-{bead}"), if is_fine { "shift+{arrow.name}" } else { arrow.name })
-  after = drawn_spot(tab, bead)
+  after = drawn_point(tab, bead)
   (after.x - before.x) * arrow.x + (after.y - before.y) * arrow.y
 }
 
@@ -35,28 +35,28 @@ test "no arrow moves a bead the opposite way, anywhere round the forehead's edge
   }
 }
 
-test "nor does a hinted place pull it back, even while the pointer holds another bead" {
+test "nor does a golden spot pull it back, even while the pointer holds another bead" {
   set_time_limit(120s)
   (arrow, is_fine) = (each(Arrow.all), each(true, false))
   tab = open_game()
   snip(tab, dealt.web.added_thread)
   take_both_hints(tab)
-  (bead, place) = (named_bead(tab), golden_spot(tab))
+  (bead, spot) = (named_bead(tab), golden_spot(tab))
 
-  // Keys that walk a bead off its place are the only way to leave it so near.
-  carry_bead(tab, bead, place)
+  // Keys that walk a bead off its spot are the only way to leave it so near.
+  carry_bead(tab, bead, spot)
   tab.focus(css("#bead-{bead}"))
   for key in ["shift+right", "shift+down"] { tab.press(key) }
   tab.pointer_up()
-  expect drawn_spot(tab, bead) == Point { x: place.x + 1, y: place.y + 1 }
+  expect drawn_point(tab, bead) == Point { x: spot.x + 1, y: spot.y + 1 }
   if each(false, true) { carry_bead(tab, (bead + 1) % 8, Point { x: 400, y: 300 }) }
-  expect golden_spot(tab) == place and press_arrow(tab, bead, arrow, is_fine) >= 0
+  expect golden_spot(tab) == spot and press_arrow(tab, bead, arrow, is_fine) >= 0
 }
 
 test "an arrow with Ctrl, Alt or Meta moves nothing" {
   (tab, modifier) = (open_game(), each("ctrl", "alt", "meta"))
   tab.press_in(css("#bead-0"), "{modifier}+down")
-  expect drawn_spot(tab, 0) == Point { x: 324, y: 129 } and tab.is_disabled("Take back")
+  expect drawn_point(tab, 0) == Point { x: 324, y: 129 } and tab.is_disabled("Take back")
 }
 
 fn threads_of(bead: Bead) -> List<Thread> { dealt.web.threads.filter(thread => thread.holds(bead)) }
@@ -91,8 +91,8 @@ test "the arrows move the bead that was dragged, and not its neighbor" {
   drag_bead(tab, 7, Point { x: 440, y: 200 })
   drag_from(tab, Point { x: 413, y: 200 }, Point { x: 413, y: 300 })
   tab.press("down")
-  expect drawn_spot(tab, 0) == Point { x: 400, y: 312 }
-  expect drawn_spot(tab, 7) == Point { x: 440, y: 200 }
+  expect drawn_point(tab, 0) == Point { x: 400, y: 312 }
+  expect drawn_point(tab, 7) == Point { x: 440, y: 200 }
 }
 
 test "the arrows move a bead that was taken from a little way outside it" {
@@ -100,10 +100,10 @@ test "the arrows move a bead that was taken from a little way outside it" {
   tab = open_game()
   drag_from(tab, Point { x: 324, y: 94 }, Point { x: 324, y: 120 })
   tab.press("down")
-  expect drawn_spot(tab, 0) == Point { x: 324, y: 167 }
+  expect drawn_point(tab, 0) == Point { x: 324, y: 167 }
   for y in [155, 129] {
     tab.click("Take back")
-    expect drawn_spot(tab, 0) == Point { x: 324, y }
+    expect drawn_point(tab, 0) == Point { x: 324, y }
   }
 }
 
@@ -117,7 +117,7 @@ test "whichever bead a press takes, it has the focus, and the keys' marks wait f
 
   // These are a bead's middle, its glass under a neighbor's halo, and a place beyond any halo.
   for (x, y) in [(0, 0), (13, 0), (0, -35)] {
-    start = drawn_spot(tab, 4)
+    start = drawn_point(tab, 4)
     drag_bead(tab, 7, Point { x: start.x + 40, y: start.y })
     if origin == :field {
       tab.click("Change worries")

@@ -22,7 +22,7 @@ pub fn deal(bead_count: BeadCount, seed: Int) -> Game {
 }
 
 fn shuffled_ring(woven: Web, edit rng: Rng) -> Layout {
-  claim every spot in result { forehead.has(spot) }
+  claim every point in result { forehead.has(point) }
 
   var layout = [forehead.middle; max_beads]
   for place, bead in rng.sample(woven.beads(), woven.bead_count) {

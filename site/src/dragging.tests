@@ -2,7 +2,7 @@ import test_tabs { css, wait }
 import ./crossings { Bead }
 import ./geometry { Point }
 import ./helpers {
-  carry_bead, dealt, drag_bead, drag_from, drawn_layout, drawn_spot, expect_true_count, open_game,
+  carry_bead, dealt, drag_bead, drag_from, drawn_layout, drawn_point, expect_true_count, open_game,
   point_to, shown_count, stage,
 }
 
@@ -16,7 +16,7 @@ test "a bead follows the pointer without jumping to it, and stays where it's let
   point_to(tab, Point { x: 410, y: 295 })
   tab.pointer_up()
   point_to(tab, Point { x: 450, y: 350 })
-  expect drawn_spot(tab, 0) == Point { x: 400, y: 300 }
+  expect drawn_point(tab, 0) == Point { x: 400, y: 300 }
   expect drawn_layout(tab)[1..] == dealt.layout[1..]
   expect_true_count(tab)
 }
@@ -24,20 +24,20 @@ test "a bead follows the pointer without jumping to it, and stays where it's let
 test "a press takes a bead from 43 units away, and not from 45" {
   set_time_limit(120s)
   tab = open_game()
-  expect drawn_spot(tab, 0) == Point { x: 324, y: 129 }
+  expect drawn_point(tab, 0) == Point { x: 324, y: 129 }
   drag_from(tab, Point { x: 324, y: 84 }, Point { x: 324, y: 64 })
   expect drawn_layout(tab) == dealt.layout
   drag_from(tab, Point { x: 324, y: 86 }, Point { x: 324, y: 66 })
-  expect drawn_spot(tab, 0) == Point { x: 324, y: 109 }
+  expect drawn_point(tab, 0) == Point { x: 324, y: 109 }
 }
 
 test "a bead can't be dragged over the eyes" {
   tab = open_game()
   drag_bead(tab, 2, Point { x: 380, y: 700 })
-  expect drawn_spot(tab, 2) == Point { x: 380, y: 470 }
+  expect drawn_point(tab, 2) == Point { x: 380, y: 470 }
 }
 
-test "piling every bead on one spot makes every pair of threads cross" {
+test "piling every bead on one point makes every pair of threads cross" {
   tab = open_game()
   for bead in dealt.web.beads() { drag_bead(tab, bead, Point { x: 400, y: 300 }) }
   expect tab.count(css(".thread.crossed")) == 17 and shown_count(tab) == 17 * 16 / 2
@@ -45,7 +45,7 @@ test "piling every bead on one spot makes every pair of threads cross" {
 
   // The pile comes apart from the top.
   drag_bead(tab, 0, Point { x: 200, y: 300 })
-  expect drawn_spot(tab, 7) == Point { x: 200, y: 300 }
+  expect drawn_point(tab, 7) == Point { x: 200, y: 300 }
 }
 
 test "a press on a pile takes the bead that shows there" {
@@ -77,19 +77,19 @@ test "the arrow keys move a bead, and finely with Shift" {
   (tab, start) = (open_game(), dealt.layout[0])
   tab.press_in(css("#bead-0"), "down")
   tab.press("shift+right")
-  expect drawn_spot(tab, 0) == Point { x: start.x + 1, y: start.y + 12 }
+  expect drawn_point(tab, 0) == Point { x: start.x + 1, y: start.y + 12 }
 }
 
 test "at the top of the forehead, Shift+Up never moves a bead down" {
   tab = open_game()
   drag_bead(tab, 0, Point { x: 400, y: 10 })
   for _ in 0..6 {
-    before = drawn_spot(tab, 0)
+    before = drawn_point(tab, 0)
     tab.press_in(css("#bead-0"), "shift+up")
-    expect drawn_spot(tab, 0).y <= before.y
+    expect drawn_point(tab, 0).y <= before.y
   }
 
-  expect drawn_spot(tab, 0) == Point { x: 400, y: 80 }
+  expect drawn_point(tab, 0) == Point { x: 400, y: 80 }
 }
 
 test "a second finger neither takes a bead nor drops the first one's" {
@@ -100,7 +100,7 @@ test "a second finger neither takes a bead nor drops the first one's" {
   tab.finger_up(finger: 2)
   expect drawn_layout(tab) == dealt.layout
   tab.finger_move(stage(), 400.0, 300.0)
-  expect drawn_spot(tab, 0) == Point { x: 400, y: 300 }
+  expect drawn_point(tab, 0) == Point { x: 400, y: 300 }
 }
 
 test "a finger that lost its bead to a new web neither moves nor drops the next one's" {
@@ -116,7 +116,7 @@ test "a finger that lost its bead to a new web neither moves nor drops the next 
   tab.finger_up()
   expect drawn_layout(tab) == left
   tab.finger_move(stage(), 300.0, 250.0, finger: 2)
-  expect drawn_spot(tab, 1) == Point { x: 300, y: 250 }
+  expect drawn_point(tab, 1) == Point { x: 300, y: 250 }
 }
 
 test "an interrupted touch puts its bead down" {
@@ -124,7 +124,7 @@ test "an interrupted touch puts its bead down" {
   tab.finger_down(stage(), F64(start.x), F64(start.y))
   tab.cancel_touch()
   drag_bead(tab, 1, Point { x: 400, y: 300 })
-  expect drawn_spot(tab, 0) == start and drawn_spot(tab, 1) == Point { x: 400, y: 300 }
+  expect drawn_point(tab, 0) == start and drawn_point(tab, 1) == Point { x: 400, y: 300 }
 }
 
 test "leaving the window puts a bead down" {
@@ -133,7 +133,7 @@ test "leaving the window puts a bead down" {
   tab.hide()
   tab.show()
   point_to(tab, Point { x: 450, y: 350 })
-  expect drawn_spot(tab, 0) == Point { x: 400, y: 300 }
+  expect drawn_point(tab, 0) == Point { x: 400, y: 300 }
 }
 
 test "on a phone, a bead ends up under the finger" {
@@ -142,7 +142,7 @@ test "on a phone, a bead ends up under the finger" {
   tab.finger_down(stage(), F64(start.x), F64(start.y))
   tab.finger_move(stage(), 400.0, 300.0)
   tab.finger_up()
-  expect drawn_spot(tab, 0) == Point { x: 400, y: 300 }
+  expect drawn_point(tab, 0) == Point { x: 400, y: 300 }
 }
 
 test "the crossed threads and their marks are where a pencil and paper put them" {

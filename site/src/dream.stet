@@ -46,7 +46,7 @@ fn threads_of_line(row: Int) -> List<Thread> {
 
 // The path of a thread that's on its way to being one of a line's equal pieces.
 fn smoothed(thread: Thread, line: BrowLine, piece: Int, pieces: Int) -> Text {
-  (a, b) = (play.spot_of(thread.from), play.spot_of(thread.to))
+  (a, b) = (play.game.position_of(thread.from), play.game.position_of(thread.to))
   (left, right) = if a.x <= b.x { (a, b) } else { (b, a) }
   progress = mood.dream_between(1.2, 4.2)
 
@@ -71,10 +71,10 @@ fn on_line(line: BrowLine, share: F64) -> Position {
 }
 
 view RisingStar(bead: Bead, place: Int) {
-  spot = play.spot_of(bead).toward(in_the_sky(place), mood.dream_between(1.2, 5.0))
+  middle = play.game.position_of(bead).toward(in_the_sky(place), mood.dream_between(1.2, 5.0))
   shine = mood.dream_between(3.8, 5.2)
 
-  <g style.--hue={hue(bead)} transform="translate({spot.x} {spot.y})">
+  <g style.--hue={hue(bead)} transform="translate({middle.x} {middle.y})">
     <circle r={blend(F64(bead_radius), 0.0, shine)}/>
     <g transform="scale({shine})">
       <path class="star" d="M0 -17Q2 -2 17 0Q2 2 0 17Q-2 2 -17 0Q-2 -2 0 -17"/>

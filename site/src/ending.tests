@@ -2,7 +2,7 @@ import test_tabs { BrowserTab, css, wait }
 import ./crossings { Thread }
 import ./geometry { Point }
 import ./helpers {
-  arrange, carry_bead, click_thread, dealt, drag_bead, drawn_spot, ends_of, open_game, point_to,
+  arrange, carry_bead, click_thread, dealt, drag_bead, drawn_point, ends_of, open_game, point_to,
   shown_count, snip,
 }
 
@@ -92,7 +92,7 @@ test "the keys can't move a bead once the moon is asleep" {
   arrange(tab, woven_layout)
   snip(tab, dealt.web.added_thread)
   tab.press_in(css("#bead-0"), "left")
-  expect drawn_spot(tab, 0) == woven_layout[0]
+  expect drawn_point(tab, 0) == woven_layout[0]
 }
 
 test "a snip by the keys that wins leaves the focus on the farewell" {

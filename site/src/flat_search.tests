@@ -11,8 +11,8 @@ fn threads_between(ends: [(Bead, Bead)]) -> List<Thread> {
 fn expect_laid_flat(threads: [Thread], bead_count: Int) {
   layout = find_flat_layout(threads, bead_count) else panic("it wasn't laid flat")
   expect find_crossings(threads, layout).is_empty() and layout.all(forehead.has)
-  for at, spot in layout[..bead_count] {
-    expect layout[..at].all(other => distance_squared(spot, other) >= 36 * 36)
+  for at, point in layout[..bead_count] {
+    expect layout[..at].all(other => distance_squared(point, other) >= 36 * 36)
   }
 }
 

@@ -5,19 +5,19 @@ pub const middle = Point { x: 400, y: 420 }
 pub const radius = 340
 pub const lowest = 470
 
-pub fn has(spot: Point) -> Bool {
+pub fn has(point: Point) -> Bool {
   // These numbers are the picture's, in face.stet, so that they don't grow along with those above.
   // A bead, whose radius is 18, is wholly on the head and above the eyebrows.
   claim if result {
-    distance_squared(spot, Point { x: 400, y: 420 }) <= (385 - 18) * (385 - 18)
+    distance_squared(point, Point { x: 400, y: 420 }) <= (385 - 18) * (385 - 18)
   }
 
-  claim if result { spot.y + 18 <= 520 }
+  claim if result { point.y + 18 <= 520 }
 
-  spot.y <= lowest and distance_squared(spot, middle) <= radius * radius
+  point.y <= lowest and distance_squared(point, middle) <= radius * radius
 }
 
-// Pulls a spot that's off the forehead back to its edge.
+// Pulls a point that's off the forehead back to its edge.
 pub fn pull_inside(wanted: Point) -> Point {
   claim has(result)
   claim if has(wanted) { result == wanted }
@@ -25,7 +25,7 @@ pub fn pull_inside(wanted: Point) -> Point {
   raised = Point { x: wanted.x, y: min(wanted.y, lowest) }
   if has(raised) { return raised }
 
-  // The distance is rounded up and the steps down, so the spot never overshoots the edge.
+  // The distance is rounded up and the steps down, so the point never overshoots the edge.
   distance = distance_squared(raised, middle).isqrt() + 1
   Point {
     x: middle.x + shortened(raised.x - middle.x, distance),

@@ -1,4 +1,4 @@
-test "every spot is pulled onto the forehead, and one that's on it stays put" {
+test "every point is pulled onto the forehead, and one that's on it stays put" {
   for x in 0..geometry.grid_size {
     for y in 0..geometry.grid_size {
       wanted = Point { x, y }
@@ -8,7 +8,7 @@ test "every spot is pulled onto the forehead, and one that's on it stays put" {
   }
 }
 
-test "a spot that's off the forehead stops at its edge, on the side where it left" {
+test "a point that's off the forehead stops at its edge, on the side where it left" {
   for x in 0..geometry.grid_size {
     for y in 0..geometry.grid_size {
       if has(Point { x, y }) { continue }
@@ -19,7 +19,7 @@ test "a spot that's off the forehead stops at its edge, on the side where it lef
   }
 }
 
-test "a spot is pulled straight back" {
+test "a point is pulled straight back" {
   expect pull_inside(Point { x: 300, y: 700 }) == Point { x: 300, y: 470 }
   expect pull_inside(Point { x: 400, y: 0 }) == Point { x: 400, y: 81 }
   expect pull_inside(Point { x: 100, y: 20 }) == Point { x: 197, y: 149 }

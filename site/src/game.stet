@@ -4,6 +4,7 @@ import ./crossings {
 }
 import ./forehead
 import ./geometry { Along, Point }
+import ./position { Position }
 import ./web { Web, without }
 
 part proofs/game
@@ -11,14 +12,17 @@ part proofs/game
 // `snipped` has room for one thread, so there's no way to hold a game in which two are cut.
 pub type Game { pub readonly web: Web, pub readonly layout: Layout, pub readonly snipped: Thread? }
   claim if @snipped is some(thread) { @web.threads.has(thread) }
-  claim every spot in @layout { forehead.has(spot) }
+  claim every point in @layout { forehead.has(point) }
 
 pub fn Game.new(take web: Web, layout: Layout) -> Game {
-  proved require every spot in layout { forehead.has(spot) }
+  proved require every point in layout { forehead.has(point) }
   claim identical(result.web, old web) and result.layout == layout and result.snipped is none
 
   Game { web, layout, snipped: none }
 }
+
+// Where a bead's middle is, for drawing and for the pointer.
+pub fn Game.position_of(self, bead: Bead) -> Position { Position.of(@layout[bead]) }
 
 // The threads that are still whole.
 pub fn Game.threads(self) -> List<Thread> {
@@ -116,7 +120,7 @@ pub data Standing { layout: Layout, snipped: Thread? }
 
 pub spec fn Standing.suits(self, web: Web) -> Bool {
   (if @snipped is some(thread) { web.threads.has(thread) })
-    and every spot in @layout { forehead.has(spot) }
+    and every point in @layout { forehead.has(point) }
 }
 
 pub fn Game.standing(self) -> Standing { Standing { layout: @layout, snipped: @snipped } }

@@ -86,8 +86,8 @@ fn Search.cost(self, bead: Bead, price: F64, limit: F64 = 1000.0) -> F64 {
   total
 }
 
-fn Search.crowds(self, spot: Point, other: Bead) -> Bool {
-  min(distance_squared(spot, @layout[other]), distance_squared(spot, @home[other]))
+fn Search.crowds(self, point: Point, other: Bead) -> Bool {
+  min(distance_squared(point, @layout[other]), distance_squared(point, @home[other]))
     < spacing * spacing
 }
 

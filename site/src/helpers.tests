@@ -48,7 +48,7 @@ pub fn open_game() -> BrowserTab {
 
 pub fn thread_target(thread: Thread) -> Text { css("#thread-{thread.from}-{thread.to}") }
 
-pub fn drawn_spot(tab: BrowserTab, bead: Bead) -> Point {
+pub fn drawn_point(tab: BrowserTab, bead: Bead) -> Point {
   transform = tab.attribute(css("#bead-{bead}"), "transform") else panic("the bead has no place")
   numbers = transform
     .replace("translate(", "")
@@ -63,7 +63,7 @@ pub fn drawn_beads(tab: BrowserTab) -> List<Bead> { beads(tab.count(css(".bead")
 
 pub fn drawn_layout(tab: BrowserTab) -> Layout {
   var layout = dealt.layout
-  for bead in drawn_beads(tab) { layout[bead] = drawn_spot(tab, bead) }
+  for bead in drawn_beads(tab) { layout[bead] = drawn_point(tab, bead) }
   layout
 }
 
@@ -102,13 +102,13 @@ pub fn expect_true_count(tab: BrowserTab) {
 // each other, it's the first bead that lies on the other's thread.
 pub fn touching_place(pair: Crossing, layout: Layout) -> Position {
   (one, other) = (pair.first, pair.second)
-  spots = layout.map(point => Position.of(point))
+  middles = layout.map(point => Position.of(point))
   for (bead, under) in [(one.from, other), (one.to, other), (other.from, one), (other.to, one)] {
-    gap = spots[bead].distance_to_segment(spots[under.from], spots[under.to])
-    if gap < 0.000001 and not under.holds(bead) { return spots[bead] }
+    gap = middles[bead].distance_to_segment(middles[under.from], middles[under.to])
+    if gap < 0.000001 and not under.holds(bead) { return middles[bead] }
   }
 
-  (a, b, c, d) = (spots[one.from], spots[one.to], spots[other.from], spots[other.to])
+  (a, b, c, d) = (middles[one.from], middles[one.to], middles[other.from], middles[other.to])
   (first, second) = (a.x * b.y - a.y * b.x, c.x * d.y - c.y * d.x)
   whole = (a.x - b.x) * (c.y - d.y) - (a.y - b.y) * (c.x - d.x)
   Position {
@@ -117,10 +117,10 @@ pub fn touching_place(pair: Crossing, layout: Layout) -> Position {
   }
 }
 
-pub fn point_to(tab: BrowserTab, spot: Point) { tab.point_at(stage(), F64(spot.x), F64(spot.y)) }
+pub fn point_to(tab: BrowserTab, to: Point) { tab.point_at(stage(), F64(to.x), F64(to.y)) }
 
 pub fn carry_bead(tab: BrowserTab, bead: Bead, to: Point) {
-  point_to(tab, drawn_spot(tab, bead))
+  point_to(tab, drawn_point(tab, bead))
   tab.pointer_down()
   point_to(tab, to)
 }
@@ -139,18 +139,18 @@ pub fn drag_from(tab: BrowserTab, from: Point, to: Point) {
 
 // The point of a thread that's farthest from all the others, and isn't under a bead.
 pub fn clear_point(tab: BrowserTab, thread: Thread) -> Point {
-  spots = drawn_beads(tab).map(bead => Position.of(drawn_spot(tab, bead)))
+  middles = drawn_beads(tab).map(bead => Position.of(drawn_point(tab, bead)))
   others = without(drawn_threads(tab), thread)
-  var best = spots[thread.from], most_room = 0.0
+  var best = middles[thread.from], most_room = 0.0
   for step in 1..20 {
-    spot = spots[thread.from].toward(spots[thread.to], F64(step) / 20.0)
-    if spots.any(bead => bead.distance_to(spot) < 30.0) { continue }
+    place = middles[thread.from].toward(middles[thread.to], F64(step) / 20.0)
+    if middles.any(bead => bead.distance_to(place) < 30.0) { continue }
     var room = 99.0
     for other in others {
-      room = min(room, spot.distance_to_segment(spots[other.from], spots[other.to]))
+      room = min(room, place.distance_to_segment(middles[other.from], middles[other.to]))
     }
 
-    if room > most_room { (best, most_room) = (spot, room) }
+    if room > most_room { (best, most_room) = (place, room) }
   }
 
   best.rounded()
@@ -198,7 +198,7 @@ pub fn lit_threads(tab: BrowserTab) -> List<Thread> {
 }
 
 pub fn golden_spot(tab: BrowserTab) -> Point {
-  Point { x: number(tab, ".place", "cx"), y: number(tab, ".place", "cy") }
+  Point { x: number(tab, ".golden-spot", "cx"), y: number(tab, ".golden-spot", "cy") }
 }
 
 pub fn named_bead(tab: BrowserTab) -> Bead {
@@ -214,13 +214,13 @@ pub fn follow_spots(tab: BrowserTab) -> List<Bead> {
     (bead, spot) = (named_bead(tab), golden_spot(tab))
     expect not carried.has(bead)
     drag_bead(tab, bead, Point { x: spot.x + 12, y: spot.y - 9 })
-    expect drawn_spot(tab, bead) == spot
+    expect drawn_point(tab, bead) == spot
     carried.push(bead)
   }
 
-  spots = drawn_beads(tab).map(bead => Position.of(drawn_spot(tab, bead)))
+  middles = drawn_beads(tab).map(bead => Position.of(drawn_point(tab, bead)))
   for bead in carried {
-    expect spots.count(other => other.distance_to(spots[bead]) < 36.0) == 1
+    expect middles.count(other => other.distance_to(middles[bead]) < 36.0) == 1
   }
 
   carried

@@ -29,7 +29,7 @@ pub view HintMarks() {
       carry = plan.next() else return
       (from, to) = (layout[carry.bead], carry.to)
       <path class="trail" d="M{to.x} {to.y}L{from.x} {from.y}"/>
-      <circle class="place" cx={to.x} cy={to.y} r="25"/>
+      <circle class="golden-spot" cx={to.x} cy={to.y} r="25"/>
     }
   }
 }

@@ -2,7 +2,7 @@ import test_tabs { BrowserTab, css, open_tab }
 import ./crossings { Thread }
 import ./geometry { Point }
 import ./helpers {
-  advice, arrange, arrangement_a, between, carry_bead, dealt, drag_bead, drawn_spot, ends_of,
+  advice, arrange, arrangement_a, between, carry_bead, dealt, drag_bead, drawn_point, ends_of,
   follow_spots, golden_spot, golden_thread, layout_of, lit_threads, named_bead, one_from_winning,
   open_game, point_to, shown_count, snip, take_both_hints, thread_target,
 }
@@ -93,9 +93,9 @@ test "a hopeless snip is called so only when asked, and the golden thread outlas
   tab.click("Tie it back")
   expect golden_thread(tab) == between(5, 8)
   snip(tab, between(5, 8))
-  expect advice(tab) == good_advice and tab.count(css(".place, .golden-thread, .house")) == 0
+  expect advice(tab) == good_advice and tab.count(css(".golden-spot, .golden-thread, .house")) == 0
   tab.click("Another hint")
-  expect tab.count(css(".place")) == 1
+  expect tab.count(css(".golden-spot")) == 1
 }
 
 test "any snip that's made while a hint shows is judged at once, and shows no spot" {
@@ -116,7 +116,7 @@ test "any snip that's made while a hint shows is judged at once, and shows no sp
       expect tab.count(css(".golden-thread")) == Int(is_golden)
     }
 
-    expect tab.count(css(".place")) == 0
+    expect tab.count(css(".golden-spot")) == 0
     for label in ["Tie it back", "Hide the hint"] { tab.click(label) }
   }
 }
@@ -127,7 +127,7 @@ test "after any good snip, doing as the hints say wins with it, even with an uns
   ends = ends_of(tab, thread)
   snip(tab, thread)
   tab.click("Hint")
-  expect advice(tab) == good_advice and tab.count(css(".place")) == 0
+  expect advice(tab) == good_advice and tab.count(css(".golden-spot")) == 0
   tab.click("Another hint")
   expect follow_spots(tab).size <= 5
   expect tab.texts(css("#released")) == ["You let go of the thread between {ends}."]
@@ -198,11 +198,12 @@ test "tying back takes the spots away, and doesn't give a thread away" {
   tab = open_game()
   snip(tab, between(4, 6))
   take_both_hints(tab)
-  expect tab.count(css(".place")) == 1
+  expect tab.count(css(".golden-spot")) == 1
   tab.click("Tie it back")
-  expect tab.count(css(".place, .golden-thread")) == 0 and advice(tab).starts_with("This is a knot")
+  expect tab.count(css(".golden-spot, .golden-thread")) == 0
+    and advice(tab).starts_with("This is a knot")
   snip(tab, between(4, 6))
-  expect tab.count(css(".place")) == 0 and advice(tab) == good_advice
+  expect tab.count(css(".golden-spot")) == 0 and advice(tab) == good_advice
 }
 
 test "a new web starts with no hint" {
@@ -219,28 +220,28 @@ test "a dragged bead settles on its spot from 29 units away, and not from 31" {
   take_both_hints(tab)
   expect named_bead(tab) == 5 and golden_spot(tab) == spot
   drag_bead(tab, 5, Point { x: 351, y: 344 })
-  expect drawn_spot(tab, 5) == Point { x: 351, y: 344 } and named_bead(tab) == 5
+  expect drawn_point(tab, 5) == Point { x: 351, y: 344 } and named_bead(tab) == 5
   drag_bead(tab, 5, Point { x: 353, y: 344 })
-  expect drawn_spot(tab, 5) == spot
+  expect drawn_point(tab, 5) == spot
   expect named_bead(tab) == 4 and golden_spot(tab) == Point { x: 589, y: 470 }
 }
 
-test "the keys settle a bead on its hinted place, and can walk it off again" {
+test "the keys settle a bead on its golden spot, and can walk it off again" {
   tab = open_game()
   snip(tab, between(4, 6))
   take_both_hints(tab)
-  (bead, place) = (named_bead(tab), golden_spot(tab))
-  (key, step) = if place.x < 400 { ("left", -12) } else { ("right", 12) }
-  drag_bead(tab, bead, Point { x: place.x - 3 * step, y: place.y })
+  (bead, spot) = (named_bead(tab), golden_spot(tab))
+  (key, step) = if spot.x < 400 { ("left", -12) } else { ("right", 12) }
+  drag_bead(tab, bead, Point { x: spot.x - 3 * step, y: spot.y })
   tab.focus(css("#bead-{bead}"))
   tab.key_down(key)
-  expect drawn_spot(tab, bead) == place
+  expect drawn_point(tab, bead) == spot
   tab.key_repeat(key)
-  expect drawn_spot(tab, bead) == Point { x: place.x + step, y: place.y }
+  expect drawn_point(tab, bead) == Point { x: spot.x + step, y: spot.y }
   tab.key_up(key)
-  expect golden_spot(tab) == place
+  expect golden_spot(tab) == spot
   tab.press(if key == "left" { "right" } else { "left" })
-  expect drawn_spot(tab, bead) == place and named_bead(tab) != bead
+  expect drawn_point(tab, bead) == spot and named_bead(tab) != bead
 }
 
 test "the keys' focus can be told from the circle that a hint puts round a bead" {
@@ -270,10 +271,10 @@ test "a press on a pile takes the bead that the hint names, and a press beside i
   (offset, taken) = each((0, 2), (17, 2), (18, 7))
   drag_bead(tab, 2, Point { x: 500 - offset, y: 100 })
   expect named_bead(tab) == 2
-  point_to(tab, drawn_spot(tab, 7))
+  point_to(tab, drawn_point(tab, 7))
   expect tab.count(css("#bead-{taken}.touched")) == 1
   carry_bead(tab, 7, Point { x: 300, y: 200 })
-  expect drawn_spot(tab, taken).y == 200
+  expect drawn_point(tab, taken).y == 200
 }
 
 test "a snip or a tying back that's taken back is judged like any other" {
@@ -291,11 +292,12 @@ test "a snip or a tying back that's taken back is judged like any other" {
   }
 
   tab.click("Take back")
-  expect advice(tab) == good_advice and tab.count(css(".place, .golden-thread")) == 0
+  expect advice(tab) == good_advice and tab.count(css(".golden-spot, .golden-thread")) == 0
   tab.click("Another hint")
-  expect tab.count(css(".place")) == 1
+  expect tab.count(css(".golden-spot")) == 1
   tab.click("Take back")
-  expect tab.count(css(".place, .golden-thread")) == 0 and advice(tab).starts_with("This is a knot")
+  expect tab.count(css(".golden-spot, .golden-thread")) == 0
+    and advice(tab).starts_with("This is a knot")
 }
 
 test "a spot holds still as its own bead goes back, and is worked out afresh when another does" {
@@ -317,11 +319,11 @@ test "a bead that goes back to just beside its spot doesn't settle on it" {
   tab = open_game()
   snip(tab, between(4, 6))
   take_both_hints(tab)
-  (bead, place) = (named_bead(tab), golden_spot(tab))
-  carry_bead(tab, bead, place)
+  (bead, spot) = (named_bead(tab), golden_spot(tab))
+  carry_bead(tab, bead, spot)
   tab.press_in(css("#bead-{bead}"), "shift+up")
   tab.pointer_up()
   drag_bead(tab, bead, dealt.layout[bead])
   tab.click("Take back")
-  expect drawn_spot(tab, bead) == Point { x: place.x, y: place.y - 1 } and golden_spot(tab) == place
+  expect drawn_point(tab, bead) == Point { x: spot.x, y: spot.y - 1 } and golden_spot(tab) == spot
 }

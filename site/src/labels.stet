@@ -12,16 +12,16 @@ const middle_height = 290.0
 
 data Area { middle: Position, width: F64, height: F64 }
 
-// Returns the middle of each label.
-pub fn place_labels(spots: [Position], names: [Text]) -> List<Position> {
-  var taken = spots.map(spot => Area { middle: spot, width: room_for_bead, height: room_for_bead })
-  for bead, spot in spots {
+// Takes the middle of each bead, and returns the middle of its label.
+pub fn place_labels(beads: [Position], names: [Text]) -> List<Position> {
+  var taken = beads.map(bead => Area { middle: bead, width: room_for_bead, height: room_for_bead })
+  for at, bead in beads {
     best =
-      choices(spot, width_of(names[bead])).min_by(area => taken.sum(other => shared(area, other)))
+      choices(bead, width_of(names[at])).min_by(area => taken.sum(other => shared(area, other)))
     taken.push(best else panic("a label has no choices"))
   }
 
-  taken[spots.size..].map(area => area.middle)
+  taken[beads.size..].map(area => area.middle)
 }
 
 // East Asian characters and emoji come late in Unicode, and are about twice as wide as the rest.
@@ -35,13 +35,13 @@ fn width_of(name: Str) -> F64 {
 }
 
 // The first choices face away from the middle of the web, where there are fewer threads.
-fn choices(spot: Position, width: F64) -> List<Area> {
-  outward = (room_for_bead + line_height) / (if spot.y < middle_height { -2.0 } else { 2.0 })
-  aside = (room_for_bead + width) / (if spot.x < stage_width / 2.0 { -2.0 } else { 2.0 })
+fn choices(bead: Position, width: F64) -> List<Area> {
+  outward = (room_for_bead + line_height) / (if bead.y < middle_height { -2.0 } else { 2.0 })
+  aside = (room_for_bead + width) / (if bead.x < stage_width / 2.0 { -2.0 } else { 2.0 })
   shifts = [(0.0, outward), (aside / 2.0, outward), (aside, 0.0), (0.0, -outward), (-aside, 0.0)]
   shifts.map(((across, down)) => {
-    x = (spot.x + across).clamp(width / 2.0, stage_width - width / 2.0)
-    Area { middle: Position { x, y: spot.y + down }, width, height: line_height }
+    x = (bead.x + across).clamp(width / 2.0, stage_width - width / 2.0)
+    Area { middle: Position { x, y: bead.y + down }, width, height: line_height }
   })
 }
 

@@ -144,18 +144,20 @@ fn points_of_square(middle: Point) -> List<Point> {
 
 // The narrowest gap between a bead or its threads and the rest of the web.
 pub fn room_around(bead: Bead, threads: [Thread], layout: Layout, bead_count: Int) -> F64 {
-  (spots, others) = (layout.map(Position.of), beads(bead_count).filter(other => other != bead))
+  (middles, others) = (layout.map(Position.of), beads(bead_count).filter(other => other != bead))
   radius = F64(bead_radius)
   var room = ample_room
   for other in others {
-    room = min(room, spots[bead].distance_to(spots[other]) - 2.0 * radius)
+    room = min(room, middles[bead].distance_to(middles[other]) - 2.0 * radius)
   }
 
   for thread in threads {
     for near in if thread.holds(bead) { others } else { [bead] } {
       if thread.holds(near) { continue }
-      room =
-        min(room, spots[near].distance_to_segment(spots[thread.from], spots[thread.to]) - radius)
+      room = min(
+        room,
+        middles[near].distance_to_segment(middles[thread.from], middles[thread.to]) - radius,
+      )
     }
   }
 

@@ -5,8 +5,8 @@ import ./position { Position }
 
 pub data Disc { middle: Position, radius: F64 }
 
-// A mark's shape is all of its discs together. Its number, if it has one, is at `spot`.
-pub data Mark { spot: Position, count: Int, discs: List<Disc> }
+// A mark's shape is all of its discs together. Its number, if it has one, is at `middle`.
+pub data Mark { middle: Position, count: Int, discs: List<Disc> }
 
 const numbered_radius = 11.0
 const largest_lone_radius = 7.0
@@ -26,18 +26,18 @@ pub fn mark_crossings(found: [Crossing], layout: Layout) -> List<Mark> {
 
   // The last few are larger, so that they're easy to find.
   lone_radius = if found.size > 5 { 4.5 } else { largest_lone_radius }
-  spots = found.map(crossing => locate(crossing, layout))
+  places = found.map(crossing => locate(crossing, layout))
 
   // The numbers are placed first, so that each other crossing can join the nearest.
   var marks = List<Mark>(), rest = List<Int>()
-  for at, spot in spots {
+  for at, place in places {
     invariant marks.sum(mark => mark.count) + rest.size == at
 
     // In both loops, each crossing is either covered already or still waiting in `rest`.
-    invariant every other in 0..at { rest.has(other) or is_covered(spots[other], marks) }
+    invariant every other in 0..at { rest.has(other) or is_covered(places[other], marks) }
 
-    if nearest(marks, spot, number_spacing) is none and is_crowded(at, spots) {
-      add_mark(edit marks, spot, numbered_radius)
+    if nearest(marks, place, number_spacing) is none and is_crowded(at, places) {
+      add_mark(edit marks, place, numbered_radius)
     } else {
       rest.push(at)
     }
@@ -46,15 +46,15 @@ pub fn mark_crossings(found: [Crossing], layout: Layout) -> List<Mark> {
   numbers = marks.size
   for done, at in rest {
     invariant marks.sum(mark => mark.count) + rest.size == found.size + done
-    invariant every other in 0..spots.size {
-      rest[done..].has(other) or is_covered(spots[other], marks)
+    invariant every other in 0..places.size {
+      rest[done..].has(other) or is_covered(places[other], marks)
     }
 
-    spot = spots[at]
-    reach = if is_crowded(at, spots) { number_spacing } else { room_for_lone_mark }
-    match nearest(marks[..numbers], spot, reach) {
-      some(host) => take_in(edit marks, host, spot)
-      none => add_mark(edit marks, spot, lone_radius)
+    place = places[at]
+    reach = if is_crowded(at, places) { number_spacing } else { room_for_lone_mark }
+    match nearest(marks[..numbers], place, reach) {
+      some(host) => take_in(edit marks, host, place)
+      none => add_mark(edit marks, place, lone_radius)
     }
   }
 
@@ -62,56 +62,56 @@ pub fn mark_crossings(found: [Crossing], layout: Layout) -> List<Mark> {
 }
 
 // This is worded with `not` so that it needn't rule out a NaN, which no real crossing's place is.
-spec fn is_covered(spot: Position, marks: [Mark]) -> Bool {
+spec fn is_covered(place: Position, marks: [Mark]) -> Bool {
   any mark in marks {
-    any disc in mark.discs { not (disc.middle.distance_to(spot) > disc.radius) }
+    any disc in mark.discs { not (disc.middle.distance_to(place) > disc.radius) }
   }
 }
 
-fn is_crowded(at: Int, spots: [Position]) -> Bool {
-  for other, spot in spots {
-    if other != at and spot.distance_to(spots[at]) < merging_distance { return true }
+fn is_crowded(at: Int, places: [Position]) -> Bool {
+  for other, place in places {
+    if other != at and place.distance_to(places[at]) < merging_distance { return true }
   }
 
   false
 }
 
 // Returns the position in the list of the nearest mark that's within reach.
-fn nearest(marks: [Mark], spot: Position, reach: F64) -> Int? {
+fn nearest(marks: [Mark], place: Position, reach: F64) -> Int? {
   claim if result is some(at) { 0 <= at < marks.size }
 
   var best: Int? = none, least = reach
   for at, mark in marks {
-    distance = mark.spot.distance_to(spot)
+    distance = mark.middle.distance_to(place)
     if distance < least { (best, least) = (at, distance) }
   }
 
   best
 }
 
-fn add_mark(edit marks: List<Mark>, spot: Position, radius: F64) {
+fn add_mark(edit marks: List<Mark>, place: Position, radius: F64) {
   proved require radius >= margin
-  claim is_covered(spot, marks)
+  claim is_covered(place, marks)
   claim every other: Position {
     if is_covered(other, old marks) { is_covered(other, marks) }
   }
 
-  marks.push(Mark { spot, count: 1, discs: [Disc { middle: spot, radius }] })
+  marks.push(Mark { middle: place, count: 1, discs: [Disc { middle: place, radius }] })
 }
 
-fn take_in(edit marks: List<Mark>, host: Int, spot: Position) {
-  claim is_covered(spot, marks)
+fn take_in(edit marks: List<Mark>, host: Int, place: Position) {
+  claim is_covered(place, marks)
   claim every other: Position {
     if is_covered(other, old marks) { is_covered(other, marks) }
   }
 
   edit mark = marks[host]
   mark.count += 1
-  if mark.discs.any(disc => disc.middle.distance_to(spot) + margin <= disc.radius) { return }
+  if mark.discs.any(disc => disc.middle.distance_to(place) + margin <= disc.radius) { return }
 
   // A bulge that's centered here overlaps the number's disc, and ends just past the crossing.
-  middle = mark.spot.toward(spot, 2.0 / 3.0)
-  mark.discs.push(Disc { middle, radius: middle.distance_to(spot) + margin })
+  middle = mark.middle.toward(place, 2.0 / 3.0)
+  mark.discs.push(Disc { middle, radius: middle.distance_to(place) + margin })
 }
 
 fn locate(crossing: Crossing, layout: Layout) -> Position {

@@ -14,7 +14,7 @@ fn marks_for(places: [(Int, Int)]) -> List<(F64, F64, Int)> {
   for bead, place in places { layout[bead] = geometry.Point { x: place.0, y: place.1 } }
   threads = List.filled_by(places.size / 2, at => Thread.between(2 * at, 2 * at + 1))
   mark_crossings(find_crossings(threads, layout), layout)
-    .map(mark => (mark.spot.x, mark.spot.y, mark.count))
+    .map(mark => (mark.middle.x, mark.middle.y, mark.count))
 }
 
 test "a mark goes where threads cross, or where a bead lies on a thread" {
@@ -45,16 +45,16 @@ fn expect_true_marks(threads: [Thread], layout: Layout) {
 
     // A mark is in one piece, and is too small to hide where the threads go.
     for disc in mark.discs {
-      expect disc.middle.distance_to(mark.spot) - disc.radius < 11.0
-      expect disc.middle.distance_to(mark.spot) + disc.radius
+      expect disc.middle.distance_to(mark.middle) - disc.radius < 11.0
+      expect disc.middle.distance_to(mark.middle) + disc.radius
         <= if mark.count > 1 { 31.0 } else { 7.0 }
     }
 
     // A number has a disc to itself, and a lone mark doesn't hide another.
-    if mark.count > 1 { expect gap(mark, mark.spot) <= -11.0 }
+    if mark.count > 1 { expect gap(mark, mark.middle) <= -11.0 }
     for other in marks[..at] + marks[at + 1..] {
-      if mark.count > 1 { expect gap(other, mark.spot) >= 11.0 - rounding }
-      expect mark.spot.distance_to(other.spot) >= match (mark.count > 1, other.count > 1) {
+      if mark.count > 1 { expect gap(other, mark.middle) >= 11.0 - rounding }
+      expect mark.middle.distance_to(other.middle) >= match (mark.count > 1, other.count > 1) {
         (true, true) => 22.0
         (false, false) => 11.0
         else => 18.0

@@ -7,11 +7,11 @@ import ./web { threads_at, without }
 
 // Whether a bead is at any point of a whole thread that it isn't tied to, even at one of its ends.
 spec fn rests_on(game: Game, bead: Bead, under: Thread) -> Bool {
-  (spot, from, to) = (game.layout[bead], game.layout[under.from], game.layout[under.to])
+  (point, from, to) = (game.layout[bead], game.layout[under.from], game.layout[under.to])
   bead < game.web.bead_count
     and game.is_whole(under)
     and not under.holds(bead)
-    and any at: Along { coincide(spot, spot, from, to, at) }
+    and any at: Along { coincide(point, point, from, to, at) }
 }
 
 spec fn are_piled(game: Game, top: Bead, bottom: Bead) -> Bool {

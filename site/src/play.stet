@@ -29,7 +29,7 @@ pub live crossings = @game.crossings()
 pub live crossings_as_dealt = @as_dealt.crossings().size
 pub live has_scissors = @scissors != :away
 
-// A bead that's only passing through a winning spot doesn't end the game.
+// A bead that's only passing through a winning place doesn't end the game.
 pub live is_asleep = @held is none and @game.is_won()
 
 // The hint has to hear of every snip, and of every thread that's tied back.
@@ -62,8 +62,6 @@ pub fn open_form() {
   @scissors = :away
 }
 
-pub fn spot_of(bead: Bead) -> Position { Position.of(@game.layout[bead]) }
-
 pub fn pick_up(bead: Bead) -> Bool { not @is_asleep and @history.pick_up(bead) }
 
 pub fn drag(to: Position) {
@@ -80,11 +78,12 @@ pub fn update_spots() {
   if @held is none and not @is_asleep { @hint = @hint.after_letting_go(@game) }
 }
 
-// The keys can walk a bead away from its hinted place.
+// The keys can walk a bead away from its golden spot.
 pub fn nudge(bead: Bead, across: F64, down: F64) {
-  to = spot_of(bead).shifted(across, down)
+  from = @game.position_of(bead)
+  to = from.shifted(across, down)
   is_walking_away =
-    hinted_place(bead) is some(place) and to.distance_to(place) > spot_of(bead).distance_to(place)
+    golden_spot(bead) is some(spot) and to.distance_to(spot) > from.distance_to(spot)
   wanted = if is_walking_away { to.rounded() } else { settled(bead, to) }
   move(bead, forehead.step_toward(@game.layout[bead], wanted))
 }
@@ -95,13 +94,13 @@ fn move(bead: Bead, to: Point) {
   if @game.layout != @as_dealt.layout { @has_played = true }
 }
 
-// A bead that comes near its hinted place settles there.
+// A bead that comes near its golden spot settles there.
 fn settled(bead: Bead, at: Position) -> Point {
-  place = hinted_place(bead) else at
-  if at.distance_to(place) < snapping_distance { place.rounded() } else { at.rounded() }
+  spot = golden_spot(bead) else at
+  if at.distance_to(spot) < snapping_distance { spot.rounded() } else { at.rounded() }
 }
 
-fn hinted_place(bead: Bead) -> Position? {
+fn golden_spot(bead: Bead) -> Position? {
   carry = try @hint.carry()
   if carry.bead == bead { Position.of(carry.to) } else { none }
 }

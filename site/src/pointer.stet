@@ -60,7 +60,7 @@ pub fn press(id: Int, at: Position) {
 // One bead is held at a time, so a stray second finger gets no grip.
 fn take_hold(bead: Bead, at: Position) {
   if not play.pick_up(bead) { return }
-  @presses[@presses.size - 1].grip = play.spot_of(bead).shifted(-at.x, -at.y)
+  @presses[@presses.size - 1].grip = play.game.position_of(bead).shifted(-at.x, -at.y)
 }
 
 pub fn move(id: Int, to: Position) {

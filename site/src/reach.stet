@@ -25,9 +25,9 @@ pub fn bead_at(at: Position, game: Game, reach: F64, named: Bead?) -> Bead? {
   }
 
   beads = game.web.beads()
-  nearest = try beads.reversed().min_by(bead => at.distance_to(spot_of(bead, game)))
+  nearest = try beads.reversed().min_by(bead => at.distance_to(game.position_of(bead)))
   top = beads.last_where(bead => is_on_glass(at, bead, game))
-  if top is none and at.distance_to(spot_of(nearest, game)) > reach { return none }
+  if top is none and at.distance_to(game.position_of(nearest)) > reach { return none }
   chosen = top else nearest
 
   // The bead that a hint names has to come out of a pile, however deep it lies. Others can hide it
@@ -37,11 +37,11 @@ pub fn bead_at(at: Position, game: Game, reach: F64, named: Bead?) -> Bead? {
 }
 
 fn is_on_glass(at: Position, bead: Bead, game: Game) -> Bool {
-  at.distance_to(spot_of(bead, game)) <= glass_radius
+  at.distance_to(game.position_of(bead)) <= glass_radius
 }
 
 fn are_piled(one: Bead, other: Bead, game: Game) -> Bool {
-  spot_of(one, game).distance_to(spot_of(other, game)) < F64(bead_radius)
+  game.position_of(one).distance_to(game.position_of(other)) < F64(bead_radius)
 }
 
 pub fn thread_at(at: Position, game: Game) -> Thread? {
@@ -50,7 +50,5 @@ pub fn thread_at(at: Position, game: Game) -> Thread? {
 }
 
 fn distance(from: Position, to: Thread, game: Game) -> F64 {
-  from.distance_to_segment(spot_of(to.from, game), spot_of(to.to, game))
+  from.distance_to_segment(game.position_of(to.from), game.position_of(to.to))
 }
-
-fn spot_of(bead: Bead, game: Game) -> Position { Position.of(game.layout[bead]) }

@@ -2,7 +2,7 @@
 import test_tabs { BoundingBox, BrowserTab, css, open_tab, wait }
 import ./geometry { Point }
 import ./helpers {
-  between, dealt, drawn_beads, drawn_layout, drawn_spot, drawn_threads, shown_count, stage,
+  between, dealt, drawn_beads, drawn_layout, drawn_point, drawn_threads, shown_count, stage,
 }
 import ./position { Position }
 import ./web { without }
@@ -55,7 +55,7 @@ test "a drag from the end of a scrolled form follows the finger, and starts the 
   buttons: List<Text> = if each(false, true) { ["Start untangling", "Change worries"] } else { [] }
   tab = open_scrolled(width, height, buttons)
   slide(tab, Point { x: 500, y: 450 }, 20.0)
-  expect Position.of(drawn_spot(tab, 6)).distance_to(Position { x, y: 450.0 }) <= 2.0
+  expect Position.of(drawn_point(tab, 6)).distance_to(Position { x, y: 450.0 }) <= 2.0
   for target in [css("#count"), "Take back"] {
     box = tab.bounding_box(target)
     expect box.y >= 0.0 and box.y + box.height <= F64(height)
@@ -111,7 +111,7 @@ test "whatever is pressed and whatever happens meanwhile, the picture holds stil
   (width, height) = each((320, 454), (844, 340))
   tab = open_scrolled(width, height, each(Screen.all).buttons, pixels: 120.0)
   picture = tab.bounding_box(stage())
-  lowest = drawn_beads(tab).map(bead => drawn_spot(tab, bead)).max_by(spot => spot.y)
+  lowest = drawn_beads(tab).map(bead => drawn_point(tab, bead)).max_by(point => point.y)
   at = each(lowest else panic("there are no beads"), Point { x: 400, y: 600 })
   is_finger = each(true, false)
   if is_finger {

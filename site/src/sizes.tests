@@ -3,7 +3,7 @@ import test_tabs { BrowserTab, css, open_tab, wait }
 import ./crossings { find_crossings }
 import ./geometry { Point }
 import ./helpers {
-  drag_bead, drawn_beads, drawn_layout, drawn_spot, drawn_threads, ends_of, expect_true_count,
+  drag_bead, drawn_beads, drawn_layout, drawn_point, drawn_threads, ends_of, expect_true_count,
   follow_spots, golden_thread, lit_threads, take_both_hints, shown_count, snip, stage,
 }
 import ./knot_search { find_knot }
@@ -33,7 +33,7 @@ test "every bead can be dragged into a heap, and the count is true all the way" 
   expect_true_count(tab)
   for bead in drawn_beads(tab) {
     drag_bead(tab, bead, Point { x: 400, y: 300 })
-    expect drawn_spot(tab, bead) == Point { x: 400, y: 300 }
+    expect drawn_point(tab, bead) == Point { x: 400, y: 300 }
     expect_true_count(tab)
   }
 
@@ -45,13 +45,13 @@ test "every bead follows the keys and a finger" {
   set_time_limit(120s)
   tab = open_larger(each(Larger.all))
   for bead in drawn_beads(tab) {
-    start = drawn_spot(tab, bead)
+    start = drawn_point(tab, bead)
     tab.press_in(css("#bead-{bead}"), "up")
-    expect drawn_spot(tab, bead) == Point { x: start.x, y: start.y - 12 }
+    expect drawn_point(tab, bead) == Point { x: start.x, y: start.y - 12 }
     tab.finger_down(stage(), F64(start.x), F64(start.y - 12))
     tab.finger_move(stage(), 400.0, 300.0)
     tab.finger_up()
-    expect drawn_spot(tab, bead) == Point { x: 400, y: 300 }
+    expect drawn_point(tab, bead) == Point { x: 400, y: 300 }
   }
 }
 

@@ -2,7 +2,7 @@ import test_tabs { css, role }
 import ./geometry { Point }
 import ./helpers {
   between, clear_point, click_at, click_thread, dealt, drag_bead, drag_from, drawn_layout,
-  drawn_spot, drawn_threads, ends_of, expect_true_count, open_game, point_to, shown_count, snip,
+  drawn_point, drawn_threads, ends_of, expect_true_count, open_game, point_to, shown_count, snip,
   stage,
 }
 import ./web { without }
@@ -54,12 +54,12 @@ test "a miss, a drag and an interrupted touch cut nothing, but a tap does" {
   tab.pointer_down()
   tab.pointer_up()
   drag_bead(tab, 0, clear_point(tab, threads[9]))
-  spot = clear_point(tab, threads[12])
-  tab.finger_down(stage(), F64(spot.x), F64(spot.y))
+  aim = clear_point(tab, threads[12])
+  tab.finger_down(stage(), F64(aim.x), F64(aim.y))
   tab.cancel_touch()
   expect drawn_threads(tab) == threads
 
-  tab.finger_down(stage(), F64(spot.x), F64(spot.y))
+  tab.finger_down(stage(), F64(aim.x), F64(aim.y))
   tab.finger_up()
   expect drawn_threads(tab) == without(threads, threads[12])
 }
@@ -70,7 +70,7 @@ test "with the scissors out, a press takes a bead from 21 units away, and not fr
   tab = open_game()
   tab.click("Snip a thread")
   drag_from(tab, Point { x: 324, y: pressed }, Point { x: 324, y: pressed - 20 })
-  expect drawn_spot(tab, 0) == Point { x: 324, y: ends_at }
+  expect drawn_point(tab, 0) == Point { x: 324, y: ends_at }
   expect drawn_layout(tab)[1..] == dealt.layout[1..]
   expect drawn_threads(tab) == threads and tab.is_visible("Not yet")
 }

@@ -15,13 +15,13 @@ import ./threads { SnipNames, Threads }
 const outline_width = 2.5
 const middle_of_web = Position { x: 400.0, y: 300.0 }
 
-fn place_of(event: PointerEvent) -> Position {
+fn pointer_position(event: PointerEvent) -> Position {
   Position { x: event.x * stage_width / event.width, y: event.y * stage_width / event.width }
 }
 
 fn press(event: PointerEvent) {
   if event.button != 0 { return }
-  pointer.press(event.id, place_of(event))
+  pointer.press(event.id, pointer_position(event))
   held = play.held else return
 
   // The browser would focus whatever is drawn under the pointer, which may not be the held bead.
@@ -56,7 +56,7 @@ pub view Stage() {
 }
 
 view Picture() {
-  live looking_at = pointer.bead.map(bead => play.spot_of(bead)) else middle_of_web
+  live looking_at = pointer.bead.map(bead => play.game.position_of(bead)) else middle_of_web
   live faded = mood.dream_between(0.5, 1.2)
 
   <svg
@@ -69,7 +69,7 @@ view Picture() {
     role="group"
     aria-labelledby="stage-name"
     on.pointerdown={press(event)}
-    on.pointermove={pointer.move(event.id, place_of(event))}
+    on.pointermove={pointer.move(event.id, pointer_position(event))}
     on.pointerup={pointer.lift(event.id)}
     on.pointercancel={pointer.cancel(event.id)}
     on.pointerleave={pointer.leave(event.id)}
@@ -93,7 +93,7 @@ view Picture() {
 view Marks() {
   <g class="marks" stroke-width={outline_width} aria-hidden="true">
     for at, mark in mark_crossings(play.crossings, play.game.layout) key at {
-      <g class="mark" transform="translate({mark.spot.x} {mark.spot.y})">
+      <g class="mark" transform="translate({mark.middle.x} {mark.middle.y})">
         <Discs mark={mark}/>
         // This paints over the outlines where the discs overlap, so that they read as one mark.
         if mark.discs.size > 1 {
@@ -108,8 +108,8 @@ view Marks() {
 view Discs(mark: Mark, inset: F64 = 0.0) {
   for at, disc in mark.discs key at {
     <circle
-      cx={disc.middle.x - mark.spot.x}
-      cy={disc.middle.y - mark.spot.y}
+      cx={disc.middle.x - mark.middle.x}
+      cy={disc.middle.y - mark.middle.y}
       r={disc.radius - inset}
     />
   }

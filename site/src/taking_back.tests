@@ -3,7 +3,7 @@ import ./crossings { Thread }
 import ./geometry { Point }
 import ./helpers {
   arrange, carry_bead, point_to, stage, ends_of, between, dealt, drag_bead, drawn_layout,
-  drawn_spot, drawn_threads, expect_true_count, open_game, shown_count, snip, drawn_beads,
+  drawn_point, drawn_threads, expect_true_count, open_game, shown_count, snip, drawn_beads,
   take_both_hints,
 }
 import ./web { without }
@@ -39,14 +39,14 @@ test "drags are taken back one at a time, as far as the deal, and the face follo
   }
 
   wait(3s)
-  expect drawn_spot(tab, 0) == Point { x: 400, y: 470 } and shown_count(tab) == 28
+  expect drawn_point(tab, 0) == Point { x: 400, y: 470 } and shown_count(tab) == 28
   expect tab.attribute(css(".mouth"), "d") != scowl
   take_back(tab, 25)
-  expect drawn_spot(tab, 0) == here
+  expect drawn_point(tab, 0) == here
   take_back(tab, 30)
-  expect drawn_spot(tab, 1) == Point { x: 643, y: 237 } and tab.is_focused("Take back")
+  expect drawn_point(tab, 1) == Point { x: 643, y: 237 } and tab.is_focused("Take back")
   take_back(tab, 37)
-  expect drawn_spot(tab, 0) == Point { x: 324, y: 129 }
+  expect drawn_point(tab, 0) == Point { x: 324, y: 129 }
   expect_as_dealt(tab)
   wait(3s)
   expect tab.attribute(css(".mouth"), "d") == scowl
@@ -69,14 +69,14 @@ test "a snip is taken back, and so is tying back" {
 test "a run of arrow presses on one bead is one move" {
   tab = open_game()
   for key in ["right", "right", "right", "shift+down"] { tab.press_in(css("#bead-2"), key) }
-  expect drawn_spot(tab, 2) == Point { x: 196, y: 233 }
+  expect drawn_point(tab, 2) == Point { x: 196, y: 233 }
   tab.press_in(css("#bead-5"), "down")
-  expect drawn_spot(tab, 5) == Point { x: 137, y: 348 }
+  expect drawn_point(tab, 5) == Point { x: 137, y: 348 }
   tab.press_in(css("#bead-2"), "up")
-  expect drawn_spot(tab, 2) == Point { x: 196, y: 221 }
+  expect drawn_point(tab, 2) == Point { x: 196, y: 221 }
   for (bead, x, y) in [(2, 196, 233), (5, 137, 336), (2, 160, 232)] {
     tab.click("Take back")
-    expect drawn_spot(tab, bead) == Point { x, y }
+    expect drawn_point(tab, bead) == Point { x, y }
   }
 
   expect_as_dealt(tab)
@@ -153,7 +153,7 @@ test "the button does nothing while a bead is held, and leaves the scissors out"
   point_to(tab, there)
   tab.pointer_up()
   take_back(tab, 30)
-  expect drawn_spot(tab, 0) == here and drawn_spot(tab, 1) == dealt.layout[1]
+  expect drawn_point(tab, 0) == here and drawn_point(tab, 1) == dealt.layout[1]
 }
 
 type Ending = lifted | canceled | window_left | web_replaced
@@ -176,7 +176,7 @@ test "however a drag ends, it's a move of its own" {
 
   drag_bead(tab, 0, there)
   take_back(tab, 30)
-  expect drawn_spot(tab, 0) == here
+  expect drawn_point(tab, 0) == here
   take_back(tab, 37)
   expect_as_dealt(tab)
 }
@@ -186,7 +186,7 @@ test "an arrow on another bead does nothing while one is held, even before that 
   tab = open_game()
   carry_bead(tab, 0, dealt.layout[0])
   tab.press_in(css("#bead-2"), "down")
-  expect drawn_spot(tab, 2) == Point { x: 160, y: 232 }
+  expect drawn_point(tab, 2) == Point { x: 160, y: 232 }
   point_to(tab, here)
   tab.pointer_up()
   expect shown_count(tab) == 30
@@ -250,7 +250,7 @@ test "whatever the keys do during a drag, it's all one move, or none if it ends 
   match each(Meanwhile.all) {
     :arrow_on_it => {
       tab.press("down")
-      expect drawn_spot(tab, 0) == Point { x: 400, y: 312 }
+      expect drawn_point(tab, 0) == Point { x: 400, y: 312 }
     }
     :arrow_on_another => tab.press_in(css("#bead-2"), "down")
     :snip => {

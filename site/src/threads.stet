@@ -71,7 +71,7 @@ fn snip_focused(thread: Thread) {
 
 // What's left of the snipped thread at one bead, curling toward the bead that it lost.
 view LooseEnd(bead: Bead, lost: Bead) {
-  (from, to) = (play.spot_of(bead), play.spot_of(lost))
+  (from, to) = (play.game.position_of(bead), play.game.position_of(lost))
   degrees = (to.y - from.y).atan2(to.x - from.x) * 360.0 / tau
 
   <g transform="translate({from.x} {from.y}) rotate({degrees})">

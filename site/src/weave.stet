@@ -72,12 +72,12 @@ fn scatter(bead_count: BeadCount, edit rng: Rng) -> Layout? {
   var layout = [forehead.middle; max_beads], placed = 0
   for _ in 0..1000 {
     x = forehead.middle.x + rng.between(-forehead.radius, forehead.radius)
-    spot = Point { x, y: rng.between(0, forehead.lowest) }
+    point = Point { x, y: rng.between(0, forehead.lowest) }
     is_crowded =
-      layout[..placed].any(other => distance_squared(spot, other) < bead_spacing * bead_spacing)
-    if is_crowded or not forehead.has(spot) { continue }
+      layout[..placed].any(other => distance_squared(point, other) < bead_spacing * bead_spacing)
+    if is_crowded or not forehead.has(point) { continue }
 
-    layout[placed] = spot
+    layout[placed] = point
     placed += 1
     if placed == bead_count { return layout }
   }

@@ -5,12 +5,12 @@ fn woven_from(seed: Int, bead_count: BeadCount) -> Web {
 
 // The distances are written out, so that they don't shrink along with the weaver's own.
 fn expect_good_puzzle(woven: Web) {
-  spots = woven.woven_layout.map(Position.of)
+  middles = woven.woven_layout.map(Position.of)
   for bead in woven.beads() {
-    expect spots[..bead].all(other => other.distance_to(spots[bead]) >= 115.0)
+    expect middles[..bead].all(other => other.distance_to(middles[bead]) >= 115.0)
     for thread in web.without(woven.threads, woven.added_thread) {
       if thread.holds(bead) { continue }
-      expect spots[bead].distance_to_segment(spots[thread.from], spots[thread.to]) >= 30.0
+      expect middles[bead].distance_to_segment(middles[thread.from], middles[thread.to]) >= 30.0
     }
   }
 

@@ -25,7 +25,7 @@ pub type Web {
 }
   claim is_tied(@knot, @threads)
   claim @threads.has(@added_thread) and is_flat(without(@threads, @added_thread), @woven_layout)
-  claim every spot in @woven_layout { forehead.has(spot) }
+  claim every point in @woven_layout { forehead.has(point) }
   claim every thread in @threads {
     thread.to < @bead_count and @threads.count(other => other == thread) == 1
   }
@@ -38,7 +38,7 @@ pub type Web {
 fn is_borne_out(outcome: Outcome, rest: [Thread], bead_count: BeadCount) -> Bool {
   claim result == match outcome {
     :good(layout) => is_flat(rest, layout)
-      and (every spot in layout { forehead.has(spot) })
+      and (every point in layout { forehead.has(point) })
       and every bead in 0..bead_count { stands_clear(bead, layout, bead_count) }
     :hopeless(knot) => is_tied(knot, rest)
   }

@@ -1,5 +1,5 @@
 import test_tabs { css, open_tab }
-import ./helpers { dealt, drag_bead, drawn_layout, drawn_spot }
+import ./helpers { dealt, drag_bead, drawn_layout, drawn_point }
 import ./geometry { Point }
 
 with test_tabs
@@ -50,7 +50,7 @@ test "a heavier load has more beads, and keeps what was typed" {
 test "dragging a bead starts the game without the form" {
   tab = open_tab("/?web=7")
   drag_bead(tab, 0, Point { x: 400, y: 300 })
-  expect tab.is_visible(css("#count")) and drawn_spot(tab, 0) == Point { x: 400, y: 300 }
+  expect tab.is_visible(css("#count")) and drawn_point(tab, 0) == Point { x: 400, y: 300 }
 }
 
 test "trying another size in the middle of a game doesn't lose that game" {
