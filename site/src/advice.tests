@@ -1,6 +1,8 @@
 import test_tabs
 import ./geometry { Point }
-import ./helpers { advice, arrange, arrangement_a, drag_bead, layout_of, open_game, shown_count }
+import ./helpers/games { arrangement_a, layout_of }
+import ./helpers/reading { advice, shown_count }
+import ./helpers/steps { arrange, drag_bead, open_game }
 
 test "the advice says Nearly there at three crossings, and not at four" with test_tabs {
   set_time_limit(120s)

@@ -1,12 +1,14 @@
 import test_tabs { css, open_tab, wait }
 import ./deal { deal }
 import ./geometry { Point }
-import ./helpers { drag_bead, drawn_layout }
+import ./helpers/games { dealt }
+import ./helpers/reading { drawn_layout }
+import ./helpers/steps { drag_bead }
 
 with test_tabs
 
 test "the page draws the web that was dealt" {
-  (tab, dealt) = (open_tab("/?web=7"), deal(8, 7))
+  tab = open_tab("/?web=7")
   expect tab.count(css(".bead")) == 8 and tab.count(css(".thread")) == dealt.web.threads.size
   for thread in dealt.web.threads {
     (from, to) = (dealt.layout[thread.from], dealt.layout[thread.to])

@@ -1,9 +1,12 @@
 import test_tabs { BrowserTab, css, open_tab }
 import ./crossings { Bead, Thread }
 import ./geometry { Point }
-import ./helpers {
-  carry_bead, dealt, drag_bead, drag_from, drawn_layout, stage, drawn_point, golden_spot,
-  named_bead, open_game, point_to, snip, thick_threads, take_both_hints,
+import ./helpers/games { dealt }
+import ./helpers/reading {
+  drawn_layout, drawn_point, golden_spot, named_bead, stage, thick_threads,
+}
+import ./helpers/steps {
+  carry_bead, drag_bead, drag_from, open_game, point_to, snip, take_both_hints,
 }
 
 with test_tabs

@@ -1,10 +1,9 @@
-import test_tabs { css, wait }
+import test_tabs { css }
 import ./crossings { Bead }
 import ./geometry { Point }
-import ./helpers {
-  carry_bead, dealt, drag_bead, drag_from, drawn_layout, drawn_point, expect_true_count, open_game,
-  point_to, shown_count, stage,
-}
+import ./helpers/games { dealt }
+import ./helpers/reading { drawn_layout, drawn_point, expect_true_count, shown_count, stage }
+import ./helpers/steps { arrange, carry_bead, drag_bead, drag_from, open_game, point_to }
 
 with test_tabs
 
@@ -148,7 +147,7 @@ test "on a phone, a bead ends up under the finger" {
 test "the crossed threads and their marks are where a pencil and paper put them" {
   set_time_limit(120s)
   tab = open_game()
-  helpers.arrange(tab, dealt.web.woven_layout)
+  arrange(tab, dealt.web.woven_layout)
   expect tab.count(css(".crossed")) == 3
   expect tab.count(css("#thread-0-2.crossed, #thread-4-6.crossed, #thread-6-7.crossed")) == 3
 

@@ -1,10 +1,9 @@
 import test_tabs { BrowserTab, css, wait }
 import ./crossings { Thread }
 import ./geometry { Point }
-import ./helpers {
-  arrange, carry_bead, click_thread, dealt, drag_bead, drawn_point, ends_of, open_game, point_to,
-  shown_count, snip,
-}
+import ./helpers/games { dealt }
+import ./helpers/reading { drawn_point, ends_of, shown_count }
+import ./helpers/steps { arrange, carry_bead, click_thread, drag_bead, open_game, point_to, snip }
 
 with test_tabs
 

@@ -1,6 +1,8 @@
 import test_tabs { BrowserTab, css, open_tab, wait }
 import ./crossings { Thread }
-import ./helpers { arrange, between, dealt, ends_of, open_game }
+import ./helpers/games { between, dealt }
+import ./helpers/reading { ends_of }
+import ./helpers/steps { arrange, open_game }
 
 with test_tabs
 

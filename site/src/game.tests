@@ -1,5 +1,5 @@
 import ./deal { deal }
-import ./helpers { solved }
+import ./helpers/games { solved }
 
 test "a second snip is refused until the first is tied back" {
   var game = deal(8, 1)

@@ -1,10 +1,13 @@
 import test_tabs { BrowserTab, css, open_tab }
 import ./crossings { Thread }
 import ./geometry { Point }
-import ./helpers {
-  advice, arrange, arrangement_a, between, carry_bead, dealt, drag_bead, drawn_point, ends_of,
-  follow_spots, golden_spot, golden_thread, layout_of, lit_threads, named_bead, one_from_winning,
-  open_game, point_to, shown_count, snip, take_both_hints, thread_target,
+import ./helpers/games { arrangement_a, between, dealt, layout_of, one_from_winning }
+import ./helpers/reading {
+  advice, drawn_point, ends_of, golden_spot, golden_thread, lit_threads, named_bead, shown_count,
+  thread_target,
+}
+import ./helpers/steps {
+  arrange, carry_bead, drag_bead, follow_spots, open_game, point_to, snip, take_both_hints,
 }
 import ./knot_search { find_knot }
 

@@ -1,4 +1,4 @@
-import ./helpers { between, dealt }
+import ./helpers/games { between, dealt }
 
 const here = Point { x: 400, y: 300 }
 const there = Point { x: 300, y: 200 }

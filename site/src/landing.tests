@@ -1,5 +1,7 @@
 import ./deal { deal }
-import ./helpers { arrangement_a, between, dealt, layout_of, one_from_winning, played, solved }
+import ./helpers/games {
+  arrangement_a, between, dealt, layout_of, one_from_winning, played, solved,
+}
 import ./web { BeadCount }
 
 fn expect_win(game: Game, carry: Carry) {

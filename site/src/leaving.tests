@@ -1,6 +1,8 @@
 import test_tabs { BrowserTab, TabStorageArea, css, open_tab }
 import ./geometry { Point }
-import ./helpers { arrange, dealt, drag_bead, drawn_threads, ends_of, open_game, snip }
+import ./helpers/games { dealt }
+import ./helpers/reading { drawn_threads, ends_of }
+import ./helpers/steps { arrange, drag_bead, open_game, snip }
 
 with test_tabs
 

@@ -1,6 +1,6 @@
 import ./crossings { Thread, find_crossings, max_beads }
 import ./deal { deal }
-import ./helpers { touching_place }
+import ./helpers/games { touching_place }
 
 // With so few places, most layouts have piles, and threads that run along each other.
 type Cramped = Int where 0 <= it <= 4

@@ -1,6 +1,8 @@
 import test_tabs { BrowserTab, css, open_tab }
 import ./crossings { Thread }
-import ./helpers { arrange, clear_point, click_thread, dealt, drawn_beads, point_to }
+import ./helpers/games { dealt }
+import ./helpers/reading { clear_point, drawn_beads }
+import ./helpers/steps { arrange, click_thread, point_to }
 
 fn spoken_names(tab: BrowserTab) -> List<Text> {
   drawn_beads(tab).map(bead => tab.name_of(css("#bead-{bead}")))

@@ -1,9 +1,8 @@
 import test_tabs { BrowserTab, css, wait }
 import ./geometry { Point }
-import ./helpers {
-  arrange, arrangement_a, dealt, drag_bead, drawn_layout, drawn_threads, layout_of, named_bead,
-  open_game, snip, take_both_hints,
-}
+import ./helpers/games { arrangement_a, dealt, layout_of }
+import ./helpers/reading { drawn_layout, drawn_threads, named_bead }
+import ./helpers/steps { arrange, drag_bead, open_game, snip, take_both_hints }
 
 with test_tabs
 

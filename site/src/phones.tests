@@ -1,9 +1,11 @@
 import test_tabs { BrowserTab, css, open_tab, wait }
 import ./geometry { Point }
-import ./helpers {
-  advice, arrange, arrangement_a, layout_of, shown_count, between, dealt, drag_bead, golden_spot,
-  named_bead, clear_point, click_thread, drawn_threads, golden_thread, lit_threads, point_to, snip,
+import ./helpers/games { arrangement_a, between, dealt, layout_of }
+import ./helpers/reading {
+  advice, clear_point, drawn_threads, golden_spot, golden_thread, lit_threads, named_bead,
+  shown_count,
 }
+import ./helpers/steps { arrange, click_thread, drag_bead, point_to, snip }
 
 with test_tabs
 

@@ -2,7 +2,9 @@ import random
 import ./crossings { Thread, max_beads }
 import ./deal { deal }
 import ./geometry { Point, distance_squared }
-import ./helpers { arrangement_a, between, dealt, layout_of, one_from_winning, played, solved }
+import ./helpers/games {
+  arrangement_a, between, dealt, layout_of, one_from_winning, played, solved,
+}
 import ./web { BeadCount }
 
 const pile: Layout = [Point { x: 400, y: 300 }; max_beads]

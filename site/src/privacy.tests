@@ -1,6 +1,8 @@
 import test_server { TestRequest, TestResponse, text_response }
 import test_tabs { BrowserTab, TabStorageArea, css, open_tab, wait }
-import ./helpers { arrange, clear_point, click_thread, dealt, point_to, snip }
+import ./helpers/games { dealt }
+import ./helpers/reading { clear_point }
+import ./helpers/steps { arrange, click_thread, point_to, snip }
 
 // This hears every request that the page makes, whichever site it's for.
 type Eavesdropper { heard: List<Text> = [] }

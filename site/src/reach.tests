@@ -1,5 +1,5 @@
 import ./geometry { Point, distance_squared }
-import ./helpers { dealt, layout_of, played }
+import ./helpers/games { dealt, layout_of, played }
 
 // Eight beads in a square this small lie over each other in every way.
 type Step = Int where 0 <= it <= 60

@@ -1,9 +1,11 @@
 // A finger here slides across the screen, and not across the picture, which might move under it.
 import test_tabs { BoundingBox, BrowserTab, css, open_tab, wait }
 import ./geometry { Point }
-import ./helpers {
-  between, dealt, drawn_beads, drawn_layout, drawn_point, drawn_threads, shown_count, stage,
+import ./helpers/games { between, dealt }
+import ./helpers/reading {
+  drawn_beads, drawn_layout, drawn_point, drawn_threads, shown_count, stage,
 }
+import ./helpers/steps { arrange, open_game, snip }
 import ./position { Position }
 import ./web { without }
 
@@ -158,10 +160,10 @@ test "the picture holds still for the last of two fingers, and then scrolls with
 
 test "once the moon is asleep, a swipe on the picture scrolls the page" {
   set_time_limit(120s)
-  tab = helpers.open_game()
+  tab = open_game()
   tab.set_frame_rate(4)
-  helpers.arrange(tab, dealt.web.woven_layout)
-  helpers.snip(tab, dealt.web.added_thread)
+  arrange(tab, dealt.web.woven_layout)
+  snip(tab, dealt.web.added_thread)
   tab.resize(320, 400)
   touch(tab, Point { x: 400, y: 600 })
   move_to(tab, Point { x: 400, y: 300 }, true)

@@ -2,10 +2,11 @@
 import test_tabs { BrowserTab, css, open_tab, wait }
 import ./crossings { find_crossings }
 import ./geometry { Point }
-import ./helpers {
-  drag_bead, drawn_beads, drawn_layout, drawn_point, drawn_threads, ends_of, expect_true_count,
-  follow_spots, golden_thread, lit_threads, take_both_hints, shown_count, snip, stage,
+import ./helpers/reading {
+  drawn_beads, drawn_layout, drawn_point, drawn_threads, ends_of, expect_true_count, golden_thread,
+  lit_threads, shown_count, stage,
 }
+import ./helpers/steps { drag_bead, follow_spots, snip, take_both_hints }
 import ./knot_search { find_knot }
 import ./web { without }
 

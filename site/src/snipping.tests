@@ -1,10 +1,11 @@
-import test_tabs { css, role }
+import test_tabs { css }
 import ./geometry { Point }
-import ./helpers {
-  between, clear_point, click_at, click_thread, dealt, drag_bead, drag_from, drawn_layout,
-  drawn_point, drawn_threads, ends_of, expect_true_count, open_game, point_to, shown_count, snip,
+import ./helpers/games { between, dealt }
+import ./helpers/reading {
+  clear_point, drawn_layout, drawn_point, drawn_threads, ends_of, expect_true_count, shown_count,
   stage,
 }
+import ./helpers/steps { click_at, click_thread, drag_bead, drag_from, open_game, point_to, snip }
 import ./web { without }
 
 with test_tabs

@@ -1,5 +1,6 @@
 import test_tabs { css, wait }
-import ./helpers { arrange, dealt, open_game, snip }
+import ./helpers/games { dealt }
+import ./helpers/steps { arrange, open_game, snip }
 
 test "the chimes start off, and a game can be won with them on" with test_tabs {
   set_time_limit(120s)

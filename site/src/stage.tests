@@ -1,9 +1,8 @@
 // These measure the marks as the browser draws them.
 import test_tabs { BrowserTab, css, open_tab }
 import ./crossings { find_crossings }
-import ./helpers {
-  drawn_layout, drawn_threads, expect_true_count, shown_count, stage, touching_place,
-}
+import ./helpers/games { touching_place }
+import ./helpers/reading { drawn_layout, drawn_threads, expect_true_count, shown_count, stage }
 
 with test_tabs
 

@@ -1,10 +1,13 @@
 import test_tabs { BrowserTab, css, wait }
 import ./crossings { Thread }
 import ./geometry { Point }
-import ./helpers {
-  arrange, carry_bead, point_to, stage, ends_of, between, dealt, drag_bead, drawn_layout,
-  drawn_point, drawn_threads, expect_true_count, open_game, shown_count, snip, drawn_beads,
-  take_both_hints,
+import ./helpers/games { between, dealt }
+import ./helpers/reading {
+  drawn_beads, drawn_layout, drawn_point, drawn_threads, ends_of, expect_true_count, shown_count,
+  stage,
+}
+import ./helpers/steps {
+  arrange, carry_bead, drag_bead, open_game, point_to, snip, take_both_hints,
 }
 import ./web { without }
 

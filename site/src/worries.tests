@@ -1,5 +1,6 @@
 import test_tabs { css, open_tab, wait }
-import ./helpers { arrange, dealt, snip }
+import ./helpers/games { dealt }
+import ./helpers/steps { arrange, snip }
 
 with test_tabs
 

@@ -1,6 +1,8 @@
 import test_tabs { css, open_tab }
-import ./helpers { dealt, drag_bead, drawn_layout, drawn_point }
 import ./geometry { Point }
+import ./helpers/games { dealt }
+import ./helpers/reading { drawn_layout, drawn_point }
+import ./helpers/steps { drag_bead }
 
 with test_tabs
 

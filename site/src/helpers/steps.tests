@@ -1,0 +1,72 @@
+// These drive the page as a player would.
+import test_tabs { BrowserTab, css, open_tab }
+import ../crossings { Bead, Layout, Thread }
+import ../geometry { Point }
+import ../position { Position }
+import ./reading { clear_point, drawn_beads, drawn_point, golden_spot, named_bead, stage }
+
+pub fn open_game() -> BrowserTab {
+  tab = open_tab("/?web=7")
+  tab.click("Start untangling")
+  tab
+}
+
+pub fn take_both_hints(tab: BrowserTab) {
+  for label in ["Hint", "Another hint"] { tab.click(label) }
+}
+
+pub fn point_to(tab: BrowserTab, to: Point) { tab.point_at(stage(), F64(to.x), F64(to.y)) }
+
+pub fn click_at(tab: BrowserTab, at: Point) {
+  point_to(tab, at)
+  tab.pointer_down()
+  tab.pointer_up()
+}
+
+pub fn carry_bead(tab: BrowserTab, bead: Bead, to: Point) {
+  point_to(tab, drawn_point(tab, bead))
+  tab.pointer_down()
+  point_to(tab, to)
+}
+
+pub fn drag_bead(tab: BrowserTab, bead: Bead, to: Point) {
+  carry_bead(tab, bead, to)
+  tab.pointer_up()
+}
+
+pub fn drag_from(tab: BrowserTab, from: Point, to: Point) {
+  point_to(tab, from)
+  tab.pointer_down()
+  point_to(tab, to)
+  tab.pointer_up()
+}
+
+pub fn arrange(tab: BrowserTab, layout: Layout) {
+  for bead in drawn_beads(tab) { drag_bead(tab, bead, layout[bead]) }
+}
+
+pub fn click_thread(tab: BrowserTab, thread: Thread) { click_at(tab, clear_point(tab, thread)) }
+
+pub fn snip(tab: BrowserTab, thread: Thread) {
+  tab.click("Snip a thread")
+  click_thread(tab, thread)
+}
+
+// Plays to the end with an unsteady hand, and returns the beads that were carried.
+pub fn follow_spots(tab: BrowserTab) -> List<Bead> {
+  var carried = List<Bead>()
+  while tab.count(css("#released")) == 0 {
+    (bead, spot) = (named_bead(tab), golden_spot(tab))
+    expect not carried.has(bead)
+    drag_bead(tab, bead, Point { x: spot.x + 12, y: spot.y - 9 })
+    expect drawn_point(tab, bead) == spot
+    carried.push(bead)
+  }
+
+  middles = drawn_beads(tab).map(bead => Position.of(drawn_point(tab, bead)))
+  for bead in carried {
+    expect middles.count(other => other.distance_to(middles[bead]) < 36.0) == 1
+  }
+
+  carried
+}
