@@ -2,11 +2,10 @@ import test_tabs { BrowserTab, css, open_tab }
 import ./crossings { Bead, Thread }
 import ./geometry { Point }
 import ./helpers/games { dealt }
-import ./helpers/reading {
-  drawn_layout, drawn_point, golden_spot, named_bead, stage, thick_threads,
-}
+import ./helpers/reading { drawn_layout, drawn_point, golden_spot, named_bead, thick_threads }
 import ./helpers/steps {
-  carry_bead, drag_bead, drag_from, open_game, point_to, snip, take_both_hints,
+  click_at, drag_bead, drag_from, hold_bead_at, open_game, point_to, slide_to, snip,
+  take_both_hints, touch,
 }
 
 with test_tabs
@@ -47,12 +46,12 @@ test "nor does a golden spot pull it back, even while the pointer holds another 
   (bead, spot) = (named_bead(tab), golden_spot(tab))
 
   // Keys that walk a bead off its spot are the only way to leave it so near.
-  carry_bead(tab, bead, spot)
+  hold_bead_at(tab, bead, spot)
   tab.focus(css("#bead-{bead}"))
   for key in ["shift+right", "shift+down"] { tab.press(key) }
   tab.pointer_up()
   expect drawn_point(tab, bead) == Point { x: spot.x + 1, y: spot.y + 1 }
-  if each(false, true) { carry_bead(tab, (bead + 1) % 8, Point { x: 400, y: 300 }) }
+  if each(false, true) { hold_bead_at(tab, (bead + 1) % 8, Point { x: 400, y: 300 }) }
   expect golden_spot(tab) == spot and press_arrow(tab, bead, arrow, is_fine) >= 0
 }
 
@@ -128,17 +127,15 @@ test "whichever bead a press takes, it has the focus, and the keys' marks wait f
     } else if origin == :other_bead {
       tab.press_in(css("#bead-2"), "shift+up")
     } else {
-      point_to(tab, Point { x: 400, y: 700 })
-      tab.pointer_down()
-      tab.pointer_up()
+      click_at(tab, Point { x: 400, y: 700 })
     }
 
     var expected = drawn_layout(tab)
     (from, to) =
       (Point { x: start.x + x, y: start.y + y }, Point { x: start.x + x, y: start.y + y + slide })
     if is_finger {
-      tab.finger_down(stage(), F64(from.x), F64(from.y))
-      if slide > 0 { tab.finger_move(stage(), F64(to.x), F64(to.y)) }
+      touch(tab, from)
+      if slide > 0 { slide_to(tab, to) }
       tab.finger_up()
     } else {
       drag_from(tab, from, to)
@@ -154,9 +151,9 @@ test "whichever bead a press takes, it has the focus, and the keys' marks wait f
 test "a second pointer doesn't take the focus from the bead that's held" {
   set_time_limit(120s)
   (tab, held, other) = (open_game(), dealt.layout[0], dealt.layout[1])
-  tab.finger_down(stage(), F64(held.x), F64(held.y))
+  touch(tab, held)
   if each(true, false) {
-    tab.finger_down(stage(), F64(other.x), F64(other.y), finger: 2)
+    touch(tab, other, finger: 2)
     tab.finger_up(finger: 2)
   } else {
     drag_from(tab, other, other)

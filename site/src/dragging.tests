@@ -2,8 +2,10 @@ import test_tabs { css }
 import ./crossings { Bead }
 import ./geometry { Point }
 import ./helpers/games { dealt }
-import ./helpers/reading { drawn_layout, drawn_point, expect_true_count, shown_count, stage }
-import ./helpers/steps { arrange, carry_bead, drag_bead, drag_from, open_game, point_to }
+import ./helpers/reading { drawn_layout, drawn_point, expect_true_count, shown_count }
+import ./helpers/steps {
+  arrange, drag_bead, drag_from, hold_bead_at, leave_window, open_game, point_to, slide_to, touch,
+}
 
 with test_tabs
 
@@ -93,34 +95,34 @@ test "at the top of the forehead, Shift+Up never moves a bead down" {
 
 test "a second finger neither takes a bead nor drops the first one's" {
   (tab, first, second) = (open_game(), dealt.layout[0], dealt.layout[1])
-  tab.finger_down(stage(), F64(first.x), F64(first.y))
-  tab.finger_down(stage(), F64(second.x), F64(second.y), finger: 2)
-  tab.finger_move(stage(), 300.0, 250.0, finger: 2)
+  touch(tab, first)
+  touch(tab, second, finger: 2)
+  slide_to(tab, Point { x: 300, y: 250 }, finger: 2)
   tab.finger_up(finger: 2)
   expect drawn_layout(tab) == dealt.layout
-  tab.finger_move(stage(), 400.0, 300.0)
+  slide_to(tab, Point { x: 400, y: 300 })
   expect drawn_point(tab, 0) == Point { x: 400, y: 300 }
 }
 
 test "a finger that lost its bead to a new web neither moves nor drops the next one's" {
   set_time_limit(120s)
   (tab, first, second) = (open_game(), dealt.layout[0], dealt.layout[1])
-  tab.finger_down(stage(), F64(first.x), F64(first.y))
-  tab.finger_move(stage(), 400.0, 300.0)
+  touch(tab, first)
+  slide_to(tab, Point { x: 400, y: 300 })
   for button in ["New web", "Undo"] { tab.press_in(button, "enter") }
   left = drawn_layout(tab)
-  tab.finger_move(stage(), 420.0, 320.0)
-  tab.finger_down(stage(), F64(second.x), F64(second.y), finger: 2)
-  tab.finger_move(stage(), 440.0, 340.0)
+  slide_to(tab, Point { x: 420, y: 320 })
+  touch(tab, second, finger: 2)
+  slide_to(tab, Point { x: 440, y: 340 })
   tab.finger_up()
   expect drawn_layout(tab) == left
-  tab.finger_move(stage(), 300.0, 250.0, finger: 2)
+  slide_to(tab, Point { x: 300, y: 250 }, finger: 2)
   expect drawn_point(tab, 1) == Point { x: 300, y: 250 }
 }
 
 test "an interrupted touch puts its bead down" {
   (tab, start) = (open_game(), dealt.layout[0])
-  tab.finger_down(stage(), F64(start.x), F64(start.y))
+  touch(tab, start)
   tab.cancel_touch()
   drag_bead(tab, 1, Point { x: 400, y: 300 })
   expect drawn_point(tab, 0) == start and drawn_point(tab, 1) == Point { x: 400, y: 300 }
@@ -128,9 +130,8 @@ test "an interrupted touch puts its bead down" {
 
 test "leaving the window puts a bead down" {
   tab = open_game()
-  carry_bead(tab, 0, Point { x: 400, y: 300 })
-  tab.hide()
-  tab.show()
+  hold_bead_at(tab, 0, Point { x: 400, y: 300 })
+  leave_window(tab)
   point_to(tab, Point { x: 450, y: 350 })
   expect drawn_point(tab, 0) == Point { x: 400, y: 300 }
 }
@@ -138,8 +139,8 @@ test "leaving the window puts a bead down" {
 test "on a phone, a bead ends up under the finger" {
   (tab, start) = (open_game(), dealt.layout[0])
   tab.resize(360, 720)
-  tab.finger_down(stage(), F64(start.x), F64(start.y))
-  tab.finger_move(stage(), 400.0, 300.0)
+  touch(tab, start)
+  slide_to(tab, Point { x: 400, y: 300 })
   tab.finger_up()
   expect drawn_point(tab, 0) == Point { x: 400, y: 300 }
 }

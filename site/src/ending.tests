@@ -3,7 +3,7 @@ import ./crossings { Thread }
 import ./geometry { Point }
 import ./helpers/games { dealt }
 import ./helpers/reading { drawn_point, ends_of, shown_count }
-import ./helpers/steps { arrange, carry_bead, click_thread, drag_bead, open_game, point_to, snip }
+import ./helpers/steps { arrange, click_thread, drag_bead, hold_bead_at, open_game, point_to, snip }
 
 with test_tabs
 
@@ -58,7 +58,7 @@ test "the game ends when the last bead is let go, and not as it passes by" {
   tab = open_game()
   snip(tab, dealt.web.added_thread)
   for bead in 0..7 { drag_bead(tab, bead, woven_layout[bead]) }
-  carry_bead(tab, 7, woven_layout[7])
+  hold_bead_at(tab, 7, woven_layout[7])
   expect shown_count(tab) == 0 and tab.is_visible("Nothing crosses. You can let go now.")
 
   // Dropping it on another bead is no way to win.

@@ -7,7 +7,8 @@ import ./helpers/reading {
   thread_target,
 }
 import ./helpers/steps {
-  arrange, carry_bead, drag_bead, follow_spots, open_game, point_to, snip, take_both_hints,
+  arrange, drag_bead, follow_spots, hold_bead_at, leave_window, open_game, point_to, snip,
+  take_both_hints,
 }
 import ./knot_search { find_knot }
 
@@ -165,11 +166,11 @@ test "a spot holds still for its own bead, and is worked out afresh once another
     expect golden_spot(tab) == spot
   }
 
-  carry_bead(tab, 2, spot)
+  hold_bead_at(tab, 2, spot)
   expect golden_spot(tab) == spot
   point_to(tab, Point { x: 200, y: 200 })
   tab.pointer_up()
-  carry_bead(tab, 1, Point { x: 700, y: 420 })
+  hold_bead_at(tab, 1, Point { x: 700, y: 420 })
   expect golden_spot(tab) == spot and named_bead(tab) == 2
   tab.pointer_up()
   expect shown_count(tab) == 13 and follow_spots(tab).size == 2
@@ -188,10 +189,7 @@ test "a bead that the keys move is let go with the key, or with the focus" {
   match each(Release.all) {
     :key_up => tab.key_up("left")
     :tab_away => tab.focus("Hide the hint")
-    :leave_window => {
-      tab.hide()
-      tab.show()
-    }
+    :leave_window => leave_window(tab)
   }
 
   expect follow_spots(tab).sorted() == [1, 2]
@@ -276,7 +274,7 @@ test "a press on a pile takes the bead that the hint names, and a press beside i
   expect named_bead(tab) == 2
   point_to(tab, drawn_point(tab, 7))
   expect tab.count(css("#bead-{taken}.touched")) == 1
-  carry_bead(tab, 7, Point { x: 300, y: 200 })
+  hold_bead_at(tab, 7, Point { x: 300, y: 200 })
   expect drawn_point(tab, taken).y == 200
 }
 
@@ -323,7 +321,7 @@ test "a bead that goes back to just beside its spot doesn't settle on it" {
   snip(tab, between(4, 6))
   take_both_hints(tab)
   (bead, spot) = (named_bead(tab), golden_spot(tab))
-  carry_bead(tab, bead, spot)
+  hold_bead_at(tab, bead, spot)
   tab.press_in(css("#bead-{bead}"), "shift+up")
   tab.pointer_up()
   drag_bead(tab, bead, dealt.layout[bead])

@@ -5,7 +5,7 @@ import ./helpers/games { between, dealt }
 import ./helpers/reading {
   drawn_beads, drawn_layout, drawn_point, drawn_threads, shown_count, stage,
 }
-import ./helpers/steps { arrange, open_game, snip }
+import ./helpers/steps { arrange, leave_window, open_game, snip }
 import ./position { Position }
 import ./web { without }
 
@@ -31,7 +31,7 @@ fn on_page(tab: BrowserTab, picture: BoundingBox, at: Point) -> Position {
   Position { x: picture.x + F64(at.x) * scale - page.x, y: picture.y + F64(at.y) * scale - page.y }
 }
 
-fn touch(tab: BrowserTab, at: Point, finger: Int = 1) {
+fn touch_screen(tab: BrowserTab, at: Point, finger: Int = 1) {
   place = on_page(tab, tab.bounding_box(stage()), at)
   tab.finger_down(whole_page(), place.x, place.y, finger: finger)
 }
@@ -39,7 +39,7 @@ fn touch(tab: BrowserTab, at: Point, finger: Int = 1) {
 // Puts a finger on the picture, slides it to the right, and lifts it.
 fn slide(tab: BrowserTab, from: Point, pixels: F64) {
   picture = tab.bounding_box(stage())
-  touch(tab, from)
+  touch_screen(tab, from)
   for slid in [1.0, pixels] {
     start = on_page(tab, picture, from)
     tab.finger_move(whole_page(), start.x + slid, start.y)
@@ -117,7 +117,7 @@ test "whatever is pressed and whatever happens meanwhile, the picture holds stil
   at = each(lowest else panic("there are no beads"), Point { x: 400, y: 600 })
   is_finger = each(true, false)
   if is_finger {
-    touch(tab, at)
+    touch_screen(tab, at)
   } else {
     move_to(tab, at, false)
     tab.pointer_down()
@@ -136,8 +136,8 @@ test "the picture holds still for the last of two fingers, and then scrolls with
   set_time_limit(120s)
   tab = open_scrolled(390, 664, [])
   picture = tab.bounding_box(stage())
-  touch(tab, Point { x: 500, y: 450 })
-  touch(tab, Point { x: 400, y: 600 }, finger: 2)
+  touch_screen(tab, Point { x: 500, y: 450 })
+  touch_screen(tab, Point { x: 400, y: 600 }, finger: 2)
   move_to(tab, Point { x: 400, y: 300 }, true)
   (first, last) = each((1, 2), (2, 1))
   tab.finger_up(finger: first)
@@ -146,10 +146,7 @@ test "the picture holds still for the last of two fingers, and then scrolls with
   match each(Ending.all) {
     :lifted => tab.finger_up(finger: last)
     :canceled => tab.cancel_touch()
-    :window_left => {
-      tab.hide()
-      tab.show()
-    }
+    :window_left => leave_window(tab)
   }
 
   // The game is shorter than the form, so there's nowhere left to scroll.
@@ -165,7 +162,7 @@ test "once the moon is asleep, a swipe on the picture scrolls the page" {
   arrange(tab, dealt.web.woven_layout)
   snip(tab, dealt.web.added_thread)
   tab.resize(320, 400)
-  touch(tab, Point { x: 400, y: 600 })
+  touch_screen(tab, Point { x: 400, y: 600 })
   move_to(tab, Point { x: 400, y: 300 }, true)
   tab.finger_up()
   wait(1s)

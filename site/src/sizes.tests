@@ -4,9 +4,9 @@ import ./crossings { find_crossings }
 import ./geometry { Point }
 import ./helpers/reading {
   drawn_beads, drawn_layout, drawn_point, drawn_threads, ends_of, expect_true_count, golden_thread,
-  lit_threads, shown_count, stage,
+  lit_threads, shown_count,
 }
-import ./helpers/steps { drag_bead, follow_spots, snip, take_both_hints }
+import ./helpers/steps { drag_bead, follow_spots, slide_to, snip, take_both_hints, touch }
 import ./knot_search { find_knot }
 import ./web { without }
 
@@ -49,8 +49,8 @@ test "every bead follows the keys and a finger" {
     start = drawn_point(tab, bead)
     tab.press_in(css("#bead-{bead}"), "up")
     expect drawn_point(tab, bead) == Point { x: start.x, y: start.y - 12 }
-    tab.finger_down(stage(), F64(start.x), F64(start.y - 12))
-    tab.finger_move(stage(), 400.0, 300.0)
+    touch(tab, Point { x: start.x, y: start.y - 12 })
+    slide_to(tab, Point { x: 400, y: 300 })
     tab.finger_up()
     expect drawn_point(tab, bead) == Point { x: 400, y: 300 }
   }

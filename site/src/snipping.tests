@@ -3,9 +3,11 @@ import ./geometry { Point }
 import ./helpers/games { between, dealt }
 import ./helpers/reading {
   clear_point, drawn_layout, drawn_point, drawn_threads, ends_of, expect_true_count, shown_count,
-  stage,
 }
-import ./helpers/steps { click_at, click_thread, drag_bead, drag_from, open_game, point_to, snip }
+import ./helpers/steps {
+  click_at, click_thread, drag_bead, drag_from, leave_window, open_game, point_to, slide_to, snip,
+  touch,
+}
 import ./web { without }
 
 with test_tabs
@@ -51,16 +53,14 @@ test "the scissors can be put away, even in the middle of a cut" {
 test "a miss, a drag and an interrupted touch cut nothing, but a tap does" {
   tab = open_game()
   tab.click("Snip a thread")
-  point_to(tab, Point { x: 400, y: 700 })
-  tab.pointer_down()
-  tab.pointer_up()
+  click_at(tab, Point { x: 400, y: 700 })
   drag_bead(tab, 0, clear_point(tab, threads[9]))
   aim = clear_point(tab, threads[12])
-  tab.finger_down(stage(), F64(aim.x), F64(aim.y))
+  touch(tab, aim)
   tab.cancel_touch()
   expect drawn_threads(tab) == threads
 
-  tab.finger_down(stage(), F64(aim.x), F64(aim.y))
+  touch(tab, aim)
   tab.finger_up()
   expect drawn_threads(tab) == without(threads, threads[12])
 }
@@ -93,9 +93,9 @@ test "a second finger neither cuts nor spoils the first one's aim" {
   tab.click("Snip a thread")
   aim = clear_point(tab, threads[3])
   stray = each(clear_point(tab, threads[12]), Point { x: 400, y: 700 }, dealt.layout[7])
-  tab.finger_down(stage(), F64(aim.x), F64(aim.y))
-  tab.finger_down(stage(), F64(stray.x), F64(stray.y), finger: 2)
-  tab.finger_move(stage(), F64(stray.x + 2), F64(stray.y), finger: 2)
+  touch(tab, aim)
+  touch(tab, stray, finger: 2)
+  slide_to(tab, Point { x: stray.x + 2, y: stray.y }, finger: 2)
   for finger in each([1, 2], [2, 1]) { tab.finger_up(finger: finger) }
   expect drawn_threads(tab) == without(threads, threads[3]) and drawn_layout(tab) == dealt.layout
 }
@@ -104,9 +104,9 @@ test "a thumb that rests on the face doesn't stop a finger from snipping" {
   tab = open_game()
   tab.click("Snip a thread")
   aim = clear_point(tab, threads[3])
-  tab.finger_down(stage(), 400.0, 700.0)
-  tab.finger_down(stage(), F64(aim.x), F64(aim.y), finger: 2)
-  tab.finger_move(stage(), 440.0, 700.0)
+  touch(tab, Point { x: 400, y: 700 })
+  touch(tab, aim, finger: 2)
+  slide_to(tab, Point { x: 440, y: 700 })
   tab.finger_up(finger: 2)
   expect drawn_threads(tab) == without(threads, threads[3])
 }
@@ -114,7 +114,7 @@ test "a thumb that rests on the face doesn't stop a finger from snipping" {
 test "a finger that was down before the scissors came out cuts nothing as it lifts" {
   tab = open_game()
   rest = clear_point(tab, threads[3])
-  tab.finger_down(stage(), F64(rest.x), F64(rest.y))
+  touch(tab, rest)
   tab.press_in("Snip a thread", "enter")
   tab.finger_up()
   expect drawn_threads(tab) == threads
@@ -125,8 +125,7 @@ test "leaving the window in the middle of a cut calls it off" {
   tab.click("Snip a thread")
   point_to(tab, clear_point(tab, threads[3]))
   tab.pointer_down()
-  tab.hide()
-  tab.show()
+  leave_window(tab)
   tab.pointer_up()
   expect drawn_threads(tab) == threads
 }
@@ -158,8 +157,8 @@ test "a finger can slide from one thread to another before it cuts" {
   tab = open_game()
   tab.click("Snip a thread")
   (first, second) = (clear_point(tab, threads[3]), clear_point(tab, threads[12]))
-  tab.finger_down(stage(), F64(first.x), F64(first.y))
-  tab.finger_move(stage(), F64(second.x), F64(second.y))
+  touch(tab, first)
+  slide_to(tab, second)
   tab.finger_up()
   expect drawn_threads(tab) == without(threads, threads[12])
 }

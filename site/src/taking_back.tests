@@ -4,10 +4,10 @@ import ./geometry { Point }
 import ./helpers/games { between, dealt }
 import ./helpers/reading {
   drawn_beads, drawn_layout, drawn_point, drawn_threads, ends_of, expect_true_count, shown_count,
-  stage,
 }
 import ./helpers/steps {
-  arrange, carry_bead, drag_bead, open_game, point_to, snip, take_both_hints,
+  arrange, drag_bead, hold_bead_at, leave_window, open_game, point_to, slide_to, snip,
+  take_both_hints, touch,
 }
 import ./web { without }
 
@@ -149,7 +149,7 @@ test "the button does nothing while a bead is held, and leaves the scissors out"
   tab = open_game()
   drag_bead(tab, 0, here)
   tab.click("Snip a thread")
-  carry_bead(tab, 1, each(there, dealt.layout[1]))
+  hold_bead_at(tab, 1, each(there, dealt.layout[1]))
   held = drawn_layout(tab)
   tab.press_in("Take back", "enter")
   expect drawn_layout(tab) == held and tab.is_visible("Not yet")
@@ -164,16 +164,13 @@ type Ending = lifted | canceled | window_left | web_replaced
 test "however a drag ends, it's a move of its own" {
   set_time_limit(120s)
   (tab, start) = (open_game(), dealt.layout[0])
-  tab.finger_down(stage(), F64(start.x), F64(start.y))
-  tab.finger_move(stage(), F64(here.x), F64(here.y))
+  touch(tab, start)
+  slide_to(tab, here)
   ending = each(Ending.all)
   match ending {
     :lifted => tab.finger_up()
     :canceled => tab.cancel_touch()
-    :window_left => {
-      tab.hide()
-      tab.show()
-    }
+    :window_left => leave_window(tab)
     :web_replaced => for label in ["New web", "Undo"] { tab.press_in(label, "enter") }
   }
 
@@ -187,7 +184,7 @@ test "however a drag ends, it's a move of its own" {
 test "an arrow on another bead does nothing while one is held, even before that has moved" {
   set_time_limit(120s)
   tab = open_game()
-  carry_bead(tab, 0, dealt.layout[0])
+  hold_bead_at(tab, 0, dealt.layout[0])
   tab.press_in(css("#bead-2"), "down")
   expect drawn_point(tab, 2) == Point { x: 160, y: 232 }
   point_to(tab, here)
@@ -202,7 +199,7 @@ test "tying back does nothing while a bead is held, so a drag there and back is 
   tab = open_game()
   snip(tab, between(4, 5))
   expect shown_count(tab) == 34
-  carry_bead(tab, 0, here)
+  hold_bead_at(tab, 0, here)
   expect shown_count(tab) == 27
   tab.press_in("Tie it back", "enter")
   expect drawn_threads(tab) == without(dealt.web.threads, between(4, 5))
@@ -249,7 +246,7 @@ type Meanwhile = arrow_on_it | arrow_on_another | snip
 test "whatever the keys do during a drag, it's all one move, or none if it ends where it began" {
   set_time_limit(120s)
   tab = open_game()
-  carry_bead(tab, 0, here)
+  hold_bead_at(tab, 0, here)
   match each(Meanwhile.all) {
     :arrow_on_it => {
       tab.press("down")
@@ -276,7 +273,7 @@ test "a held bead that has won can't be robbed of it by tying back" {
   arrange(tab, woven_layout)
   drag_bead(tab, 7, dealt.layout[7])
   snip(tab, dealt.web.added_thread)
-  carry_bead(tab, 7, woven_layout[7])
+  hold_bead_at(tab, 7, woven_layout[7])
   tab.press_in("Tie it back", "enter")
   tab.pointer_up()
   expect tab.is_focused(css("h2", text: "All quiet."))

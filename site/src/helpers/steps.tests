@@ -23,14 +23,15 @@ pub fn click_at(tab: BrowserTab, at: Point) {
   tab.pointer_up()
 }
 
-pub fn carry_bead(tab: BrowserTab, bead: Bead, to: Point) {
+// This leaves the mouse's button down.
+pub fn hold_bead_at(tab: BrowserTab, bead: Bead, to: Point) {
   point_to(tab, drawn_point(tab, bead))
   tab.pointer_down()
   point_to(tab, to)
 }
 
 pub fn drag_bead(tab: BrowserTab, bead: Bead, to: Point) {
-  carry_bead(tab, bead, to)
+  hold_bead_at(tab, bead, to)
   tab.pointer_up()
 }
 
@@ -43,6 +44,20 @@ pub fn drag_from(tab: BrowserTab, from: Point, to: Point) {
 
 pub fn arrange(tab: BrowserTab, layout: Layout) {
   for bead in drawn_beads(tab) { drag_bead(tab, bead, layout[bead]) }
+}
+
+pub fn touch(tab: BrowserTab, at: Point, finger: Int = 1) {
+  tab.finger_down(stage(), F64(at.x), F64(at.y), finger: finger)
+}
+
+pub fn slide_to(tab: BrowserTab, to: Point, finger: Int = 1) {
+  tab.finger_move(stage(), F64(to.x), F64(to.y), finger: finger)
+}
+
+// Goes to another window, and comes back.
+pub fn leave_window(tab: BrowserTab) {
+  tab.hide()
+  tab.show()
 }
 
 pub fn click_thread(tab: BrowserTab, thread: Thread) { click_at(tab, clear_point(tab, thread)) }
