@@ -3,7 +3,7 @@ import ./deal { deal }
 import ./geometry { Point }
 import ./helpers/games { dealt }
 import ./helpers/reading { drawn_layout }
-import ./helpers/steps { drag_bead }
+import ./helpers/steps { drag_bead, press_all }
 
 with test_tabs
 
@@ -30,7 +30,7 @@ test "the longest worries fit a phone either way up, and a whole game fits its s
   tab.resize(width, height)
   for label in ["Worry 1", "Worry 3"] { tab.paste(label, "m".repeat(60)) }
   expect not tab.overflows_horizontally(css(".panel"))
-  for label in ["Start untangling", "Hint", "Another hint"] { tab.click(label) }
+  press_all(tab, ["Start untangling", "Hint", "Another hint"])
   for target in [css("#stage"), css("section p"), "Snip a thread"] {
     box = tab.bounding_box(target)
     expect box.x >= 0.0 and box.x + box.width <= F64(width)

@@ -4,7 +4,8 @@ import ./geometry { Point }
 import ./helpers/games { dealt }
 import ./helpers/reading { drawn_layout, drawn_point, expect_true_count, shown_count }
 import ./helpers/steps {
-  arrange, drag_bead, drag_from, hold_bead_at, leave_window, open_game, point_to, slide_to, touch,
+  arrange, drag_bead, drag_from, hold_bead_at, leave_window, open_game, point_to, press_all_by_keys,
+  slide_to, touch,
 }
 
 with test_tabs
@@ -109,7 +110,7 @@ test "a finger that lost its bead to a new web neither moves nor drops the next 
   (tab, first, second) = (open_game(), dealt.layout[0], dealt.layout[1])
   touch(tab, first)
   slide_to(tab, Point { x: 400, y: 300 })
-  for button in ["New web", "Undo"] { tab.press_in(button, "enter") }
+  press_all_by_keys(tab, ["New web", "Undo"])
   left = drawn_layout(tab)
   slide_to(tab, Point { x: 420, y: 320 })
   touch(tab, second, finger: 2)

@@ -2,8 +2,10 @@ import test_tabs { BrowserTab, css, wait }
 import ./crossings { Thread }
 import ./geometry { Point }
 import ./helpers/games { dealt }
-import ./helpers/reading { drawn_point, ends_of, shown_count }
-import ./helpers/steps { arrange, click_thread, drag_bead, hold_bead_at, open_game, point_to, snip }
+import ./helpers/reading { drawn_point, ends_of, shown_count, snip_button }
+import ./helpers/steps {
+  arrange, click_thread, drag_bead, hold_bead_at, open_game, point_to, snip, snip_by_keys,
+}
 
 with test_tabs
 
@@ -98,8 +100,7 @@ test "a snip by the keys that wins leaves the focus on the farewell" {
   set_time_limit(120s)
   tab = open_game()
   arrange(tab, woven_layout)
-  tab.click("Snip a thread")
-  tab.press_in("Snip between {ends_of(tab, dealt.web.added_thread)}", "enter")
+  snip_by_keys(tab, dealt.web.added_thread)
   expect tab.is_focused(css("h2"))
 }
 
@@ -119,7 +120,7 @@ test "however a game is won, the focus stays on the farewell, and Tab goes to it
     tab.click("Snip a thread")
   }
 
-  button = "Snip between {ends_of(tab, added_thread)}"
+  button = snip_button(tab, added_thread)
   match last_move {
     :drag => drag_bead(tab, 7, woven_layout[7])
     :arrows => {

@@ -1,8 +1,8 @@
 import test_tabs { BrowserTab, css, open_tab, wait }
 import ./crossings { Thread }
 import ./helpers/games { between, dealt }
-import ./helpers/reading { ends_of }
-import ./helpers/steps { arrange, open_game }
+import ./helpers/reading { snip_button }
+import ./helpers/steps { arrange, open_game, press_all_by_keys, snip_by_keys }
 
 with test_tabs
 
@@ -53,10 +53,7 @@ fn open_screen(screen: Screen) -> BrowserTab {
     else => none
   }
 
-  if snipped is some(thread) {
-    tab.click("Snip a thread")
-    tab.press_in("Snip between {ends_of(tab, thread)}", "enter")
-  }
+  if snipped is some(thread) { snip_by_keys(tab, thread) }
 
   buttons: List<Text> = match screen {
     :form | :game | :farewell => []
@@ -66,7 +63,7 @@ fn open_screen(screen: Screen) -> BrowserTab {
     :new_web => ["New web"]
   }
 
-  for button in buttons { tab.press_in(button, "enter") }
+  press_all_by_keys(tab, buttons)
   if screen == :farewell { arrange(tab, dealt.web.woven_layout) }
   tab
 }
@@ -92,7 +89,7 @@ test "after any button on any screen, something visible has the focus, and it is
 
 test "Escape on a thread hands the focus to the scissors' button" {
   tab = open_screen(:scissors)
-  tab.press_in("Snip between {ends_of(tab, dealt.web.added_thread)}", "escape")
+  tab.press_in(snip_button(tab, dealt.web.added_thread), "escape")
   expect tab.is_focused("Snip a thread")
 }
 
@@ -106,11 +103,9 @@ test "Undo keeps the focus in sight, even if it came from a field or a button th
   set_time_limit(120s)
   tab = open_screen(:first_hint)
   tab.press_in(css("#bead-0"), "down")
-  for button in ["Another hint", "New web", "Change worries"] { tab.press_in(button, "enter") }
+  press_all_by_keys(tab, ["Another hint", "New web", "Change worries"])
   origin = each("Worry 1", "Another hint", "Hide the hint")
-  if origin != "Worry 1" {
-    for button in ["Start untangling", "Hint"] { tab.press_in(button, "enter") }
-  }
+  if origin != "Worry 1" { press_all_by_keys(tab, ["Start untangling", "Hint"]) }
 
   tab.focus(origin)
   if each(true, false) { tab.press_in("Undo", "enter") } else { tab.click("Undo") }

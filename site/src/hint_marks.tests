@@ -7,8 +7,8 @@ import ./helpers/reading {
   thread_target,
 }
 import ./helpers/steps {
-  arrange, drag_bead, follow_spots, hold_bead_at, leave_window, open_game, point_to, snip,
-  take_both_hints,
+  arrange, drag_bead, follow_spots, hold_bead_at, leave_window, open_game, point_to, press_all,
+  snip, snip_by_keys, take_both_hints,
 }
 import ./knot_search { find_knot }
 
@@ -110,8 +110,7 @@ test "any snip that's made while a hint shows is judged at once, and shows no sp
   for thread in dealt.web.threads {
     tab.click("Hint")
     if is_golden { tab.click("Another hint") }
-    tab.click("Snip a thread")
-    tab.press_in("Snip between {ends_of(tab, thread)}", "enter")
+    snip_by_keys(tab, thread)
     if [between(1, 3), between(4, 6), between(5, 8)].has(thread) {
       expect advice(tab) == good_advice
         and tab.count(css(".golden-thread, .house, .outside-knot")) == 0
@@ -121,7 +120,7 @@ test "any snip that's made while a hint shows is judged at once, and shows no sp
     }
 
     expect tab.count(css(".golden-spot")) == 0
-    for label in ["Tie it back", "Hide the hint"] { tab.click(label) }
+    press_all(tab, ["Tie it back", "Hide the hint"])
   }
 }
 

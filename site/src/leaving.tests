@@ -1,8 +1,8 @@
 import test_tabs { BrowserTab, TabStorageArea, css, open_tab }
 import ./geometry { Point }
 import ./helpers/games { dealt }
-import ./helpers/reading { drawn_threads, ends_of }
-import ./helpers/steps { arrange, drag_bead, open_game, snip }
+import ./helpers/reading { drawn_threads }
+import ./helpers/steps { arrange, drag_bead, open_game, press_all, snip, snip_by_keys }
 
 with test_tabs
 
@@ -41,7 +41,7 @@ test "the browser still asks once every move has been taken back" {
     tab.press_in(css("#bead-2"), "down")
     tab.press_in(css("#bead-0"), "up")
     tab.press_in(css("#bead-2"), "up")
-    for label in ["New web", "Undo"] { tab.click(label) }
+    press_all(tab, ["New web", "Undo"])
   }
 
   while tab.is_enabled("Take back") { tab.click("Take back") }
@@ -101,20 +101,19 @@ test "after any two steps, the browser asks just if a worry is typed or this web
         has_played = true
       }
       :snip_and_tie_back => {
-        tab.click("Snip a thread")
-        tab.press_in("Snip between {ends_of(tab, drawn_threads(tab)[0])}", "enter")
+        snip_by_keys(tab, drawn_threads(tab)[0])
         tab.click("Tie it back")
         has_played = true
       }
-      :take_scissors => for label in ["Snip a thread", "Not yet"] { tab.click(label) }
-      :hint => for label in ["Hint", "Hide the hint"] { tab.click(label) }
+      :take_scissors => press_all(tab, ["Snip a thread", "Not yet"])
+      :hint => press_all(tab, ["Hint", "Hide the hint"])
       :new_web => {
         tab.click("New web")
         has_played = false
       }
       :undo => {
         tab.press_in(css("#bead-0"), "shift+up")
-        for label in ["New web", "Undo"] { tab.click(label) }
+        press_all(tab, ["New web", "Undo"])
         has_played = true
       }
     }

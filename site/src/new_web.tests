@@ -2,15 +2,11 @@ import test_tabs { BrowserTab, css, wait }
 import ./geometry { Point }
 import ./helpers/games { arrangement_a, dealt, layout_of }
 import ./helpers/reading { drawn_layout, drawn_threads, named_bead }
-import ./helpers/steps { arrange, drag_bead, open_game, snip, take_both_hints }
+import ./helpers/steps { arrange, drag_bead, open_game, press_all, snip, take_both_hints }
 
 with test_tabs
 
 type Progress = dragged | snipped | golden | hinted
-
-fn press_all(tab: BrowserTab, buttons: [Text]) {
-  for button in buttons { tab.click(button) }
-}
 
 // The golden thread, or the trail from a bead to its spot.
 fn hinted_line(tab: BrowserTab) -> Text? {

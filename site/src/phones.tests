@@ -5,7 +5,9 @@ import ./helpers/reading {
   advice, clear_point, drawn_threads, golden_spot, golden_thread, lit_threads, named_bead,
   shown_count,
 }
-import ./helpers/steps { arrange, click_thread, drag_bead, point_to, snip }
+import ./helpers/steps {
+  arrange, click_thread, drag_bead, point_to, press_all, snip, take_both_hints,
+}
 
 with test_tabs
 
@@ -115,7 +117,7 @@ test "the whole game stays on the screen whatever the advice says, with the wide
   golden = golden_thread(tab) else panic("no thread is golden")
 
   // A snip outside the knot is hopeless.
-  for label in ["Hide the hint", "Hint"] { tab.click(label) }
+  press_all(tab, ["Hide the hint", "Hint"])
   lit = lit_threads(tab)
   wrong = drawn_threads(tab).last_where(thread => not lit.has(thread)) else panic("it's all knot")
   tab.click("Another hint")
@@ -141,7 +143,7 @@ test "the whole game stays on the screen whatever the advice says, with the wide
 test "the offer to undo covers no bead of the new web" {
   set_time_limit(120s)
   tab = open_on(each(Phone.small, Phone.short))
-  for label in ["Everything", "Start untangling"] { tab.click(label) }
+  press_all(tab, ["Everything", "Start untangling"])
   tab.press_in(css("#bead-0"), "up")
   tab.click("New web")
   wait(1s)
@@ -242,7 +244,7 @@ test "Take back suits a thumb, and holds still and in sight under the longest ad
   button = tab.bounding_box("Take back")
   expect button.height >= 44.0 and not button.overlaps(tab.bounding_box(css("#count")))
   snip(tab, between(4, 5))
-  for label in ["Hint", "Another hint"] { tab.click(label) }
+  take_both_hints(tab)
   expect tab.bounding_box("Take back") == button
 
   // This scrolls the page as far as it goes, which is to the nearest whole pixel.

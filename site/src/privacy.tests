@@ -2,7 +2,7 @@ import test_server { TestRequest, TestResponse, text_response }
 import test_tabs { BrowserTab, TabStorageArea, css, open_tab, wait }
 import ./helpers/games { dealt }
 import ./helpers/reading { clear_point }
-import ./helpers/steps { arrange, click_thread, point_to, snip }
+import ./helpers/steps { arrange, click_thread, point_to, press_all, snip }
 
 // This hears every request that the page makes, whichever site it's for.
 type Eavesdropper { heard: List<Text> = [] }
@@ -111,7 +111,7 @@ test "wherever a worry appears, it's marked as not to be translated" with test_t
   tab.set_frame_rate(4)
   for bead in dealt.web.beads() { tab.paste("Worry {bead + 1}", "secret") }
   expect_just_worries_marked(tab)
-  for label in ["Start untangling", "Snip a thread"] { tab.click(label) }
+  press_all(tab, ["Start untangling", "Snip a thread"])
   point_to(tab, clear_point(tab, dealt.web.threads[3]))
   expect secrets_in(tab, "[role='status']") == 2
   expect tab.count(css("[hidden] {marked}")) == 2 * dealt.web.threads.size

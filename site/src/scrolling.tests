@@ -5,7 +5,7 @@ import ./helpers/games { between, dealt }
 import ./helpers/reading {
   drawn_beads, drawn_layout, drawn_point, drawn_threads, shown_count, stage,
 }
-import ./helpers/steps { arrange, leave_window, open_game, snip }
+import ./helpers/steps { arrange, leave_window, open_game, press_all, snip }
 import ./position { Position }
 import ./web { without }
 
@@ -15,7 +15,7 @@ fn open_scrolled(width: Int, height: Int, buttons: [Text], pixels: F64 = 1000.0)
   tab = open_tab("/?web=7")
   tab.resize(width, height)
   tab.set_frame_rate(4)
-  for button in buttons { tab.click(button) }
+  press_all(tab, buttons)
   tab.scroll_by(css(".panel"), 0.0, pixels)
   wait(1s)
   expect tab.bounding_box(css("main")).y < 0.0

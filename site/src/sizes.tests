@@ -6,7 +6,9 @@ import ./helpers/reading {
   drawn_beads, drawn_layout, drawn_point, drawn_threads, ends_of, expect_true_count, golden_thread,
   lit_threads, shown_count,
 }
-import ./helpers/steps { drag_bead, follow_spots, slide_to, snip, take_both_hints, touch }
+import ./helpers/steps {
+  drag_bead, follow_spots, slide_to, snip, snip_by_keys, take_both_hints, touch,
+}
 import ./knot_search { find_knot }
 import ./web { without }
 
@@ -61,8 +63,7 @@ test "every thread can be snipped and tied back, and no bead moves" {
   tab = open_larger(each(Larger.all))
   (threads, layout) = (drawn_threads(tab), drawn_layout(tab))
   for thread in threads {
-    tab.click("Snip a thread")
-    tab.press_in("Snip between {ends_of(tab, thread)}", "space")
+    snip_by_keys(tab, thread, key: "space")
     expect drawn_threads(tab) == without(threads, thread)
     expect_true_count(tab)
     tab.click("Tie it back")

@@ -3,10 +3,11 @@ import ./geometry { Point }
 import ./helpers/games { between, dealt }
 import ./helpers/reading {
   clear_point, drawn_layout, drawn_point, drawn_threads, ends_of, expect_true_count, shown_count,
+  snip_button,
 }
 import ./helpers/steps {
-  click_at, click_thread, drag_bead, drag_from, leave_window, open_game, point_to, slide_to, snip,
-  touch,
+  click_at, click_thread, drag_bead, drag_from, leave_window, open_game, point_to,
+  press_all_by_keys, slide_to, snip, touch,
 }
 import ./web { without }
 
@@ -143,7 +144,7 @@ test "a press only cuts if the same scissors have been out all through it" {
   tab.click("Snip a thread")
   point_to(tab, clear_point(tab, threads[3]))
   tab.pointer_down()
-  for button in each(Interruption.all).buttons { tab.press_in(button, "enter") }
+  press_all_by_keys(tab, each(Interruption.all).buttons)
   whole = drawn_threads(tab)
   point_to(tab, clear_point(tab, whole[3]))
   tab.pointer_up()
@@ -166,7 +167,7 @@ test "a finger can slide from one thread to another before it cuts" {
 test "a thread can be snipped from the keyboard, or by a screen reader's click" {
   tab = open_game()
   tab.press_in("Snip a thread", "enter")
-  button = "Snip between {ends_of(tab, threads[5])}"
+  button = snip_button(tab, threads[5])
   if each(true, false) { tab.press_in(button, "enter") } else { tab.fire_event(button, "click") }
   expect drawn_threads(tab) == without(threads, threads[5])
   expect tab.is_focused(css("#bead-{threads[5].from}"))
@@ -176,7 +177,7 @@ test "a parked mouse doesn't name one thread while the keys are on another" {
   tab = open_game()
   tab.click("Snip a thread")
   point_to(tab, clear_point(tab, threads[3]))
-  tab.focus("Snip between {ends_of(tab, threads[5])}")
+  tab.focus(snip_button(tab, threads[5]))
   expect not tab.is_visible(css("section p", text: "Snip between {ends_of(tab, threads[3])}?"))
 }
 
@@ -188,7 +189,7 @@ test "only the thread that the keys would cut is lit, until the mouse moves agai
   for thread in threads {
     tab.press("tab")
     expect tab.count(css(".aimed, .aim:focus")) == 1
-    expect tab.is_focused("Snip between {ends_of(tab, thread)}")
+    expect tab.is_focused(snip_button(tab, thread))
   }
 
   click_thread(tab, threads[9])
@@ -198,7 +199,7 @@ test "only the thread that the keys would cut is lit, until the mouse moves agai
 test "keys that only pass by a thread don't cut it" {
   tab = open_game()
   tab.click("Snip a thread")
-  tab.press_in("Snip between {ends_of(tab, threads[5])}", each("tab", "escape", "down"))
+  tab.press_in(snip_button(tab, threads[5]), each("tab", "escape", "down"))
   expect drawn_threads(tab) == threads
 }
 

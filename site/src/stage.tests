@@ -3,6 +3,7 @@ import test_tabs { BrowserTab, css, open_tab }
 import ./crossings { find_crossings }
 import ./helpers/games { touching_place }
 import ./helpers/reading { drawn_layout, drawn_threads, expect_true_count, shown_count, stage }
+import ./helpers/steps { press_all }
 
 with test_tabs
 
@@ -49,7 +50,7 @@ test "in the largest webs, every crossing lies under a mark, on a laptop or a ph
   tab = open_tab("/")
   tab.set_frame_rate(4)
   tab.resize(window.0, window.1)
-  for label in ["Everything", "Start untangling"] { tab.click(label) }
+  press_all(tab, ["Everything", "Start untangling"])
   for _ in 0..3 {
     expect_true_marks(tab)
     tab.click("New web")

@@ -3,11 +3,12 @@ import ./crossings { Thread }
 import ./geometry { Point }
 import ./helpers/games { between, dealt }
 import ./helpers/reading {
-  drawn_beads, drawn_layout, drawn_point, drawn_threads, ends_of, expect_true_count, shown_count,
+  drawn_beads, drawn_layout, drawn_point, drawn_threads, expect_true_count, shown_count,
+  snip_button,
 }
 import ./helpers/steps {
-  arrange, drag_bead, hold_bead_at, leave_window, open_game, point_to, slide_to, snip,
-  take_both_hints, touch,
+  arrange, drag_bead, hold_bead_at, leave_window, open_game, point_to, press_all, press_all_by_keys,
+  slide_to, snip, take_both_hints, touch,
 }
 import ./web { without }
 
@@ -135,9 +136,7 @@ test "a run goes on through all that isn't a move" {
   tab.press_in(css("#bead-2"), "right")
   drag_bead(tab, 0, dealt.layout[0])
   for key in ["down", "up"] { tab.press_in(css("#bead-5"), key) }
-  for label in ["Hint", "Snip a thread", "Change worries", "Start untangling", "New web", "Undo"] {
-    tab.click(label)
-  }
+  press_all(tab, ["Hint", "Snip a thread", "Change worries", "Start untangling", "New web", "Undo"])
 
   tab.press_in(css("#bead-2"), "right")
   take_back(tab, 37)
@@ -171,7 +170,7 @@ test "however a drag ends, it's a move of its own" {
     :lifted => tab.finger_up()
     :canceled => tab.cancel_touch()
     :window_left => leave_window(tab)
-    :web_replaced => for label in ["New web", "Undo"] { tab.press_in(label, "enter") }
+    :web_replaced => press_all_by_keys(tab, ["New web", "Undo"])
   }
 
   drag_bead(tab, 0, there)
@@ -216,7 +215,7 @@ test "while a bead is held, an arrow elsewhere, a snip or tying back changes not
   (tab, screen) = (open_game(), each(Screen.all))
   match screen {
     :form => tab.click("Change worries")
-    :scissors => for label in ["Hint", "Snip a thread"] { tab.click(label) }
+    :scissors => press_all(tab, ["Hint", "Snip a thread"])
     :spots => {
       snip(tab, dealt.web.added_thread)
       take_both_hints(tab)
@@ -227,9 +226,7 @@ test "while a bead is held, an arrow elsewhere, a snip or tying back changes not
   tab.pointer_down()
   if each(false, true) { point_to(tab, here) }
   var tries = drawn_beads(tab)[1..].map(bead => (css("#bead-{bead}"), Text("down")))
-  if screen == :scissors {
-    tries.push(("Snip between {ends_of(tab, between(4, 5))}", "enter"))
-  }
+  if screen == :scissors { tries.push((snip_button(tab, between(4, 5)), "enter")) }
 
   if screen == :spots { tries.push(("Tie it back", "enter")) }
   before = (drawn_layout(tab), drawn_threads(tab), tab.texts(css(".panel")))
@@ -255,7 +252,7 @@ test "whatever the keys do during a drag, it's all one move, or none if it ends 
     :arrow_on_another => tab.press_in(css("#bead-2"), "down")
     :snip => {
       tab.press_in("Snip a thread", "enter")
-      tab.press_in("Snip between {ends_of(tab, between(4, 5))}", "enter")
+      tab.press_in(snip_button(tab, between(4, 5)), "enter")
     }
   }
 

@@ -1,6 +1,6 @@
 import test_tabs { css, open_tab, wait }
 import ./helpers/games { dealt }
-import ./helpers/steps { arrange, snip }
+import ./helpers/steps { arrange, press_all, snip, take_both_hints }
 
 with test_tabs
 
@@ -16,7 +16,7 @@ test "a long worry is shortened on its label, and is whole in the farewell" {
 
   // In this arrangement, the added thread is the one that turns golden.
   arrange(tab, dealt.web.woven_layout)
-  for label in ["Hint", "Another hint"] { tab.click(label) }
+  take_both_hints(tab)
   expect tab.is_visible(
     "The golden thread, between “Mum's scan results on…” and “money”, is sure to work."
   )
@@ -169,6 +169,6 @@ test "Untangle another draws the made-up worries afresh and keeps the typed, and
   after = tab.texts(css(".label"))
   expect dealt.web.beads().filter(bead => after[bead] == before[bead]) == [1, 4]
   expect tab.value("Worry 2") == "the move" and tab.attribute("Worry 1", "placeholder") == after[0]
-  for label in ["Start untangling", "New web"] { tab.click(label) }
+  press_all(tab, ["Start untangling", "New web"])
   expect tab.texts(css(".label")) == after
 }

@@ -2,7 +2,7 @@ import test_tabs { css, open_tab }
 import ./geometry { Point }
 import ./helpers/games { dealt }
 import ./helpers/reading { drawn_layout, drawn_point }
-import ./helpers/steps { drag_bead }
+import ./helpers/steps { drag_bead, press_all }
 
 with test_tabs
 
@@ -59,6 +59,6 @@ test "trying another size in the middle of a game doesn't lose that game" {
   tab = open_tab("/?web=7")
   drag_bead(tab, 0, Point { x: 400, y: 300 })
   played = drawn_layout(tab)
-  for label in ["Change worries", "A lot", "Undo"] { tab.click(label) }
+  press_all(tab, ["Change worries", "A lot", "Undo"])
   expect drawn_layout(tab) == played
 }

@@ -64,6 +64,11 @@ pub fn ends_of(tab: BrowserTab, thread: Thread) -> Text {
   "“{names[thread.from]}” and “{names[thread.to]}”"
 }
 
+// A thread's button, which the keys reach while the scissors are out.
+pub fn snip_button(tab: BrowserTab, thread: Thread) -> Text {
+  "Snip between {ends_of(tab, thread)}"
+}
+
 pub fn shown_count(tab: BrowserTab) -> Int {
   tab.texts(css("#count"))[0].cut(' ').0.to_int() else panic("the count isn't a number")
 }

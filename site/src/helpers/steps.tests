@@ -3,7 +3,9 @@ import test_tabs { BrowserTab, css, open_tab }
 import ../crossings { Bead, Layout, Thread }
 import ../geometry { Point }
 import ../position { Position }
-import ./reading { clear_point, drawn_beads, drawn_point, golden_spot, named_bead, stage }
+import ./reading {
+  clear_point, drawn_beads, drawn_point, golden_spot, named_bead, snip_button, stage,
+}
 
 pub fn open_game() -> BrowserTab {
   tab = open_tab("/?web=7")
@@ -11,9 +13,16 @@ pub fn open_game() -> BrowserTab {
   tab
 }
 
-pub fn take_both_hints(tab: BrowserTab) {
-  for label in ["Hint", "Another hint"] { tab.click(label) }
+pub fn press_all(tab: BrowserTab, buttons: [Text]) {
+  for button in buttons { tab.click(button) }
 }
+
+// This leaves the pointer alone, so it can be done in the middle of a press.
+pub fn press_all_by_keys(tab: BrowserTab, buttons: [Text]) {
+  for button in buttons { tab.press_in(button, "enter") }
+}
+
+pub fn take_both_hints(tab: BrowserTab) { press_all(tab, ["Hint", "Another hint"]) }
 
 pub fn point_to(tab: BrowserTab, to: Point) { tab.point_at(stage(), F64(to.x), F64(to.y)) }
 
@@ -65,6 +74,11 @@ pub fn click_thread(tab: BrowserTab, thread: Thread) { click_at(tab, clear_point
 pub fn snip(tab: BrowserTab, thread: Thread) {
   tab.click("Snip a thread")
   click_thread(tab, thread)
+}
+
+pub fn snip_by_keys(tab: BrowserTab, thread: Thread, key: Str = "enter") {
+  tab.click("Snip a thread")
+  tab.press_in(snip_button(tab, thread), key)
 }
 
 // Plays to the end with an unsteady hand, and returns the beads that were carried.
