@@ -2,7 +2,7 @@ import test_tabs { css, open_tab, wait }
 import ./deal { deal }
 import ./geometry { Point }
 import ./helpers/games { dealt }
-import ./helpers/reading { drawn_layout }
+import ./helpers/reading { drawn_layout, expect_on_screen }
 import ./helpers/steps { drag_bead, press_all }
 
 with test_tabs
@@ -32,9 +32,7 @@ test "the longest worries fit a phone either way up, and a whole game fits its s
   expect not tab.overflows_horizontally(css(".panel"))
   press_all(tab, ["Start untangling", "Hint", "Another hint"])
   for target in [css("#stage"), css("section p"), "Snip a thread"] {
-    box = tab.bounding_box(target)
-    expect box.x >= 0.0 and box.x + box.width <= F64(width)
-    expect box.y >= 0.0 and box.y + box.height <= F64(height)
+    expect_on_screen(tab, (width, height), target)
   }
 }
 
@@ -43,8 +41,7 @@ test "a worry in capitals isn't cut off at a phone's edge" {
   tab.resize(360, 720)
   tab.type("Worry 4", "MOM AND DAD MOVING AWAY")
   wait(1s)
-  box = tab.bounding_box(css(".label", text: "MOM AND DAD MOVING AWAY"))
-  expect box.x + box.width <= 360.0
+  expect_on_screen(tab, (360, 720), css(".label", text: "MOM AND DAD MOVING AWAY"))
 }
 
 test "every label is wholly on the screen, whatever its letters and wherever its bead" {
@@ -58,10 +55,7 @@ test "every label is wholly on the screen, whatever its letters and wherever its
   for bead, x in [50, 750, 50, 750] { drag_bead(tab, bead, Point { x, y: 200 + 80 * bead }) }
   wait(1s)
   expect tab.texts(css(".label"))[0] == letter.repeat(24)
-  for box in tab.bounding_boxes(css(".label")) {
-    expect box.x >= 0.0 and box.x + box.width <= F64(width)
-    expect box.y >= 0.0 and box.y + box.height <= F64(height)
-  }
+  expect_on_screen(tab, (width, height), css(".label"), count: 8)
 }
 
 test "random use never breaks the page" {

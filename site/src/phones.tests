@@ -2,8 +2,8 @@ import test_tabs { BrowserTab, css, open_tab, wait }
 import ./geometry { Point }
 import ./helpers/games { arrangement_a, between, dealt, layout_of }
 import ./helpers/reading {
-  advice, clear_point, drawn_threads, golden_spot, golden_thread, lit_threads, named_bead,
-  shown_count,
+  advice, clear_point, drawn_threads, expect_on_screen, golden_spot, golden_thread, lit_threads,
+  named_bead, shown_count,
 }
 import ./helpers/steps {
   arrange, click_thread, drag_bead, point_to, press_all, snip, take_both_hints,
@@ -20,20 +20,13 @@ table Phone | width: Int | height: Int | stage_width: F64 {
   sideways  | 844        | 390         | 347.0
 }
 
+fn Phone.window(self) -> (Int, Int) { (@width, @height) }
+
 fn open_on(phone: Phone) -> BrowserTab {
   tab = open_tab("/?web=7")
   tab.resize(phone.width, phone.height)
   tab.set_frame_rate(4)
   tab
-}
-
-fn expect_on_screen(tab: BrowserTab, phone: Phone, target: Str, count: Int = 1) {
-  boxes = tab.bounding_boxes(target)
-  expect boxes.size == count
-  for box in boxes {
-    expect box.x >= 0.0 and box.x + box.width <= F64(phone.width)
-    expect box.y >= 0.0 and box.y + box.height <= F64(phone.height)
-  }
 }
 
 fn expect_whole_game(tab: BrowserTab, phone: Phone, beads: Int = 12) {
@@ -47,7 +40,7 @@ fn expect_whole_game(tab: BrowserTab, phone: Phone, beads: Int = 12) {
     (".tools button", 2),
     ("#take-back", 1),
   ] {
-    expect_on_screen(tab, phone, css(selector), count: count)
+    expect_on_screen(tab, phone.window(), css(selector), count: count)
   }
 
   // The words don't lie over the face, and the page isn't scrolled.
@@ -59,10 +52,10 @@ test "a short phone shows Start untangling, and then the whole game, without scr
   set_time_limit(120s)
   phone = each(Phone.all)
   tab = open_on(phone)
-  expect_on_screen(tab, phone, "Start untangling")
+  expect_on_screen(tab, phone.window(), "Start untangling")
   tab.click("Everything")
   expect tab.bounding_box(css("main")).y == 0.0
-  expect_on_screen(tab, phone, "Start untangling")
+  expect_on_screen(tab, phone.window(), "Start untangling")
   for bead in 0..12 {
     tab.paste(
       "Worry {bead + 1}",
@@ -87,7 +80,7 @@ test "the first screen shows Start untangling for every size of web, and it cove
   for size in ["A lot", "A little", "Everything"] {
     tab.click(size)
     expect tab.bounding_box(css("main")).y == 0.0
-    expect_on_screen(tab, phone, "Start untangling")
+    expect_on_screen(tab, phone.window(), "Start untangling")
   }
 
   tab.focus("Worry 1")
@@ -95,7 +88,7 @@ test "the first screen shows Start untangling for every size of web, and it cove
     tab.press("enter")
     tab.paste("Worry {bead + 1}", "W".repeat(60))
     field = css(".worry:focus-within")
-    expect_on_screen(tab, phone, field)
+    expect_on_screen(tab, phone.window(), field)
     for control in [css(".loads"), "Start untangling"] {
       expect not tab.bounding_box(field).overlaps(tab.bounding_box(control))
     }
@@ -169,7 +162,7 @@ test "Untangle another is on the screen and covers no words, whatever the worrie
   snip(tab, added_thread)
   wait(3s)
   expect tab.bounding_box(css("main")).y == 0.0
-  expect_on_screen(tab, phone, "Untangle another")
+  expect_on_screen(tab, phone.window(), "Untangle another")
   button = tab.bounding_box("Untangle another")
   expect not tab.bounding_boxes(css(".panel :is(h2, p)")).any(words => words.overlaps(button))
 }
@@ -201,7 +194,7 @@ test "on the smallest phone, a game of long worries is helped from a hopeless sn
   }
 
   expect tab.bounding_box(css("main")).y == 0.0
-  expect_on_screen(tab, :small, "Untangle another")
+  expect_on_screen(tab, Phone.small.window(), "Untangle another")
   tab.click("Untangle another")
   for bead, worry in typed {
     expect worry.size == 60 and tab.value("Worry {bead + 1}") == worry
@@ -252,7 +245,7 @@ test "Take back suits a thumb, and holds still and in sight under the longest ad
   wait(1s)
   page = tab.bounding_box(css("main"))
   expect (page.y + page.height).round() == F64(phone.height)
-  expect_on_screen(tab, phone, "Take back")
+  expect_on_screen(tab, phone.window(), "Take back")
 
   // The picture's edge lies over the top of the panel, and mustn't take this press.
   tab.point_at("Take back", button.width / 2.0, 2.0)

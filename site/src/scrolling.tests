@@ -3,7 +3,7 @@ import test_tabs { BoundingBox, BrowserTab, css, open_tab, wait }
 import ./geometry { Point }
 import ./helpers/games { between, dealt }
 import ./helpers/reading {
-  drawn_beads, drawn_layout, drawn_point, drawn_threads, shown_count, stage,
+  drawn_beads, drawn_layout, drawn_point, drawn_threads, expect_on_screen, shown_count, stage,
 }
 import ./helpers/steps { arrange, leave_window, open_game, press_all, snip }
 import ./position { Position }
@@ -58,10 +58,7 @@ test "a drag from the end of a scrolled form follows the finger, and starts the 
   tab = open_scrolled(width, height, buttons)
   slide(tab, Point { x: 500, y: 450 }, 20.0)
   expect Position.of(drawn_point(tab, 6)).distance_to(Position { x, y: 450.0 }) <= 2.0
-  for target in [css("#count"), "Take back"] {
-    box = tab.bounding_box(target)
-    expect box.y >= 0.0 and box.y + box.height <= F64(height)
-  }
+  for target in [css("#count"), "Take back"] { expect_on_screen(tab, (width, height), target) }
 
   tab.tap("Take back")
   expect drawn_layout(tab) == dealt.layout and tab.is_disabled("Take back")

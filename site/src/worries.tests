@@ -1,5 +1,6 @@
 import test_tabs { css, open_tab, wait }
 import ./helpers/games { dealt }
+import ./helpers/reading { expect_on_screen }
 import ./helpers/steps { arrange, press_all, snip, take_both_hints }
 
 with test_tabs
@@ -67,9 +68,7 @@ test "a long word after a short one is cut, and not dropped" {
 
   tab.click("Start untangling")
   wait(1s)
-  for box in tab.bounding_boxes(css(".label")) {
-    expect box.x >= 0.0 and box.x + box.width <= 375.0 and box.y >= 0.0
-  }
+  expect_on_screen(tab, (375, 553), css(".label"), count: 8)
 }
 
 // Each of these is one character to a reader, however many code points it takes.

@@ -118,3 +118,13 @@ pub fn expect_true_count(tab: BrowserTab) {
   expect shown_count(tab) == found.size
   expect tab.count(css(".mark")) - numbered.size + numbered.sum() == found.size
 }
+
+// `window` is the width and the height that the tab was given.
+pub fn expect_on_screen(tab: BrowserTab, window: (Int, Int), target: Str, count: Int = 1) {
+  boxes = tab.bounding_boxes(target)
+  expect boxes.size == count
+  for box in boxes {
+    expect box.x >= 0.0 and box.x + box.width <= F64(window.0)
+    expect box.y >= 0.0 and box.y + box.height <= F64(window.1)
+  }
+}
