@@ -1,7 +1,7 @@
 import test_tabs { BrowserTab, css, open_tab }
 import ./crossings { Thread }
 import ./geometry { Point }
-import ./helpers/games { arrangement_a, between, dealt, layout_of, one_from_winning }
+import ./helpers/games { between, dealt, layout_of, one_carry_from_winning, one_snip_from_winning }
 import ./helpers/reading {
   advice, drawn_point, ends_of, golden_spot, golden_thread, lit_threads, named_bead, shown_count,
   thread_target,
@@ -59,7 +59,7 @@ test "the golden thread is the good one that's most crossed when it's asked for"
   take_both_hints(tab)
   expect golden_thread(tab) == between(5, 8)
   expect advice(tab) == "The golden thread, between {ends_of(tab, between(5, 8))}, is sure to work."
-  arrange(tab, layout_of(arrangement_a))
+  arrange(tab, layout_of(one_snip_from_winning))
   expect shown_count(tab) == 2 and golden_thread(tab) == between(5, 8)
   tab.click("Hide the hint")
   expect golden_thread(tab) is none
@@ -140,7 +140,7 @@ test "a game that's one carry from winning is shown that carry" {
   set_time_limit(120s)
   tab = open_game()
   snip(tab, between(1, 3))
-  arrange(tab, layout_of(one_from_winning))
+  arrange(tab, layout_of(one_carry_from_winning))
   take_both_hints(tab)
   expect shown_count(tab) == 5 and follow_spots(tab) == [1]
 }
@@ -148,7 +148,7 @@ test "a game that's one carry from winning is shown that carry" {
 // The third bead is one carry from winning, and the hint says so.
 fn open_with_a_stray() -> BrowserTab {
   tab = open_game()
-  arrange(tab, layout_of(arrangement_a))
+  arrange(tab, layout_of(one_snip_from_winning))
   drag_bead(tab, 2, Point { x: 200, y: 200 })
   snip(tab, between(4, 6))
   take_both_hints(tab)

@@ -1,6 +1,6 @@
 import ./deal { deal }
 import ./helpers/games {
-  arrangement_a, between, dealt, layout_of, one_from_winning, played, solved,
+  between, dealt, layout_of, one_carry_from_winning, one_snip_from_winning, played, solved,
 }
 import ./web { BeadCount }
 
@@ -12,15 +12,15 @@ fn expect_win(game: Game, carry: Carry) {
     == 1
 }
 
-test "the ticket's game of five crossings is won by carrying its second bead" {
-  game = played(dealt, between(1, 3), layout_of(one_from_winning))
+test "five crossings that are all on one bead's threads are cleared by carrying that bead" {
+  game = played(dealt, between(1, 3), layout_of(one_carry_from_winning))
   carry = find_winning_carry(game) else panic("no carry was found")
   expect game.crossings().size == 5 and carry.bead == 1
   expect_win(game, carry)
 }
 
 test "one stray bead can be carried back, and two can't" {
-  var game = played(dealt, between(4, 6), layout_of(arrangement_a))
+  var game = played(dealt, between(4, 6), layout_of(one_snip_from_winning))
   game.move(2, Point { x: 200, y: 200 })
   expect game.crossings().size == 10 and find_winning_carry(game)?.bead == 2
   game.move(1, Point { x: 700, y: 420 })

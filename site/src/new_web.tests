@@ -1,6 +1,6 @@
 import test_tabs { BrowserTab, css, wait }
 import ./geometry { Point }
-import ./helpers/games { arrangement_a, dealt, layout_of }
+import ./helpers/games { dealt, layout_of, one_snip_from_winning }
 import ./helpers/reading { drawn_layout, drawn_threads, named_bead }
 import ./helpers/steps { arrange, drag_bead, open_game, press_all, snip, take_both_hints }
 
@@ -30,7 +30,7 @@ test "whatever replaces a game that's been played, it can be brought back just a
     }
     :golden => {
       take_both_hints(tab)
-      arrange(tab, layout_of(arrangement_a))
+      arrange(tab, layout_of(one_snip_from_winning))
     }
   }
 

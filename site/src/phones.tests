@@ -1,6 +1,6 @@
 import test_tabs { BrowserTab, css, open_tab, wait }
 import ./geometry { Point }
-import ./helpers/games { arrangement_a, between, dealt, layout_of }
+import ./helpers/games { between, dealt, layout_of, one_snip_from_winning }
 import ./helpers/reading {
   advice, clear_point, drawn_threads, expect_on_screen, golden_spot, golden_thread, lit_threads,
   named_bead, shown_count,
@@ -207,7 +207,7 @@ test "on the smallest phone, a slip and a snip are taken back, and the game is w
   set_time_limit(300s)
   tab = open_on(:small)
   tab.click("Start untangling")
-  arrange(tab, layout_of(arrangement_a))
+  arrange(tab, layout_of(one_snip_from_winning))
   expect_count_in_sight(tab, 2)
   drag_bead(tab, 2, Point { x: 200, y: 200 })
   expect_count_in_sight(tab, 12)

@@ -3,7 +3,7 @@ import ./crossings { Thread, max_beads }
 import ./deal { deal }
 import ./geometry { Point, distance_squared }
 import ./helpers/games {
-  arrangement_a, between, dealt, layout_of, one_from_winning, played, solved,
+  between, dealt, layout_of, one_carry_from_winning, one_snip_from_winning, played, solved,
 }
 import ./web { BeadCount }
 
@@ -37,14 +37,14 @@ fn good_snips(game: Game) -> List<Thread> {
 }
 
 fn two_astray() -> Game {
-  var game = played(dealt, between(4, 6), layout_of(arrangement_a))
+  var game = played(dealt, between(4, 6), layout_of(one_snip_from_winning))
   game.move(2, Point { x: 200, y: 200 })
   game.move(1, Point { x: 700, y: 420 })
   game
 }
 
-test "the ticket's games take one carry and two" {
-  expect follow(played(dealt, between(1, 3), layout_of(one_from_winning))) == [1]
+test "a game with one bead astray takes one carry, and a game with two takes two" {
+  expect follow(played(dealt, between(1, 3), layout_of(one_carry_from_winning))) == [1]
   expect follow(two_astray()).size == 2
 }
 

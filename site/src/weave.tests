@@ -36,7 +36,7 @@ fn outcomes_of(woven: Web) -> Map<Thread, Outcome> {
   Map.of(woven.threads, thread => (thread, woven.outcome(thread)))
 }
 
-test "the good snips of the webs in the ticket are the ones that it lists" {
+test "webs 7 and 1 each have just their three known good snips" {
   for (seed, good) in [(7, [(1, 3), (4, 6), (5, 8)]), (1, [(1, 7), (2, 3), (5, 6)])] {
     woven = woven_from(seed, 8)
     found = woven.threads.filter(thread => woven.is_good(thread))

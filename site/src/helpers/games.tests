@@ -8,13 +8,13 @@ import ../position { Position }
 // This is the game that /?web=7 opens with.
 pub const dealt = deal(8, 7)
 
-// The ticket's arrangement A, in which both crossings are on one thread.
-pub const arrangement_a: List<(Int, Int)> = [
+// This leaves that game two crossings, and both are on 4–6.
+pub const one_snip_from_winning: List<(Int, Int)> = [
   (80, 440), (380, 280), (620, 460), (540, 340), (560, 140), (400, 340), (440, 380), (500, 100),
 ]
 
-// The ticket's case 5, which one carry wins once 1–3 is cut.
-pub const one_from_winning: List<(Int, Int)> = [
+// With 1–3 cut, this leaves five crossings, which carrying the second bead clears.
+pub const one_carry_from_winning: List<(Int, Int)> = [
   (516, 290), (300, 460), (233, 357), (116, 444), (315, 147), (514, 435), (351, 345), (453, 150),
 ]
 
@@ -24,7 +24,7 @@ pub fn layout_of(places: [(Int, Int)]) -> Layout {
   layout
 }
 
-// The form and the ticket number the beads from 1.
+// This numbers the beads from 1, as the form does.
 pub fn between(first: Int, second: Int) -> Thread { Thread.between(first - 1, second - 1) }
 
 pub fn played(game: Game, snipped: Thread?, layout: Layout) -> Game {
