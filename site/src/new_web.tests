@@ -92,12 +92,3 @@ test "there's nothing to bring back of a game that's untouched, or won" {
 
   expect not tab.is_visible("Undo")
 }
-
-test "on a phone, the offer to undo covers none of the panel" {
-  tab = open_game()
-  tab.resize(360, 720)
-  drag_bead(tab, 0, Point { x: 400, y: 300 })
-  tab.click("New web")
-  wait(1s)
-  expect not tab.bounding_box(css(".toast")).overlaps(tab.bounding_box(css(".panel")))
-}

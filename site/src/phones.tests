@@ -6,7 +6,7 @@ import ./helpers/reading {
   named_bead, shown_count,
 }
 import ./helpers/steps {
-  arrange, click_thread, drag_bead, point_to, press_all, snip, take_both_hints,
+  arrange, click_thread, drag_bead, open_game, point_to, press_all, snip, take_both_hints,
 }
 
 with test_tabs
@@ -131,6 +131,15 @@ test "the whole game stays on the screen whatever the advice says, with the wide
       if label != "Change worries" { expect_whole_game(tab, phone) }
     }
   }
+}
+
+test "the offer to undo covers none of the panel" {
+  tab = open_game()
+  tab.resize(360, 720)
+  drag_bead(tab, 0, Point { x: 400, y: 300 })
+  tab.click("New web")
+  wait(1s)
+  expect not tab.bounding_box(css(".toast")).overlaps(tab.bounding_box(css(".panel")))
 }
 
 test "the offer to undo covers no bead of the new web" {
@@ -260,4 +269,38 @@ fn expect_in_sight_and_thickened(tab: BrowserTab) {
   expect tab.count(css(".tugged[id$='-1'], .tugged[id^='thread-1-']"))
     == dealt.web.threads.count(thread => thread.holds(1))
   expect_whole_game(tab, :small, beads: 8)
+}
+
+test "the longest worries fit a phone either way up, and a whole game fits its screen" {
+  (width, height) = each((360, 720), (844, 390))
+  tab = open_tab("/?web=7")
+  tab.resize(width, height)
+  for label in ["Worry 1", "Worry 3"] { tab.paste(label, "m".repeat(60)) }
+  expect not tab.overflows_horizontally(css(".panel"))
+  press_all(tab, ["Start untangling", "Hint", "Another hint"])
+  for target in [css("#stage"), css("section p"), "Snip a thread"] {
+    expect_on_screen(tab, (width, height), target)
+  }
+}
+
+test "a worry in capitals isn't cut off at a phone's edge" {
+  tab = open_tab("/?web=7")
+  tab.resize(360, 720)
+  tab.type("Worry 4", "MOM AND DAD MOVING AWAY")
+  wait(1s)
+  expect_on_screen(tab, (360, 720), css(".label", text: "MOM AND DAD MOVING AWAY"))
+}
+
+test "every label is wholly on the screen, whatever its letters and wherever its bead" {
+  set_time_limit(120s)
+  (width, height) = each((360, 720), (844, 390))
+  tab = open_tab("/?web=7")
+  tab.resize(width, height)
+  tab.set_frame_rate(4)
+  letter = each("W", "m", "Ж", "越", "😟")
+  for bead in 0..8 { tab.paste("Worry {bead + 1}", letter.repeat(24 - bead)) }
+  for bead, x in [50, 750, 50, 750] { drag_bead(tab, bead, Point { x, y: 200 + 80 * bead }) }
+  wait(1s)
+  expect tab.texts(css(".label"))[0] == letter.repeat(24)
+  expect_on_screen(tab, (width, height), css(".label"), count: 8)
 }
