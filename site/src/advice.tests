@@ -1,6 +1,6 @@
 import test_tabs
 import ./geometry { Point }
-import ./helpers/games { layout_of, one_snip_from_winning }
+import ./helpers/games { layout_of, one_snip_from_winning, there }
 import ./helpers/reading { advice, shown_count }
 import ./helpers/steps { arrange, drag_bead, open_game }
 

@@ -1,7 +1,9 @@
 import test_tabs { BrowserTab, css, open_tab }
 import ./crossings { Thread }
 import ./geometry { Point }
-import ./helpers/games { between, dealt, layout_of, one_carry_from_winning, one_snip_from_winning }
+import ./helpers/games {
+  between, dealt, layout_of, one_carry_from_winning, one_snip_from_winning, there,
+}
 import ./helpers/reading {
   advice, drawn_point, ends_of, golden_spot, golden_thread, lit_threads, named_bead, shown_count,
   thread_target,

@@ -1,7 +1,4 @@
-import ./helpers/games { between, dealt }
-
-const here = Point { x: 400, y: 300 }
-const there = Point { x: 300, y: 200 }
+import ./helpers/games { between, dealt, here, there }
 
 fn drag_through(edit history: History, bead: Bead, path: [Point]) {
   history.pick_up(bead)

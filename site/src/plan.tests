@@ -3,7 +3,7 @@ import ./crossings { Thread, max_beads }
 import ./deal { deal }
 import ./geometry { Point, distance_squared }
 import ./helpers/games {
-  between, dealt, layout_of, one_carry_from_winning, one_snip_from_winning, played, solved,
+  between, dealt, layout_of, one_carry_from_winning, one_snip_from_winning, played, solved, there,
 }
 import ./web { BeadCount }
 

@@ -1,7 +1,7 @@
 // A finger here slides across the screen, and not across the picture, which might move under it.
 import test_tabs { BoundingBox, BrowserTab, css, open_tab, wait }
 import ./geometry { Point }
-import ./helpers/games { between, dealt }
+import ./helpers/games { between, dealt, there }
 import ./helpers/reading {
   drawn_beads, drawn_layout, drawn_point, drawn_threads, expect_on_screen, shown_count, stage,
 }

@@ -18,6 +18,10 @@ pub const one_carry_from_winning: List<(Int, Int)> = [
   (516, 290), (300, 460), (233, 357), (116, 444), (315, 147), (514, 435), (351, 345), (453, 150),
 ]
 
+// Two places on the forehead where that game has no bead.
+pub const here = Point { x: 400, y: 300 }
+pub const there = Point { x: 300, y: 200 }
+
 pub fn layout_of(places: [(Int, Int)]) -> Layout {
   var layout = dealt.layout
   for bead, (x, y) in places { layout[bead] = Point { x, y } }

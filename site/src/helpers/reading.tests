@@ -128,3 +128,8 @@ pub fn expect_on_screen(tab: BrowserTab, window: (Int, Int), target: Str, count:
     expect box.y >= 0.0 and box.y + box.height <= F64(window.1)
   }
 }
+
+pub fn expect_as_dealt(tab: BrowserTab) {
+  expect drawn_layout(tab) == dealt.layout and drawn_threads(tab) == dealt.web.threads
+  expect tab.is_disabled("Take back")
+}

@@ -3,8 +3,11 @@ import test_tabs { BrowserTab, css, open_tab }
 import ../crossings { Bead, Layout, Thread }
 import ../geometry { Point }
 import ../position { Position }
+import ../web { without }
+import ./games { dealt }
 import ./reading {
-  clear_point, drawn_beads, drawn_point, golden_spot, named_bead, snip_button, stage,
+  clear_point, drawn_beads, drawn_point, drawn_threads, expect_true_count, golden_spot, named_bead,
+  shown_count, snip_button, stage,
 }
 
 pub fn open_game() -> BrowserTab {
@@ -98,4 +101,12 @@ pub fn follow_spots(tab: BrowserTab) -> List<Bead> {
   }
 
   carried
+}
+
+// Presses the button on the web that was dealt, and expects this count and this thread cut.
+pub fn take_back(tab: BrowserTab, crossings: Int, cut: Thread? = none) {
+  tab.click("Take back")
+  expect shown_count(tab) == crossings and drawn_threads(tab) == without(dealt.web.threads, cut)
+  expect tab.is_visible(if cut is none { "Snip a thread" } else { "Tie it back" })
+  expect_true_count(tab)
 }
