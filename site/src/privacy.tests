@@ -15,10 +15,10 @@ Eavesdropper is Server {
 }
 
 // The wait gives a save that's put off time to happen.
-fn expect_nothing_saved(tab: BrowserTab) {
+fn expect_nothing_saved(tab: BrowserTab, address: Str = "/?web=7") {
   wait(1m)
   for area in TabStorageArea.all { expect tab.stored_keys(area).is_empty() }
-  expect tab.address() == "/?web=7" and tab.title() == "Let One Worry Go"
+  expect tab.address() == address and tab.title() == "Let One Worry Go"
   expect tab.copied() is none and tab.downloads().is_empty()
 }
 
@@ -54,8 +54,13 @@ test "nothing is saved or sent, from the first worry to closing the tab"
   tab.show()
   expect tab.screen().contains("secret")
   tab.reload()
-  expect not tab.screen().contains("secret")
+  expect not tab.screen().contains("secret") and tab.value("Worry 1") == ""
   expect_nothing_saved(tab)
+
+  tab.visit("/")
+  tab.type("Worry 1", "secret")
+  tab.click("Start untangling")
+  expect_nothing_saved(tab, address: "/")
   tab.close()
   expect Server.heard == []
 }

@@ -27,17 +27,6 @@ test "Enter goes on to the next worry" {
   expect tab.is_focused("Start untangling")
 }
 
-test "worries are never saved" {
-  tab = open_tab("/")
-  tab.type("Worry 1", "a secret")
-  tab.click("Start untangling")
-  expect tab.stored_keys(:local).is_empty()
-    and tab.stored_keys(:session).is_empty()
-    and tab.address() == "/"
-  tab.reload()
-  expect tab.value("Worry 1") == ""
-}
-
 test "a heavier load has more beads, and keeps what was typed" {
   tab = open_tab("/?web=7")
   tab.type("Worry 2", "the move")
