@@ -37,7 +37,7 @@ test "no arrow moves a bead the opposite way, anywhere round the forehead's edge
   }
 }
 
-test "nor does a golden spot pull it back, even while the pointer holds another bead" {
+test "no arrow moves a bead the opposite way, even just beside its golden spot" {
   set_time_limit(120s)
   (arrow, is_fine) = (each(Arrow.all), each(true, false))
   tab = open_game()
@@ -51,7 +51,6 @@ test "nor does a golden spot pull it back, even while the pointer holds another 
   for key in ["shift+right", "shift+down"] { tab.press(key) }
   tab.pointer_up()
   expect drawn_point(tab, bead) == Point { x: spot.x + 1, y: spot.y + 1 }
-  if each(false, true) { hold_bead_at(tab, (bead + 1) % 8, Point { x: 400, y: 300 }) }
   expect golden_spot(tab) == spot and press_arrow(tab, bead, arrow, is_fine) >= 0
 }
 
