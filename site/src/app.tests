@@ -1,7 +1,8 @@
 import test_tabs { css, open_tab }
 import ./deal { deal }
 import ./helpers/games { dealt }
-import ./helpers/reading { drawn_layout }
+import ./helpers/reading { drawn_layout, golden_thread, shown_count }
+import ./helpers/steps { follow_spots, open_game, snip, take_both_hints }
 
 with test_tabs
 
@@ -20,6 +21,17 @@ test "any address opens with a web, and a number always opens the same one" {
   tab = open_tab("/?web={query}")
   expect tab.count(css(".bead")) == 8 and tab.count(css(".mark")) > 0
   if query.to_int() is some(seed) { expect drawn_layout(tab) == deal(8, seed).layout }
+}
+
+test "the example in README.md plays as it's shown" {
+  set_time_limit(120s)
+  tab = open_game()
+  expect shown_count(tab) == 37
+  take_both_hints(tab)
+  snip(tab, golden_thread(tab) else panic("no thread is golden"))
+  expect shown_count(tab) == 30
+  tab.click("Another hint")
+  expect follow_spots(tab).size == 4 and tab.is_visible("All quiet.")
 }
 
 test "random use never breaks the page" {
